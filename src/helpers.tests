@@ -1,0 +1,20 @@
+// Shortcuts for building test data. Durations here are in milliseconds.
+import ./histogram { Count, Histogram, Nanos }
+
+pub fn ms(millis: Int) -> Nanos { millis * 1_000_000 }
+
+pub fn counted(bounds: [Int], counts: [Count]) -> Histogram {
+  Histogram.of(bounds.map(bound => ms(bound)), counts) catch flaw { panic("{flaw.message}") }
+}
+
+// There are few of these, so that generated bounds and durations often coincide.
+pub type Millis = Int where 0 <= it <= 12
+
+// Counts requests one by one, as a server with these bounds would. The bounds may be in any order.
+pub fn recorded(any_bounds: [Millis], durations: [Millis]) -> Histogram {
+  var bounds = any_bounds.map(bound => Int(bound)).sorted()
+  bounds.dedup()
+  var counts = List<Count>.filled(bounds.size + 1, 0)
+  for duration in durations { counts[bounds.count(bound => bound < duration)] += 1 }
+  counted(bounds, counts)
+}

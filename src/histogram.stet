@@ -1,0 +1,138 @@
+// Histograms of request durations, and how to merge them without guessing.
+//
+// A histogram is kept as running totals: at each boundary, how many requests took that long or
+// less. Dropping a boundary then joins two whole buckets, and there's no way to split one.
+
+// How long a request took, in nanoseconds.
+pub type Nanos = Int where it >= 0
+pub type Count = Int where it >= 0
+
+// A boundary between buckets, in nanoseconds. Every histogram begins at `bottom`, which is below
+// every duration, and ends at `top`, which stands for no limit.
+pub type Edge = Int where it >= bottom
+pub const bottom = -1
+pub const top = Int.max_value()
+
+// `count` requests took no longer than `edge`.
+pub data Mark { edge: Edge, count: Count }
+
+pub type Histogram { pub readonly marks: List<Mark> }
+  claim @marks.size >= 2
+    and @marks[0].edge == bottom
+    and @marks[0].count == 0
+    and @marks[@marks.size - 1].edge == top
+  claim is_rising(@marks)
+
+spec fn is_rising(marks: [Mark]) -> Bool {
+  every j in 0..marks.size {
+    every i in 0..j {
+      marks[i].edge < marks[j].edge and marks[i].count <= marks[j].count
+    }
+  }
+}
+
+// Whether this histogram is a true record of requests that took these durations.
+pub spec fn Histogram.describes(self, durations: [Nanos]) -> Bool {
+  every mark in @marks {
+    mark.count == durations.count(duration => duration <= mark.edge)
+  }
+}
+
+pub spec fn Histogram.has_edge(self, edge: Int) -> Bool {
+  any mark in @marks { mark.edge == edge }
+}
+
+pub table Flaw      | message: Str {
+  wrong_size        | "there must be one more count than there are bounds"
+  bounds_not_rising | "each bound must be larger than the one before"
+  too_many_requests | "the counts add up to more than 64 bits can hold"
+}
+
+// `counts[i]` requests took longer than the bound before, and no longer than `bounds[i]`. The last
+// count is of those that took longer than every bound.
+pub fn Histogram.of(bounds: [Nanos], counts: [Count]) -> Histogram {
+  claim if succeeds {
+    result.marks.size == counts.size + 1
+      and counts.size == bounds.size + 1
+      and every i, bound in bounds { result.marks[i + 1].edge == bound }
+      and every i, count in counts { result.marks[i + 1].count - result.marks[i].count == count }
+  }
+
+  if counts.size != bounds.size + 1 { fail Flaw.wrong_size }
+  var marks = List<Mark>()
+  marks.reserve(counts.size + 1)
+  marks.push(Mark { edge: bottom, count: 0 })
+  for at, count in counts {
+    invariant marks.size == at + 1 and marks[0].edge == bottom and marks[0].count == 0
+    invariant is_rising(marks)
+    invariant every i in 0..at {
+      marks[i + 1].edge == (bounds.get(i) else top)
+        and marks[i + 1].count - marks[i].count == counts[i]
+    }
+
+    edge = bounds.get(at) else top
+    if edge <= marks[at].edge { fail Flaw.bounds_not_rising }
+    so_far = marks[at].count.checked_add(count) else fail Flaw.too_many_requests
+    marks.push(Mark { edge, count: so_far })
+  }
+
+  Histogram { marks }
+}
+
+pub fn Histogram.total(self) -> Count { @marks[@marks.size - 1].count }
+
+// Adds two histograms at the boundaries that they share, and drops the other boundaries. The caller
+// sees to it that the two totals fit in an Int together.
+pub fn Histogram.merge(self, other: Histogram) -> Histogram {
+  claim result.total() == @total() + other.total()
+  claim every mark in result.marks { is_shared_sum(mark, @marks, other.marks) }
+
+  // No shared boundary is given up.
+  claim every ours in @marks {
+    every theirs in other.marks {
+      if ours.edge == theirs.edge { result.has_edge(ours.edge) }
+    }
+  }
+
+  var marks = List<Mark>(), at = 0
+  marks.reserve(min(@marks.size, other.marks.size))
+  for done, ours in @marks {
+    invariant 0 <= at < other.marks.size and is_rising(marks)
+    invariant every mark in marks { is_shared_sum(mark, @marks[..done], other.marks[..at + 1]) }
+    invariant every i in done..@marks.size {
+      every passed in other.marks[..at] { passed.edge < @marks[i].edge }
+    }
+
+    invariant if done > 0 { marks.size > 0 and marks[0].edge == bottom }
+    invariant every a in @marks[..done] {
+      every b in other.marks {
+        if a.edge == b.edge {
+          any mark in marks { mark.edge == a.edge }
+        }
+      }
+    }
+
+    // Both lists end at `top`, so this stops in range.
+    while other.marks[at].edge < ours.edge { at += 1 }
+    theirs = other.marks[at]
+    if theirs.edge == ours.edge {
+      marks.push(Mark { edge: ours.edge, count: ours.count + theirs.count })
+    }
+  }
+
+  Histogram { marks }
+}
+
+spec fn is_shared_sum(mark: Mark, left: [Mark], right: [Mark]) -> Bool {
+  any a in left {
+    any b in right {
+      a.edge == mark.edge and b.edge == mark.edge and mark.count == a.count + b.count
+    }
+  }
+}
+
+// Merging true records gives a true record of all their requests.
+pub proof fn merging_stays_true(a: Histogram, b: Histogram, in_a: [Nanos], in_b: [Nanos]) {
+  require a.describes(in_a), b.describes(in_b)
+  claim a.merge(b).describes(in_a + in_b)
+}
