@@ -1,5 +1,5 @@
 // Shortcuts for building test data. Durations here are in milliseconds.
-import ./histogram { Count, Histogram, Nanos }
+import ./histogram { Band, Count, Histogram, Nanos }
 
 pub fn ms(millis: Int) -> Nanos { millis * 1_000_000 }
 
@@ -18,3 +18,5 @@ pub fn recorded(any_bounds: [Millis], durations: [Millis]) -> Histogram {
   for duration in durations { counts[bounds.count(bound => bound < duration)] += 1 }
   counted(bounds, counts)
 }
+
+pub fn band_ms(above: Int, up_to: Int) -> Band { Band { above: ms(above), up_to: ms(up_to) } }

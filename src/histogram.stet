@@ -136,3 +136,124 @@ pub proof fn merging_stays_true(a: Histogram, b: Histogram, in_a: [Nanos], in_b:
   require a.describes(in_a), b.describes(in_b)
   claim a.merge(b).describes(in_a + in_b)
 }
+
+// The durations that are longer than `above`, and no longer than `up_to`.
+pub data Band { above: Edge, up_to: Edge } where above < up_to
+
+pub const any_duration = Band { above: bottom, up_to: top }
+
+pub spec fn Band.holds(self, duration: Int) -> Bool { @above < duration <= @up_to }
+
+pub data Bucket { band: Band, count: Count }
+
+fn between(low: Mark, high: Mark) -> Bucket {
+  Bucket { band: Band { above: low.edge, up_to: high.edge }, count: high.count - low.count }
+}
+
+// The buckets, from the fastest to the slowest.
+pub fn Histogram.buckets(self) -> List<Bucket> {
+  claim result.sum(bucket => bucket.count) == @total()
+
+  var buckets = List<Bucket>()
+  for at in 1..@marks.size {
+    invariant buckets.sum(bucket => bucket.count) == @marks[at - 1].count
+
+    buckets.push(between(@marks[at - 1], @marks[at]))
+  }
+
+  buckets
+}
+
+// The nearest marks at or outside the two ends of `band`.
+fn Histogram.marks_around(self, band: Band) -> (Mark, Mark) {
+  claim @marks.has(result.0) and @marks.has(result.1)
+  claim result.0.edge <= band.above and band.up_to <= result.1.edge
+  claim every mark in @marks {
+    not (result.0.edge < mark.edge <= band.above) and not (band.up_to <= mark.edge < result.1.edge)
+  }
+
+  low = @marks.partition_point(mark => mark.edge <= band.above) - 1
+  high = @marks.partition_point(mark => mark.edge < band.up_to)
+  (@marks[low], @marks[high])
+}
+
+// Joins the fewest whole buckets that cover `band`.
+pub fn Histogram.covering(self, band: Band) -> Bucket {
+  claim @has_edge(result.band.above) and @has_edge(result.band.up_to)
+  claim result.band.above <= band.above and band.up_to <= result.band.up_to
+  claim if @has_edge(band.above) and @has_edge(band.up_to) { result.band == band }
+
+  (low, high) = @marks_around(band)
+  between(low, high)
+}
+
+// The count is of exactly the requests in the band that comes with it.
+pub proof fn covering_is_exact(histogram: Histogram, band: Band, durations: [Nanos]) {
+  require histogram.describes(durations)
+
+  spec bucket = histogram.covering(band)
+  claim bucket.count == durations.count(duration => bucket.band.holds(duration))
+  count_in_band(durations, bucket.band.above, bucket.band.up_to)
+}
+
+proof fn count_in_band(durations: [Nanos], above: Int, up_to: Int) {
+  require above <= up_to
+  claim durations.count(duration => above < duration <= up_to)
+    == durations.count(duration => duration <= up_to)
+      - durations.count(duration => duration <= above)
+
+  if durations.size > 0 { count_in_band(durations[..durations.size - 1], above, up_to) }
+}
+
+// A percentile in tenths, so that 999 is p99.9.
+pub type Permille = Int where 1 <= it <= 1000
+
+// The bucket that holds this percentile of the requests in `covering(band)`, or none if there are
+// no such requests.
+pub fn Histogram.percentile(self, band: Band, permille: Permille) -> Band? {
+  claim (result is none) == (@covering(band).count == 0)
+
+  // The range is one bucket, so it's as narrow as the counts allow.
+  claim if result is some(found) {
+    every mark in @marks { not (found.above < mark.edge < found.up_to) }
+  }
+
+  (low, high) = @marks_around(band)
+  if low.count == high.count { return none }
+  rank = low.count + Int((i128(high.count - low.count) * permille + 999) / 1000)
+  at = @marks.partition_point(mark => mark.count < rank)
+  Band { above: @marks[at - 1].edge, up_to: @marks[at].edge }
+}
+
+// Whether `value` is the true percentile of the durations in `band`: the least that at least that
+// share of them don't exceed.
+pub spec fn is_percentile(value: Int, permille: Int, band: Band, durations: [Nanos]) -> Bool {
+  needed = permille * durations.count(duration => band.holds(duration))
+  1000 * durations.count(duration => band.above < duration <= value) >= needed
+    and 1000 * durations.count(duration => band.above < duration <= value - 1) < needed
+}
+
+// Whichever durations lie behind the counts, their true percentile is in the range that's given.
+pub proof fn percentile_is_honest(
+  histogram: Histogram,
+  band: Band,
+  permille: Permille,
+  durations: [Nanos],
+  value: Nanos,
+) {
+  require histogram.describes(durations)
+  require is_percentile(value, permille, histogram.covering(band).band, durations)
+  claim histogram.percentile(band, permille) is some(found) and found.holds(value)
+
+  covering_is_exact(histogram, band, durations)
+  spec above = histogram.covering(band).band.above
+  if value > above {
+    count_in_band(durations, above, value)
+    count_in_band(durations, above, value - 1)
+  }
+
+  if histogram.percentile(band, permille) is some(found) {
+    if value <= found.above { count_in_band(durations, value, found.above) }
+    if value > found.up_to { count_in_band(durations, found.up_to, value - 1) }
+  }
+}

@@ -1,4 +1,4 @@
-import ./helpers { Millis, counted, ms, recorded }
+import ./helpers { Millis, band_ms, counted, ms, recorded }
 
 test "a malformed histogram is refused" {
   expect Histogram.of([5], [1]) fails :wrong_size
@@ -26,4 +26,40 @@ test "a merge is what one server with the shared bounds would have counted" (
 ) {
   merged = recorded(bounds_a, in_a).merge(recorded(bounds_b, in_b))
   expect merged == recorded(bounds_a.filter(bound => bounds_b.has(bound)), in_a + in_b)
+}
+
+test "a band grows to whole buckets" {
+  histogram = counted([5, 10, 25, 50], [1, 2, 4, 8, 16])
+  expect histogram.covering(band_ms(5, 25)) == Bucket { band: band_ms(5, 25), count: 6 }
+  expect histogram.covering(band_ms(7, 26)) == Bucket { band: band_ms(5, 50), count: 14 }
+  expect histogram.covering(any_duration).count == 31
+}
+
+test "a percentile that falls on a bucket's last request is in that bucket" {
+  histogram = counted([5, 10, 25], [50, 0, 49, 1])
+  expect histogram.percentile(any_duration, 500) == Band { above: bottom, up_to: ms(5) }
+  expect histogram.percentile(any_duration, 501) == band_ms(10, 25)
+  expect histogram.percentile(any_duration, 990) == band_ms(10, 25)
+  expect histogram.percentile(any_duration, 999) == Band { above: ms(25), up_to: top }
+  expect histogram.percentile(band_ms(5, 10), 500) is none
+}
+
+test "the largest count has percentiles" {
+  histogram = counted([5, 10], [1, Int.max_value() - 2, 1])
+  expect histogram.percentile(any_duration, 999) == band_ms(5, 10)
+}
+
+test "the range holds the percentile that sorting finds" (
+  bounds: List<Millis>,
+  durations: List<Millis>,
+  permille: Permille,
+) {
+  found = recorded(bounds, durations).percentile(any_duration, permille)
+  if durations.is_empty() {
+    expect found is none
+    return
+  }
+
+  value = ms(durations.sorted()[(durations.size * permille).ceil_div(1000) - 1])
+  expect found is some(range) and range.above < value <= range.up_to
 }
