@@ -1,5 +1,6 @@
 // Shortcuts for building test data. Durations here are in milliseconds.
 import ./histogram { Band, Count, Histogram, Nanos }
+import ./timeline { Report, Timeline }
 
 pub fn ms(millis: Int) -> Nanos { millis * 1_000_000 }
 
@@ -20,3 +21,9 @@ pub fn recorded(any_bounds: [Millis], durations: [Millis]) -> Histogram {
 }
 
 pub fn band_ms(above: Int, up_to: Int) -> Band { Band { above: ms(above), up_to: ms(up_to) } }
+
+// Each entry is a minute, a server from 0 to 2, and its histogram. The servers are a, b and c.
+pub fn timeline_of(entries: [(Int, Size, Histogram)]) -> Timeline {
+  reports = entries.map(((minute, server, histogram)) => Report { minute, server, histogram })
+  Timeline.new(["a", "b", "c"], reports)
+}

@@ -42,6 +42,11 @@ pub spec fn Histogram.has_edge(self, edge: Int) -> Bool {
   any mark in @marks { mark.edge == edge }
 }
 
+// The running total at `edge`. It means nothing unless the histogram has that edge.
+pub spec fn Histogram.count_at(self, edge: Int) -> Int {
+  if @marks.first_where(mark => mark.edge == edge) is some(found) { found.count } else { 0 }
+}
+
 pub table Flaw      | message: Str {
   wrong_size        | "there must be one more count than there are bounds"
   bounds_not_rising | "each bound must be larger than the one before"
@@ -127,6 +132,19 @@ spec fn is_shared_sum(mark: Mark, left: [Mark], right: [Mark]) -> Bool {
   any a in left {
     any b in right {
       a.edge == mark.edge and b.edge == mark.edge and mark.count == a.count + b.count
+    }
+  }
+}
+
+// `merge`'s claims, put in a form that carries over to any number of histograms.
+pub proof fn merging_adds_at_shared_edges(a: Histogram, b: Histogram) {
+  claim every edge: Int {
+    a.merge(b).has_edge(edge) == (a.has_edge(edge) and b.has_edge(edge))
+  }
+
+  claim every edge: Int {
+    if a.merge(b).has_edge(edge) {
+      a.merge(b).count_at(edge) == a.count_at(edge) + b.count_at(edge)
     }
   }
 }

@@ -1,0 +1,126 @@
+// All of the loaded histograms, in order of time.
+import ./histogram { Count, Histogram, merging_adds_at_shared_edges }
+
+// The minutes from `start` up to but not including `end`. Minutes are numbered from 1970, in UTC.
+pub data Span { start: Int, end: Int } where start < end
+
+pub fn Span.holds(self, minute: Int) -> Bool { @start <= minute < @end }
+
+// What one server counted in one minute. `server` is a position in the timeline's `servers`.
+pub data Report { minute: Int, server: Size, histogram: Histogram }
+
+pub type Minute {
+  pub readonly number: Int,
+  pub readonly reports: List<Report>,
+  pub readonly merged: Histogram,
+}
+  claim every report in @reports { report.minute == @number }
+  claim @merged.total() == @reports.sum(report => report.histogram.total())
+
+  // `merged` has just the boundaries that all of the servers share, and their sum at each.
+  claim every edge: Int {
+    @merged.has_edge(edge) == every report in @reports { report.histogram.has_edge(edge) }
+  }
+  claim every edge: Int {
+    if @merged.has_edge(edge) {
+      @merged.count_at(edge) == @reports.sum(report => report.histogram.count_at(edge))
+    }
+  }
+
+fn Minute.new(take first: Report) -> Minute {
+  Minute { number: first.minute, merged: first.histogram, reports: [first] }
+}
+
+fn Minute.add(edit self, take report: Report) {
+  require report.minute == @number
+
+  proof merging_adds_at_shared_edges(@merged, report.histogram)
+  @merged = @merged.merge(report.histogram)
+  @reports.push(report)
+}
+
+// A minute in which no server reported is left out, so a stray date costs nothing.
+pub type Timeline { pub readonly servers: List<Text>, pub readonly minutes: List<Minute> }
+  claim @minutes.size > 0 and is_in_order(@minutes)
+
+spec fn is_in_order(minutes: [Minute]) -> Bool {
+  every j in 0..minutes.size {
+    every i in 0..j { minutes[i].number < minutes[j].number }
+  }
+}
+
+// The reports may be in any order. All of their counts together have to fit in an Int.
+pub fn Timeline.new(take servers: List<Text>, take reports: List<Report>) -> Timeline {
+  require reports.size > 0
+  claim result.total() == (old reports).sum(report => report.histogram.total())
+
+  reports.sort_by_int(report => report.minute)
+  spec sorted = reports
+  var minutes = List<Minute>()
+  for at, report in take reports {
+    invariant is_in_order(minutes) and (minutes.size > 0) == (at > 0)
+    invariant if at > 0 { minutes[minutes.size - 1].number == sorted[at - 1].minute }
+    invariant minutes.sum(minute => minute.merged.total())
+      == sorted[..at].sum(done => done.histogram.total())
+
+    if minutes.size > 0 and minutes[minutes.size - 1].number == report.minute {
+      minutes[minutes.size - 1].add(report)
+    } else {
+      minutes.push(Minute.new(report))
+    }
+  }
+
+  Timeline { servers, minutes }
+}
+
+pub fn Timeline.total(self) -> Count { @minutes.sum(minute => minute.merged.total()) }
+
+// From the first minute with a report to the last.
+pub fn Timeline.span(self) -> Span {
+  claim every minute in @minutes { result.holds(minute.number) }
+
+  Span { start: @minutes[0].number, end: @minutes[@minutes.size - 1].number + 1 }
+}
+
+// How many requests were reported in the minutes from `start` up to but not including `end`.
+pub spec fn Timeline.requests_between(self, start: Int, end: Int) -> Int {
+  @minutes.sum(minute => if start <= minute.number < end { minute.merged.total() } else { 0 })
+}
+
+pub fn Timeline.minutes_in(self, span: Span) -> [Minute] {
+  claim result.sum(minute => minute.merged.total()) == @requests_between(span.start, span.end)
+  claim every minute in result { span.holds(minute.number) }
+  claim result.size == @minutes.count(minute => span.holds(minute.number))
+
+  first = @minutes.partition_point(minute => minute.number < span.start)
+  end = @minutes.partition_point(minute => minute.number < span.end)
+  @minutes[first..end]
+}
+
+// Merges these minutes at the boundaries that all of them share. Returns none if there are none.
+pub fn merge_all(minutes: [Minute]) -> Histogram? {
+  claim (result is none) == minutes.is_empty()
+  claim if result is some(sum) { is_sum_of(sum, minutes) }
+
+  var sum = (try minutes.first()).merged
+  for at in 1..minutes.size {
+    invariant is_sum_of(sum, minutes[..at])
+
+    proof merging_adds_at_shared_edges(sum, minutes[at].merged)
+    sum = sum.merge(minutes[at].merged)
+  }
+
+  sum
+}
+
+pub spec fn is_sum_of(sum: Histogram, minutes: [Minute]) -> Bool {
+  sum.total() == minutes.sum(minute => minute.merged.total())
+    and every edge: Int {
+      sum.has_edge(edge) == every minute in minutes { minute.merged.has_edge(edge) }
+    }
+    and every edge: Int {
+      if sum.has_edge(edge) {
+        sum.count_at(edge) == minutes.sum(minute => minute.merged.count_at(edge))
+      }
+    }
+}

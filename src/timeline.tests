@@ -1,0 +1,23 @@
+import ./helpers { counted, timeline_of }
+
+fn out_of_order() -> Timeline {
+  timeline_of([
+    (7, 0, counted([5, 10], [1, 2, 4])),
+    (-3, 0, counted([5, 10], [8, 16, 32])),
+    (7, 1, counted([10, 20], [64, 128, 256])),
+  ])
+}
+
+test "reports are gathered by minute" {
+  timeline = out_of_order()
+  expect timeline.minutes.map(minute => minute.number) == [-3, 7]
+  expect timeline.span() == Span { start: -3, end: 8 } and timeline.total() == 511
+  expect timeline.minutes[1].merged == counted([10], [67, 388])
+}
+
+test "a server with other boundaries coarsens only the spans that it's in" {
+  timeline = out_of_order()
+  expect merge_all(timeline.minutes_in(Span { start: -3, end: 7 })) == counted([5, 10], [8, 16, 32])
+  expect merge_all(timeline.minutes_in(Span { start: -3, end: 8 })) == counted([10], [91, 420])
+  expect merge_all(timeline.minutes_in(Span { start: -2, end: 7 })) is none
+}
