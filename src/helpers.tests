@@ -1,6 +1,6 @@
 // Shortcuts for building test data. Durations here are in milliseconds.
 import ./histogram { Band, Count, Histogram, Nanos }
-import ./timeline { Report, Timeline }
+import ./timeline { Report, Span, Timeline }
 
 pub fn ms(millis: Int) -> Nanos { millis * 1_000_000 }
 
@@ -26,4 +26,32 @@ pub fn band_ms(above: Int, up_to: Int) -> Band { Band { above: ms(above), up_to:
 pub fn timeline_of(entries: [(Int, Size, Histogram)]) -> Timeline {
   reports = entries.map(((minute, server, histogram)) => Report { minute, server, histogram })
   Timeline.new(["a", "b", "c"], reports)
+}
+
+pub type SmallMinute = Int where -8 <= it <= 8
+pub type Server = Size where it <= 2
+
+// The raw requests behind one report, for tests that count them one by one.
+pub data Sample {
+  minute: SmallMinute,
+  server: Server,
+  bounds: List<Millis>,
+  durations: List<Millis>,
+}
+
+pub type Samples = List<Sample> where it.size > 0
+
+pub fn sampled(samples: Samples) -> Timeline {
+  timeline_of(
+    samples.map(it => (Int(it.minute), Int(it.server), recorded(it.bounds, it.durations)))
+  )
+}
+
+// The durations of the requests in this span and band, in order.
+pub fn requests_in(samples: [Sample], span: Span, band: Band) -> List<Nanos> {
+  samples
+    .filter(sample => span.start <= sample.minute < span.end)
+    .flat_map(sample => sample.durations.map(duration => ms(duration)))
+    .filter(duration => band.above < duration <= band.up_to)
+    .sorted()
 }

@@ -1,0 +1,165 @@
+// Divides the timeline into the map's columns and rows, at any zoom.
+import ./histogram { Band, Bucket, Count, Edge, Histogram, Nanos }
+import ./timeline { Minute, Span, Timeline, merge_all }
+
+pub type Positive = Int where it >= 1
+
+// `count` columns of `step` minutes each, side by side from the minute `start`.
+pub data Columns { start: Int, step: Positive, count: Positive }
+
+// Columns begin at multiples of their step, so that an hour's column begins on the hour.
+pub fn Columns.covering(span: Span, step: Positive) -> Columns {
+  claim result.start <= span.start and span.end <= result.start + result.count * result.step
+
+  start = span.start - span.start.floor_mod(step)
+  Columns { start, step, count: (span.end - start).ceil_div(step) }
+}
+
+pub fn Columns.span_of(self, column: Int) -> Span {
+  start = @start + column * @step
+  Span { start, end: start + @step }
+}
+
+pub fn Columns.column_of(self, minute: Int) -> Int { (minute - @start).floor_div(@step) }
+
+// Each of these divides a day.
+const short_steps: List<Positive> = [1, 2, 3, 5, 10, 15, 20, 30, 60, 120, 180, 360, 720, 1440]
+
+pub fn longer_step(step: Positive) -> Positive {
+  short_steps.first_where(it => it > step) else step * 2
+}
+
+pub fn shorter_step(step: Positive) -> Positive {
+  if step > 1440 { step / 2 } else { short_steps.last_where(it => it < step) else 1 }
+}
+
+// The shortest step that shows all of `span` in `room` columns. It takes two columns, since a
+// span that crosses the start of 1970 never fits in one.
+pub fn step_to_fit(span: Span, room: Int) -> Positive {
+  require room >= 2
+  claim Columns.covering(span, result).count <= room
+
+  var step: Positive = 1
+  while Columns.covering(span, step).count > room { step = longer_step(step) }
+  step
+}
+
+// A boundary that all of the servers shared in `minutes` of the minutes.
+pub data Boundary { edge: Nanos, minutes: Count }
+
+// The boundaries that a row could begin or end at, from the fastest to the slowest.
+pub fn boundaries_of(timeline: Timeline) -> List<Boundary> {
+  var minutes_with = Map<Edge, Int>()
+  for minute in timeline.minutes {
+    marks = minute.merged.marks
+    for mark in marks[1..marks.size - 1] { minutes_with.increment(mark.edge) }
+  }
+
+  minutes_with.map((edge, minutes) => Boundary { edge, minutes }).sorted_by(it => it.edge)
+}
+
+// The rows are the buckets of an empty histogram. Merging a column with it keeps only the
+// boundaries that the column and the rows share, so a bucket is never cut to fit a row.
+pub type Rows { ruler: Histogram }
+  claim @ruler.total() == 0
+
+// Rows that are parted by at most `limit` of these boundaries.
+pub fn Rows.new(boundaries: [Boundary], limit: Positive) -> Rows {
+  kept = if boundaries.size <= limit { copy boundaries } else { thin_out(boundaries, limit) }
+  ruler = Histogram.of(
+    kept.map(boundary => boundary.edge),
+    List<Count>.filled(kept.size + 1, 0),
+  ) catch _ {
+    panic("the boundaries are in order")
+  }
+
+  Rows { ruler }
+}
+
+// Cuts the boundaries into groups of equal use, and keeps the most used of each. So one odd minute
+// with many boundaries of its own can't crowd out those of the rest of the day.
+fn thin_out(boundaries: [Boundary], groups: Positive) -> List<Boundary> {
+  all_use = boundaries.sum(boundary => boundary.minutes)
+  var kept = List<Boundary>(), use_so_far = 0, last_group = -1
+  for boundary in boundaries {
+    group = (2 * use_so_far + boundary.minutes) * groups / (2 * all_use)
+    use_so_far += boundary.minutes
+    if group != last_group {
+      kept.push(boundary)
+    } else if boundary.minutes > kept[kept.size - 1].minutes {
+      kept[kept.size - 1] = boundary
+    }
+
+    last_group = group
+  }
+
+  kept
+}
+
+pub fn Rows.count(self) -> Positive { @ruler.marks.size - 1 }
+
+// Row 0 is the fastest.
+pub fn Rows.band_of(self, row: Int) -> Band {
+  Band { above: @ruler.marks[row].edge, up_to: @ruler.marks[row + 1].edge }
+}
+
+pub fn Rows.row_of(self, duration: Nanos) -> Int {
+  @ruler.marks.partition_point(mark => mark.edge < duration) - 1
+}
+
+// One column of the map. A block is taller than a row where the column's histograms don't all
+// have the boundary between two rows. There are no blocks if no server reported.
+pub data Column { blocks: List<Bucket> }
+
+pub spec fn Column.requests(self) -> Int { @blocks.sum(block => block.count) }
+
+fn column_for(timeline: Timeline, span: Span, rows: Rows) -> Column {
+  claim result.requests() == timeline.requests_between(span.start, span.end)
+
+  merged = merge_all(timeline.minutes_in(span)) else return Column { blocks: [] }
+  Column { blocks: merged.merge(rows.ruler).buckets() }
+}
+
+// The map's cells.
+pub fn cells(timeline: Timeline, columns: Columns, rows: Rows) -> List<Column> {
+  claim result.size == columns.count
+  claim every at, column in result {
+    column.requests() == timeline.requests_between(
+      columns.start + at * columns.step,
+      columns.start + (at + 1) * columns.step,
+    )
+  }
+
+  claim result.sum(column => column.requests())
+    == timeline.requests_between(columns.start, columns.start + columns.count * columns.step)
+
+  var drawn = List<Column>()
+  for at in 0..columns.count {
+    invariant drawn.sum(column => column.requests())
+      == timeline.requests_between(columns.start, columns.start + at * columns.step)
+
+    span = columns.span_of(at)
+    proof spans_add_up(timeline.minutes, columns.start, span.start, span.end)
+    drawn.push(column_for(timeline, span, rows))
+  }
+
+  drawn
+}
+
+// At every zoom, the whole map holds each request once.
+pub proof fn zooming_keeps_every_request(timeline: Timeline, step: Positive, rows: Rows) {
+  claim cells(timeline, Columns.covering(timeline.span(), step), rows)
+      .sum(column => column.requests())
+    == timeline.total()
+}
+
+proof fn spans_add_up(minutes: [Minute], start: Int, middle: Int, end: Int) {
+  require start <= middle <= end
+  claim minutes.sum(minute => if start <= minute.number < end { minute.merged.total() } else { 0 })
+    == minutes.sum(minute => if start <= minute.number < middle {
+      minute.merged.total()
+    } else {
+      0
+    })
+      + minutes.sum(minute => if middle <= minute.number < end { minute.merged.total() } else { 0 })
+}

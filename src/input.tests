@@ -1,0 +1,73 @@
+import ./helpers { counted }
+
+fn line(
+  at: Str = "2027-01-06T09:00:00Z",
+  server: Str = "a",
+  bounds: Str = "5",
+  counts: Str = "1,2",
+) -> Text {
+  `{"time":"`
+    + at
+    + `","server":"`
+    + server
+    + `","bounds_ms":[`
+    + bounds
+    + `],"counts":[`
+    + counts
+    + "]}"
+}
+
+fn load(lines: [Text]) -> Timeline? {
+  var loader = Loader.new()
+  for text in lines { loader.add_line(text) }
+  loader.finish()
+}
+
+fn refusal(lines: [Text]) -> Text {
+  _ = load(lines) catch e { return e.reason }
+  "accepted"
+}
+
+test "a time goes in the UTC minute that it falls in" {
+  lines = [
+    line("1970-01-01T01:02:59+01:00"),
+    " ",
+    line("1970-01-01T00:02:00Z"),
+    line("1969-12-31T23:59:30Z", "b"),
+  ]
+  timeline = load(lines) else panic("it's empty")
+  expect timeline.servers == ["a", "b"]
+  expect timeline.minutes.map(minute => minute.number) == [-1, 2]
+  expect timeline.minutes[1].merged == counted([5], [2, 4])
+}
+
+test "a bound is the same however it's written" {
+  lines = [line(bounds: "5"), line(server: "b", bounds: each("5.000", "5e0", "0.5e1"))]
+  timeline = load(lines) else panic("it's empty")
+  expect timeline.minutes[0].merged == counted([5], [2, 4])
+}
+
+test "a histogram that's loaded twice is refused" {
+  expect refusal([line(), line("2027-01-06T10:00:00+01:00")])
+    == "a already has a histogram for 2027-01-06T09:00:00.000Z"
+}
+
+test "damaged lines are refused" {
+  expect refusal([line(counts: "1")]) == "there must be one more count than there are bounds"
+  expect refusal([line(bounds: "5,5", counts: "1,1,1")])
+    == "each bound must be larger than the one before"
+  expect refusal([line(bounds: "-0.000001")]) == "a bound is negative"
+  expect refusal([line(server: " ")]) == "the server has no name"
+  expect refusal([line(counts: each("1,-1", "1,0.5"))]).contains("counts[1]")
+  expect refusal([line(bounds: each("0.0000001", "1e30"))]).contains("bounds_ms[0]")
+  expect refusal([line(at: "09:00")]).contains("time")
+  expect refusal([line().first_bytes(50)]) != "accepted"
+}
+
+test "counts that overflow only together are refused" {
+  huge = "{Int.max_value()},0"
+  expect refusal([line(counts: huge)]) == "accepted"
+  expect refusal([line(counts: huge), line(server: "b")]).contains("64 bits")
+}
+
+test "there's no timeline without a histogram" { expect load([""]) is none }
