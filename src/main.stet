@@ -1,4 +1,5 @@
 // heatmap FILE...
+// heatmap --demo
 //
 // Loads histograms of response times, and shows them as a heat map until the user quits.
 import cli
@@ -8,13 +9,17 @@ import system
 import terminal
 import extra/term_ui as ui
 import ./app { App }
+import ./demo
 import ./input
 import ./timeline { Timeline }
 import ./view
 
 // Shows a heat map of response times. Each line of a FILE is one server's histogram for a minute:
 // {"time":"2027-01-06T09:00:00Z","server":"web-1","bounds_ms":[10,100],"counts":[70,25,5]}
-data Options { files: List<cli.File> } where files.size > 0, "name a FILE"
+data Options {
+  files: List<cli.File>,
+  demo: Bool,  // show a made-up day
+} where files.is_empty() == demo, "give either a FILE or --demo"
 
 Options is cli.Cli { files as "FILE" }
 
@@ -60,7 +65,7 @@ fn run_on_screen(edit app: App) -> ui.Ending {
 
 fn main() -> u8 {
   options = cli.read<Options>("heatmap") catch e { return cli.report(e) }
-  loaded = load(options.files) catch e {
+  loaded = (if options.demo { demo.day() } else { load(options.files) }) catch e {
     return io.report(1, "heatmap: {system.unquoted_line(e.message)}")
   }
 

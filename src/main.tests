@@ -68,5 +68,5 @@ test "input that can't be loaded is reported, and nothing is shown" {
 test "there has to be something to show" {
   expect run_with(["empty.jsonl"]) == 1
     and Log.lines == ["heatmap: there are no histograms to show"]
-  expect run_with([]) == 2
+  expect run_with([]) == 2 and run_with(["--demo", "a.jsonl"]) == 2
 }
