@@ -1,0 +1,73 @@
+// Durations and times as the screen writes them.
+import time
+import ./histogram { Band, Edge, bottom, top }
+import ./timeline { Span }
+
+pub const minutes_per_day = 1440
+
+type Seconds = Decimal(9)
+type Milliseconds = Decimal(6)
+
+// This never rounds, since a rounded bound might leave out the true value.
+pub fn duration(nanos: Edge) -> Text {
+  if nanos >= 1_000_000_000 {
+    return "{Seconds.units(nanos).text().without_trailing_zeros()}s"
+  }
+
+  "{Milliseconds.units(nanos).text().without_trailing_zeros()}ms"
+}
+
+pub fn band(band: Band) -> Text {
+  match (band.above == bottom, band.up_to == top) {
+    (true, true) => "any duration"
+    (true, false) => "≤{duration(band.up_to)}"
+    (false, true) => ">{duration(band.above)}"
+    (false, false) => "{duration(band.above)}–{duration(band.up_to)}"
+  }
+}
+
+// A row is named by its upper end, if it has one.
+pub fn row(band: Band) -> Text {
+  if band.up_to != top { return "≤{duration(band.up_to)}" }
+  if band.above == bottom { "any" } else { ">{duration(band.above)}" }
+}
+
+fn date_of(minute: Int) -> time.Date {
+  time.Date.from_day_number(minute.floor_div(minutes_per_day))
+}
+
+fn clock(since_midnight: Int) -> Text {
+  "{(since_midnight / 60).zero_pad(2)}:{(since_midnight % 60).zero_pad(2)}"
+}
+
+// A mark on the time axis, which gives the date in place of midnight.
+pub fn tick(minute: Int) -> Text {
+  if minute.floor_mod(minutes_per_day) != 0 { return clock(minute.floor_mod(minutes_per_day)) }
+  date = date_of(minute)
+  "{time.month_names[date.month - 1].first_bytes(3)} {date.day}"
+}
+
+// A span that ends at midnight ends at 24:00 of the day before.
+pub fn span(span: Span) -> Text {
+  last = span.end - 1
+  from = "{date_of(span.start)} {clock(span.start.floor_mod(minutes_per_day))}"
+  to = clock(last.floor_mod(minutes_per_day) + 1)
+  if date_of(span.start) == date_of(last) { "{from}–{to}" } else { "{from}–{date_of(last)} {to}" }
+}
+
+pub fn step(minutes: Int) -> Text {
+  if minutes % minutes_per_day == 0 { return (minutes / minutes_per_day).with_noun("day", "days") }
+  if minutes % 60 == 0 { "{minutes / 60} h" } else { "{minutes} min" }
+}
+
+expect duration(0) == "0ms" and duration(1) == "0.000001ms" and duration(250_000_000) == "250ms"
+expect duration(10_000_000_000) == "10s" and duration(1_000_000_001) == "1.000000001s"
+expect band(Band { above: 5_000_000, up_to: 7_500_000 }) == "5ms–7.5ms"
+
+expect band(Band { above: bottom, up_to: 0 }) == "≤0ms"
+  and band(Band { above: 0, up_to: top }) == ">0ms"
+
+expect span(Span { start: -61, end: 0 }) == "1969-12-31 22:59–24:00"
+expect span(Span { start: -1, end: 1 }) == "1969-12-31 23:59–1970-01-01 00:01"
+expect tick(1440) == "Jan 2" and tick(1505) == "01:05"
+expect step(20) == "20 min" and step(120) == "2 h" and step(2880) == "2 days"

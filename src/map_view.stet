@@ -1,0 +1,119 @@
+// Draws the heat map, with its heading, axes and legend.
+import extra/tui { Frame, Run, Style }
+import ./app { App, Room }
+import ./grid { Columns }
+import ./heat { HeatMap, Palette }
+import ./labels
+import ./timeline { Span }
+
+const lines_above = 1  // the heading
+const lines_below = 2  // the time axis and the legend
+const tick_spacing = 8
+
+const muted = Style { dim: true }
+
+// The width of the duration axis. It suits every boundary, so that zooming doesn't change it.
+fn gutter_width(app: App) -> Int {
+  (app.boundaries.map(boundary => labels.duration(boundary.edge).size).max() else 2) + 2
+}
+
+// The room for cells in an area of this size, or none if it's too small.
+pub fn room_in(app: App, width: Int, height: Int) -> Room? {
+  columns = width - gutter_width(app)
+  rows = height - lines_above - lines_below
+  if columns >= 2 and rows >= 2 { Room { columns, rows } } else { none }
+}
+
+// Where the cells go. They're stretched when there are too few to fill the room.
+data Layout { left: Int, columns: Columns, cell_width: Int, row_count: Int, height: Int }
+
+fn Layout.of(app: App) -> Layout {
+  Layout {
+    left: gutter_width(app),
+    columns: app.columns,
+    cell_width: app.room.columns / app.columns.count,
+    row_count: app.rows.count(),
+    height: app.room.rows,
+  }
+}
+
+fn Layout.left_of(self, column: Int) -> Int { @left + column * @cell_width }
+
+fn Layout.top_of(self, row: Int) -> Int {
+  lines_above + @height - ((row + 1) * @height).floor_div(@row_count)
+}
+
+pub fn draw(edit frame: Frame, app: App, palette: Palette) {
+  layout = Layout.of(app)
+  cells = grid.cells(app.timeline, layout.columns, app.rows)
+  heat = HeatMap.of(cells, app.rows)
+
+  draw_heading(
+    edit frame,
+    app,
+    layout,
+    cells.sum(column => column.blocks.sum(block => block.count)),
+  )
+  draw_cells(edit frame, layout, heat, palette)
+  draw_duration_axis(edit frame, app, layout)
+  draw_time_axis(edit frame, app, layout)
+  draw_legend(edit frame, layout, heat.peak, palette)
+}
+
+// Ends in an ellipsis if it doesn't fit, so that a number is never silently cut short.
+fn put_line(edit frame: Frame, line: Int, runs: [Run]) {
+  frame.put_row(0, line, runs)
+  if tui.row_width(runs) > frame.columns { frame.put(frame.columns - 1, line, "…", muted) }
+}
+
+fn draw_heading(edit frame: Frame, app: App, layout: Layout, requests: Int) {
+  columns = layout.columns
+  shown = app.trimmed(Span { start: columns.start, end: columns.span_of(columns.count - 1).end })
+  put_line(edit frame, 0, [
+    Run { text: "{labels.span(shown)} UTC", style: Style { bold: true } },
+    Run { text: "  {requests.with_commas()} requests" },
+    Run { text: "  {labels.step(columns.step)}/column", style: muted },
+  ])
+}
+
+fn draw_cells(edit frame: Frame, layout: Layout, heat: HeatMap, palette: Palette) {
+  for column, cells in heat.cells {
+    for row in 0..layout.row_count {
+      paint = palette.paint(cells[row])
+      for y in layout.top_of(row)..layout.top_of(row - 1) {
+        frame.put(layout.left_of(column), y, paint.text.repeat(layout.cell_width), paint.style)
+      }
+    }
+  }
+}
+
+fn draw_duration_axis(edit frame: Frame, app: App, layout: Layout) {
+  for y in lines_above..lines_above + layout.height { frame.put(layout.left - 1, y, "│", muted) }
+  for row in 0..layout.row_count {
+    label = labels.row(app.rows.band_of(row))
+    frame.put(layout.left - 1 - label.char_count(), layout.top_of(row), label, Style {})
+  }
+}
+
+fn draw_time_axis(edit frame: Frame, app: App, layout: Layout) {
+  step = layout.columns.step
+  var interval = step
+  while interval % step != 0 or interval / step * layout.cell_width < tick_spacing {
+    interval = grid.longer_step(interval)
+  }
+
+  for column in 0..layout.columns.count {
+    minute = layout.columns.span_of(column).start
+    if minute % interval != 0 or not app.timeline.span().holds(minute) { continue }
+    label = "└{labels.tick(minute)}"
+    if layout.left_of(column) + label.char_count() > frame.columns { break }
+    frame.put(layout.left_of(column), lines_above + layout.height, label, Style {})
+  }
+}
+
+fn draw_legend(edit frame: Frame, layout: Layout, peak: Int, palette: Palette) {
+  runs = [Run { text: "{min(peak, 1)} ", style: muted }]
+    + palette.scale()
+    + [Run { text: " {peak.with_commas()} per cell  / no report", style: muted }]
+  put_line(edit frame, lines_above + layout.height + 1, runs)
+}

@@ -1,0 +1,35 @@
+// A Session runs the view with no terminal.
+import ./helpers { counted, timeline_of }
+import ./timeline { Timeline }
+
+// Returns the text on the screen after these keys are typed.
+fn screen_after(timeline: Timeline, keys: Str, size: (Int, Int) = (80, 24)) -> Text {
+  var app = App.new(timeline), session = ui.Session.new(size)
+  session.send_keys(keys)
+  session.render((edit provider) => with ui.View = edit provider { show(edit app, :shades) }).text()
+}
+
+// The second minute lacks the boundary at 10ms, and nobody reported in the third.
+fn four_minutes() -> Timeline {
+  timeline_of([
+    (0, 0, counted([5, 10, 20], [1000, 100, 0, 1])),
+    (1, 1, counted([5, 20], [0, 20, 0])),
+    (3, 0, counted([5, 10, 20], [0, 0, 0, 1000])),
+  ])
+}
+
+test "time runs across and duration runs upward" {
+  expect screen_after(four_minutes(), "", (58, 8)).lines().first_items(7) == [
+    "1970-01-01 00:00–00:04 UTC  2,121 requests  1 min/column",
+    ">20ms│.............             /////////////█████████████",
+    "≤20ms│             ░░░░░░░░░░░░░/////////////",
+    "≤10ms│▓▓▓▓▓▓▓▓▓▓▓▓▓░░░░░░░░░░░░░/////////////",
+    " ≤5ms│█████████████             /////////////",
+    "      └Jan 1       └00:01       └00:02       └00:03",
+    "1 .░▒▓█ 1,000 per cell  / no report",
+  ]
+}
+
+test "a window that's too small says so" {
+  expect screen_after(four_minutes(), "", (40, 4)).contains("too small")
+}
