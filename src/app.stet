@@ -1,9 +1,29 @@
-// What the user is looking at. This module knows nothing about the terminal.
-import ./grid { Boundary, Columns, Rows }
+// What the user is looking at, and how each command changes that. This module knows nothing about
+// the terminal.
+import ./grid { Boundary, Columns, Positive, Rows }
+import ./histogram { Nanos, any_duration }
 import ./timeline { Span, Timeline }
 
 // How many columns and rows the screen has room for.
 pub data Room { columns: Int, rows: Int } where columns >= 2 and rows >= 2
+
+// The cursor is a time and a duration, and not a cell, so that it stays put through a zoom.
+pub data Point { minute: Int, duration: Nanos }
+
+pub type Command =
+  | left
+  | right
+  | up
+  | down
+  | leap_left
+  | leap_right
+  | first
+  | last
+  | zoom_in
+  | zoom_out
+  | finer_rows
+  | coarser_rows
+  | show_all
 
 // The state is copied for each key, so its large parts are shared between the copies.
 pub type App {
@@ -13,34 +33,119 @@ pub type App {
   // These cover the whole timeline, including any part that's scrolled out of view.
   pub readonly columns: Columns,
   pub readonly rows: Rows,
+  pub readonly first_column: Int = 0,
+  pub readonly first_row: Int = 0,
+  pub readonly cursor: Point,
+  // The most boundaries that the rows may use.
+  row_limit: Positive = 1,
+  // Until the user zooms, the map is fitted again whenever the window changes.
+  is_zoomed: Bool = false,
 }
 
 pub fn App.new(take timeline: Timeline) -> App {
   boundaries = grid.boundaries_of(timeline)
+  median = timeline.minutes[0].merged.percentile(any_duration, 500)
   var app = App {
+    cursor: Point { minute: timeline.span().start, duration: median?.up_to else 0 },
     columns: Columns.covering(timeline.span(), 1),
     rows: Rows.new(boundaries, 1),
     boundaries: Frozen.of(boundaries),
     timeline: Frozen.of(timeline),
   }
 
-  app.show_all()
+  app.apply(:show_all)
   app
 }
 
 pub fn App.resize(edit self, room: Room) {
   if room == @room { return }
   @room = room
-  @show_all()
+  if not @is_zoomed { @show_all() }
+  @scroll_to_cursor()
 }
 
-pub fn App.show_all(edit self) {
-  @columns = Columns.covering(@timeline.span(), grid.step_to_fit(@timeline.span(), @room.columns))
-  @rows = Rows.new(@boundaries, @room.rows - 1)
+pub fn App.apply(edit self, command: Command) {
+  leap = @shown_columns().count.ceil_div(6)
+  match command {
+    :left => @move_across(-1)
+    :right => @move_across(1)
+    :up => @move_up(1)
+    :down => @move_up(-1)
+    :leap_left => @move_across(-leap)
+    :leap_right => @move_across(leap)
+    :first => @move_across(-@columns.count)
+    :last => @move_across(@columns.count)
+    :zoom_in => @set_step(grid.shorter_step(@columns.step))
+    :zoom_out => if @columns.step < @timeline.span().size() {
+      @set_step(grid.longer_step(@columns.step))
+    }
+    :finer_rows => @set_row_limit(@row_limit * 2)
+    :coarser_rows => @set_row_limit(@row_limit.ceil_div(2))
+    :show_all => @show_all()
+  }
+
+  @scroll_to_cursor()
 }
+
+pub fn App.cursor_column(self) -> Int { @columns.column_of(@cursor.minute) }
+pub fn App.cursor_row(self) -> Int { @rows.row_of(@cursor.duration) }
+
+pub fn App.shown_columns(self) -> Columns {
+  Columns {
+    start: @columns.span_of(@first_column).start,
+    step: @columns.step,
+    count: min(@columns.count, @room.columns),
+  }
+}
+
+pub fn App.shown_row_count(self) -> Int { min(@rows.count(), @room.rows) }
 
 // The part of `span` that's within the timeline, which it has to overlap.
 pub fn App.trimmed(self, span: Span) -> Span {
   whole = @timeline.span()
   Span { start: max(span.start, whole.start), end: min(span.end, whole.end) }
+}
+
+fn App.move_across(edit self, by: Int) {
+  column = (@cursor_column() + by).clamp(0, @columns.count - 1)
+  @cursor.minute = @trimmed(@columns.span_of(column)).start
+}
+
+fn App.move_up(edit self, by: Int) {
+  row = (@cursor_row() + by).clamp(0, @rows.count() - 1)
+  @cursor.duration = @rows.band_of(row).up_to
+}
+
+// Zooms in time, around the cursor.
+fn App.set_step(edit self, step: Positive) {
+  @columns = Columns.covering(@timeline.span(), step)
+  @first_column = @cursor_column() - @room.columns / 2
+  @is_zoomed = true
+}
+
+// Zooms in duration, around the cursor.
+fn App.set_row_limit(edit self, limit: Positive) {
+  @row_limit = min(limit, max(@boundaries.size, 1))
+  @rows = Rows.new(@boundaries, @row_limit)
+  @first_row = @cursor_row() - @room.rows / 2
+  @is_zoomed = true
+}
+
+fn App.show_all(edit self) {
+  @set_step(grid.step_to_fit(@timeline.span(), @room.columns))
+  @set_row_limit(@room.rows - 1)
+  @is_zoomed = false
+}
+
+fn App.scroll_to_cursor(edit self) {
+  @first_column = scrolled(@first_column, @cursor_column(), @room.columns, @columns.count)
+  @first_row = scrolled(@first_row, @cursor_row(), @room.rows, @rows.count())
+}
+
+// The nearest start to `first` for a window of `room` that shows `cursor` and wastes no room.
+fn scrolled(first: Int, cursor: Int, room: Positive, count: Int) -> Int {
+  require 0 <= cursor < count
+  claim 0 <= result <= cursor < result + min(room, count) <= count
+
+  first.clamp(cursor - room + 1, cursor).clamp(0, max(count - room, 0))
 }

@@ -25,14 +25,22 @@ pub fn room_in(app: App, width: Int, height: Int) -> Room? {
 }
 
 // Where the cells go. They're stretched when there are too few to fill the room.
-data Layout { left: Int, columns: Columns, cell_width: Int, row_count: Int, height: Int }
+data Layout {
+  left: Int,
+  columns: Columns,
+  cell_width: Int,
+  first_row: Int,
+  row_count: Int,
+  height: Int,
+}
 
 fn Layout.of(app: App) -> Layout {
   Layout {
     left: gutter_width(app),
-    columns: app.columns,
-    cell_width: app.room.columns / app.columns.count,
-    row_count: app.rows.count(),
+    columns: app.shown_columns(),
+    cell_width: app.room.columns / app.shown_columns().count,
+    first_row: app.first_row,
+    row_count: app.shown_row_count(),
     height: app.room.rows,
   }
 }
@@ -40,7 +48,7 @@ fn Layout.of(app: App) -> Layout {
 fn Layout.left_of(self, column: Int) -> Int { @left + column * @cell_width }
 
 fn Layout.top_of(self, row: Int) -> Int {
-  lines_above + @height - ((row + 1) * @height).floor_div(@row_count)
+  lines_above + @height - ((row - @first_row + 1) * @height).floor_div(@row_count)
 }
 
 pub fn draw(edit frame: Frame, app: App, palette: Palette) {
@@ -55,8 +63,10 @@ pub fn draw(edit frame: Frame, app: App, palette: Palette) {
     cells.sum(column => column.blocks.sum(block => block.count)),
   )
   draw_cells(edit frame, layout, heat, palette)
+  draw_cursor(edit frame, app, layout, heat, palette)
   draw_duration_axis(edit frame, app, layout)
   draw_time_axis(edit frame, app, layout)
+  draw_scroll_arrows(edit frame, app, layout)
   draw_legend(edit frame, layout, heat.peak, palette)
 }
 
@@ -78,7 +88,7 @@ fn draw_heading(edit frame: Frame, app: App, layout: Layout, requests: Int) {
 
 fn draw_cells(edit frame: Frame, layout: Layout, heat: HeatMap, palette: Palette) {
   for column, cells in heat.cells {
-    for row in 0..layout.row_count {
+    for row in layout.first_row..layout.first_row + layout.row_count {
       paint = palette.paint(cells[row])
       for y in layout.top_of(row)..layout.top_of(row - 1) {
         frame.put(layout.left_of(column), y, paint.text.repeat(layout.cell_width), paint.style)
@@ -87,9 +97,20 @@ fn draw_cells(edit frame: Frame, layout: Layout, heat: HeatMap, palette: Palette
   }
 }
 
+fn draw_cursor(edit frame: Frame, app: App, layout: Layout, heat: HeatMap, palette: Palette) {
+  (column, row) = (layout.columns.column_of(app.cursor.minute), app.cursor_row())
+  x = layout.left_of(column) + layout.cell_width / 2
+  y = (layout.top_of(row) + layout.top_of(row - 1)) / 2
+  frame.put(x, y, "+", Style {
+    ..palette.paint(heat.cells[column][row]).style,
+    bold: true,
+    dim: false,
+  })
+}
+
 fn draw_duration_axis(edit frame: Frame, app: App, layout: Layout) {
   for y in lines_above..lines_above + layout.height { frame.put(layout.left - 1, y, "│", muted) }
-  for row in 0..layout.row_count {
+  for row in layout.first_row..layout.first_row + layout.row_count {
     label = labels.row(app.rows.band_of(row))
     frame.put(layout.left - 1 - label.char_count(), layout.top_of(row), label, Style {})
   }
@@ -109,6 +130,16 @@ fn draw_time_axis(edit frame: Frame, app: App, layout: Layout) {
     if layout.left_of(column) + label.char_count() > frame.columns { break }
     frame.put(layout.left_of(column), lines_above + layout.height, label, Style {})
   }
+}
+
+// An arrow says that there's more of the map in that direction.
+fn draw_scroll_arrows(edit frame: Frame, app: App, layout: Layout) {
+  (x, axis) = (layout.left - 1, lines_above + layout.height)
+  style = Style { bold: true }
+  if app.first_row + layout.row_count < app.rows.count() { frame.put(x, lines_above, "▲", style) }
+  if app.first_row > 0 { frame.put(x, axis - 1, "▼", style) }
+  if app.first_column > 0 { frame.put(0, axis, "◀", style) }
+  if app.first_column + layout.columns.count < app.columns.count { frame.put(2, axis, "▶", style) }
 }
 
 fn draw_legend(edit frame: Frame, layout: Layout, peak: Int, palette: Palette) {

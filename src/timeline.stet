@@ -4,6 +4,7 @@ import ./histogram { Count, Histogram, merging_adds_at_shared_edges }
 // The minutes from `start` up to but not including `end`. Minutes are numbered from 1970, in UTC.
 pub data Span { start: Int, end: Int } where start < end
 
+pub fn Span.size(self) -> Int { @end - @start }
 pub fn Span.holds(self, minute: Int) -> Bool { @start <= minute < @end }
 
 // What one server counted in one minute. `server` is a position in the timeline's `servers`.

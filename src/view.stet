@@ -1,6 +1,7 @@
 // What the screen shows, and what each key does.
 import extra/term_ui as ui
-import ./app { App }
+import extra/tui
+import ./app { App, Command }
 import ./heat { Palette }
 import ./map_view
 
@@ -13,6 +14,28 @@ pub fn show(edit app: App, palette: Palette) {
     ui.canvas((edit frame) => map_view.draw(edit frame, app, palette))
   })
 
-  if ui.is_pressed(:char('q'), help: "quit") { ui.quit() }
-  ui.key_help()
+  ui.label("arrows move  +/- zoom  0 all  q quit", style: tui.Style { dim: true })
+  if ui.is_pressed(:char('q')) { ui.quit() }
+  ui.on_event(event => {
+    :key(key, :plain) = event else return false
+    app.apply(command_for(key) else return false)
+    true
+  })
+}
+
+table command_for(key: tui.Key) -> Command? {
+  :left or :char('h')      => :left
+  :right or :char('l')     => :right
+  :up or :char('k')        => :up
+  :down or :char('j')      => :down
+  :page_up or :char('H')   => :leap_left
+  :page_down or :char('L') => :leap_right
+  :home                    => :first
+  :end                     => :last
+  :char('+') or :char('=') => :zoom_in
+  :char('-')               => :zoom_out
+  :char(']')               => :finer_rows
+  :char('[')               => :coarser_rows
+  :char('0')               => :show_all
+  _                        => none
 }

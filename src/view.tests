@@ -1,4 +1,5 @@
 // A Session runs the view with no terminal.
+import ./demo
 import ./helpers { counted, timeline_of }
 import ./timeline { Timeline }
 
@@ -24,7 +25,7 @@ test "time runs across and duration runs upward" {
     ">20ms│.............             /////////////█████████████",
     "≤20ms│             ░░░░░░░░░░░░░/////////////",
     "≤10ms│▓▓▓▓▓▓▓▓▓▓▓▓▓░░░░░░░░░░░░░/////////////",
-    " ≤5ms│█████████████             /////////////",
+    " ≤5ms│██████+██████             /////////////",
     "      └Jan 1       └00:01       └00:02       └00:03",
     "1 .░▒▓█ 1,000 per cell  / no report",
   ]
@@ -32,4 +33,21 @@ test "time runs across and duration runs upward" {
 
 test "a window that's too small says so" {
   expect screen_after(four_minutes(), "", (40, 4)).contains("too small")
+}
+
+test "zooming out merges the columns, and the rows that they don't share" {
+  expect screen_after(four_minutes(), "-", (58, 8)).lines().first_items(5) == [
+    "1970-01-01 00:00–00:04 UTC  2,121 requests  2 min/column",
+    ">20ms│..........................██████████████████████████",
+    "≤20ms│▒▒▒▒▒▒▒▒▒▒▒▒▒▒▒▒▒▒▒▒▒▒▒▒▒▒",
+    "≤10ms│▒▒▒▒▒▒▒▒▒▒▒▒▒▒▒▒▒▒▒▒▒▒▒▒▒▒",
+    " ≤5ms│█████████████+████████████",
+  ]
+}
+
+test "arrows show where the map goes on" {
+  day = demo.day()
+  expect ["▲", "▼", "◀", "▶"].all(arrow => not screen_after(day, "", (80, 16)).contains(arrow))
+  zoomed = screen_after(day, "LLL++++]]]]kkkkkkkkk", (80, 16))
+  expect ["▲", "▼", "◀", "▶"].all(arrow => zoomed.contains(arrow))
 }

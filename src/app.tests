@@ -1,0 +1,53 @@
+import ./helpers { Samples, counted, sampled, timeline_of }
+
+// A day with two requests in each minute, on a screen with room for 72 columns and 3 rows.
+fn app_after(commands: [Command]) -> App {
+  histogram = counted([5, 10, 20, 40], [1, 0, 0, 0, 1])
+  var app = App.new(timeline_of(List.filled_by(1440, minute => (minute, Size(0), histogram))))
+  app.resize(Room { columns: 72, rows: 3 })
+  for command in commands { app.apply(command) }
+  app
+}
+
+test "the cursor stops at the edges" {
+  expect app_after([:left, :down]).cursor.minute == 0
+  app = app_after([:last, :right, :up, :up, :up])
+  expect app.cursor_column() == 71 and app.cursor_row() == 2
+}
+
+test "zooming in centers on the cursor, and showing all undoes it" {
+  app = app_after([:leap_right, :leap_right, :leap_right, :zoom_in, :zoom_in])
+  expect app.cursor.minute == 720
+  expect app.shown_columns() == Columns { start: 360, step: 10, count: 72 }
+  expect app_after([:zoom_in, :last, :show_all]).shown_columns()
+    == Columns { start: 0, step: 20, count: 72 }
+}
+
+test "rows that don't fit scroll" {
+  app = app_after([:finer_rows, :up, :up, :up, :up])
+  expect app.rows.count() == 5 and app.first_row == 2
+}
+
+test "a new window size keeps the user's zoom" {
+  (commands, step): (List<Command>, Int) = each(([], 10), ([:zoom_out], 30))
+  var app = app_after(commands)
+  app.resize(Room { columns: 150, rows: 3 })
+  expect app.columns.step == step
+}
+
+type Side = Int where 2 <= it <= 9
+type Event = command(Command) | resize(Side, Side)
+
+test "the cursor is always in view" (samples: Samples, events: List<Event>) {
+  var app = App.new(sampled(samples))
+  for event in events {
+    match event {
+      :command(command) => app.apply(command)
+      :resize(columns, rows) => app.resize(Room { columns, rows })
+    }
+
+    expect app.timeline.span().holds(app.cursor.minute)
+    expect 0 <= app.shown_columns().column_of(app.cursor.minute) < app.shown_columns().count
+    expect 0 <= app.cursor_row() - app.first_row < app.shown_row_count()
+  }
+}
