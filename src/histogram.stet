@@ -199,6 +199,7 @@ fn Histogram.marks_around(self, band: Band) -> (Mark, Mark) {
 pub fn Histogram.covering(self, band: Band) -> Bucket {
   claim @has_edge(result.band.above) and @has_edge(result.band.up_to)
   claim result.band.above <= band.above and band.up_to <= result.band.up_to
+  claim result.count == @count_at(result.band.up_to) - @count_at(result.band.above)
   claim if @has_edge(band.above) and @has_edge(band.up_to) { result.band == band }
 
   (low, high) = @marks_around(band)

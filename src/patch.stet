@@ -1,0 +1,100 @@
+// What's inside a framed patch of the map.
+import ./histogram { Band, Bucket, Count, Histogram }
+import ./timeline { Minute, Span, Timeline, merge_all }
+
+pub data Patch { span: Span, band: Band }
+
+// The smallest patch that holds both.
+pub fn Patch.joined(self, other: Patch) -> Patch {
+  Patch {
+    span: Span { start: min(@span.start, other.span.start), end: max(@span.end, other.span.end) },
+    band: Band {
+      above: min(@band.above, other.band.above),
+      up_to: max(@band.up_to, other.band.up_to),
+    },
+  }
+}
+
+pub data Contribution { server: Text, count: Count }
+
+pub data Summary {
+  // All of the requests in the patch's minutes, whatever their durations.
+  merged: Histogram,
+  // The patch's band, widened to boundaries that every histogram in those minutes has, so that its
+  // count is exact.
+  framed: Bucket,
+  // The servers with a request in `framed`, the largest first, and by name where they tie.
+  contributions: List<Contribution>,
+}
+
+// Returns none if no server reported in the patch's minutes.
+pub fn summarize(timeline: Timeline, patch: Patch) -> Summary? {
+  claim (result is none) == not timeline.minutes.any(minute => patch.span.holds(minute.number))
+  claim if result is some(summary) {
+    summary.merged.total() == timeline.requests_between(patch.span.start, patch.span.end)
+      and summary.framed == summary.merged.covering(patch.band)
+      and summary.contributions.sum(it => it.count) == summary.framed.count
+  }
+
+  minutes = timeline.minutes_in(patch.span)
+  merged = try merge_all(minutes)
+  framed = merged.covering(patch.band)
+  counts = count_by_server(minutes, framed.band, timeline.servers.size)
+  Summary { merged, framed, contributions: ranked(timeline.servers, counts) }
+}
+
+fn count_by_server(minutes: [Minute], band: Band, server_count: Size) -> List<Count> {
+  proved require every minute in minutes {
+    minute.merged.has_edge(band.above) and minute.merged.has_edge(band.up_to)
+  }
+
+  claim result.size == server_count
+  claim result.sum() == total_at(minutes, band.up_to) - total_at(minutes, band.above)
+
+  var counts = List<Count>.filled(server_count, 0)
+  for at, minute in minutes {
+    invariant counts.size == server_count
+    invariant counts.sum()
+      == total_at(minutes[..at], band.up_to) - total_at(minutes[..at], band.above)
+
+    add_by_server(edit counts, minute, band)
+  }
+
+  counts
+}
+
+spec fn total_at(minutes: [Minute], edge: Int) -> Int {
+  minutes.sum(minute => minute.merged.count_at(edge))
+}
+
+fn add_by_server(edit counts: List<Count>, minute: Minute, band: Band) {
+  proved require minute.merged.has_edge(band.above) and minute.merged.has_edge(band.up_to)
+  claim counts.size == (old counts).size
+  claim counts.sum() - (old counts).sum()
+    == minute.merged.count_at(band.up_to) - minute.merged.count_at(band.above)
+
+  for at, report in minute.reports {
+    invariant counts.size == (old counts).size
+    invariant counts.sum() - (old counts).sum()
+      == minute.reports[..at].sum(done => done.histogram.count_at(band.up_to))
+        - minute.reports[..at].sum(done => done.histogram.count_at(band.above))
+
+    counts[report.server] += report.histogram.covering(band).count
+  }
+}
+
+fn ranked(servers: [Text], counts: [Count]) -> List<Contribution> {
+  claim result.sum(it => it.count) == counts.sum()
+
+  var contributions = List<Contribution>()
+  for at, count in counts {
+    invariant contributions.sum(it => it.count) == counts[..at].sum()
+
+    if count > 0 {
+      contributions.push(Contribution { server: servers[at], count })
+    }
+  }
+
+  contributions.sort_by(it => (-it.count, it.server[..]))
+  contributions
+}
