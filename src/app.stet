@@ -2,6 +2,7 @@
 // the terminal.
 import ./grid { Boundary, Columns, Positive, Rows }
 import ./histogram { Nanos, any_duration }
+import ./patch { Patch, Summary, summarize }
 import ./timeline { Span, Timeline }
 
 // How many columns and rows the screen has room for.
@@ -24,6 +25,10 @@ pub type Command =
   | finer_rows
   | coarser_rows
   | show_all
+  | zoom_to_patch
+  | toggle_frame
+  | drop_frame
+  | frame_all_durations
 
 // The state is copied for each key, so its large parts are shared between the copies.
 pub type App {
@@ -36,6 +41,12 @@ pub type App {
   pub readonly first_column: Int = 0,
   pub readonly first_row: Int = 0,
   pub readonly cursor: Point,
+  // What the details are of: the frame if there is one, or else the cursor's cell. A frame is kept
+  // as minutes and durations, so a zoom doesn't change it.
+  pub readonly patch: Patch,
+  pub readonly summary: Frozen<Summary>? = none,
+  // The corner of the frame that stays where it is as the cursor moves.
+  anchor: Patch? = none,
   // The most boundaries that the rows may use.
   row_limit: Positive = 1,
   // Until the user zooms, the map is fitted again whenever the window changes.
@@ -45,7 +56,10 @@ pub type App {
 pub fn App.new(take timeline: Timeline) -> App {
   boundaries = grid.boundaries_of(timeline)
   median = timeline.minutes[0].merged.percentile(any_duration, 500)
+  whole = Patch { span: timeline.span(), band: any_duration }
   var app = App {
+    patch: whole,
+    summary: summarize(timeline, whole).map(summary => Frozen.of(summary)),
     cursor: Point { minute: timeline.span().start, duration: median?.up_to else 0 },
     columns: Columns.covering(timeline.span(), 1),
     rows: Rows.new(boundaries, 1),
@@ -61,7 +75,7 @@ pub fn App.resize(edit self, room: Room) {
   if room == @room { return }
   @room = room
   if not @is_zoomed { @show_all() }
-  @scroll_to_cursor()
+  @follow_cursor()
 }
 
 pub fn App.apply(edit self, command: Command) {
@@ -82,10 +96,19 @@ pub fn App.apply(edit self, command: Command) {
     :finer_rows => @set_row_limit(@row_limit * 2)
     :coarser_rows => @set_row_limit(@row_limit.ceil_div(2))
     :show_all => @show_all()
+    :zoom_to_patch => @zoom_to(@patch.span)
+    :toggle_frame => @anchor = if @is_framing() { none } else { @patch }
+    :drop_frame => @anchor = none
+    :frame_all_durations => {
+      @anchor = Patch { span: (@anchor else @patch).span, band: any_duration }
+      @select(Patch { span: @patch.span, band: any_duration })
+    }
   }
 
-  @scroll_to_cursor()
+  @follow_cursor()
 }
+
+pub fn App.is_framing(self) -> Bool { @anchor is not none }
 
 pub fn App.cursor_column(self) -> Int { @columns.column_of(@cursor.minute) }
 pub fn App.cursor_row(self) -> Int { @rows.row_of(@cursor.duration) }
@@ -109,11 +132,27 @@ pub fn App.trimmed(self, span: Span) -> Span {
 fn App.move_across(edit self, by: Int) {
   column = (@cursor_column() + by).clamp(0, @columns.count - 1)
   @cursor.minute = @trimmed(@columns.span_of(column)).start
+  @stretch_frame()
 }
 
 fn App.move_up(edit self, by: Int) {
   row = (@cursor_row() + by).clamp(0, @rows.count() - 1)
   @cursor.duration = @rows.band_of(row).up_to
+  @stretch_frame()
+}
+
+fn App.cursor_cell(self) -> Patch {
+  Patch { span: @trimmed(@columns.span_of(@cursor_column())), band: @rows.band_of(@cursor_row()) }
+}
+
+fn App.stretch_frame(edit self) {
+  if @anchor is some(anchor) { @select(anchor.joined(@cursor_cell())) }
+}
+
+fn App.select(edit self, patch: Patch) {
+  if patch == @patch { return }
+  @patch = patch
+  @summary = summarize(@timeline, patch).map(summary => Frozen.of(summary))
 }
 
 // Zooms in time, around the cursor.
@@ -131,13 +170,20 @@ fn App.set_row_limit(edit self, limit: Positive) {
   @is_zoomed = true
 }
 
+fn App.zoom_to(edit self, span: Span) {
+  @set_step(grid.step_to_fit(span, @room.columns))
+  width = Columns.covering(span, @columns.step).count
+  @first_column = @columns.column_of(span.start) - (@room.columns - width) / 2
+}
+
 fn App.show_all(edit self) {
   @set_step(grid.step_to_fit(@timeline.span(), @room.columns))
   @set_row_limit(@room.rows - 1)
   @is_zoomed = false
 }
 
-fn App.scroll_to_cursor(edit self) {
+fn App.follow_cursor(edit self) {
+  if not @is_framing() { @select(@cursor_cell()) }
   @first_column = scrolled(@first_column, @cursor_column(), @room.columns, @columns.count)
   @first_row = scrolled(@first_row, @cursor_row(), @room.rows, @rows.count())
 }

@@ -35,10 +35,24 @@ test "a new window size keeps the user's zoom" {
   expect app.columns.step == step
 }
 
+test "a zoom doesn't change a frame or its count" {
+  zoom: Command = each(:zoom_in, :zoom_out, :finer_rows, :coarser_rows, :show_all, :zoom_to_patch)
+  app = app_after([:right, :toggle_frame, :right, :right, zoom, zoom])
+  expect app.patch.span == Span { start: 20, end: 80 } and app.summary?.framed.count == 60
+}
+
+test "zooming to a frame shows all of it as closely as it can" {
+  app = app_after([:leap_right, :toggle_frame, :right, :right, :zoom_to_patch])
+  expect app.shown_columns() == Columns { start: 234, step: 1, count: 72 }
+}
+
 type Side = Int where 2 <= it <= 9
 type Event = command(Command) | resize(Side, Side)
 
-test "the cursor is always in view" (samples: Samples, events: List<Event>) {
+test "the cursor is always in view, and the details are up to date" (
+  samples: Samples,
+  events: List<Event>,
+) {
   var app = App.new(sampled(samples))
   for event in events {
     match event {
@@ -46,6 +60,8 @@ test "the cursor is always in view" (samples: Samples, events: List<Event>) {
       :resize(columns, rows) => app.resize(Room { columns, rows })
     }
 
+    expect app.summary.map(it => it.framed) == summarize(app.timeline, app.patch)?.framed
+    expect app.patch.span.holds(app.cursor.minute)
     expect app.timeline.span().holds(app.cursor.minute)
     expect 0 <= app.shown_columns().column_of(app.cursor.minute) < app.shown_columns().count
     expect 0 <= app.cursor_row() - app.first_row < app.shown_row_count()

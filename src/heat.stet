@@ -64,6 +64,11 @@ pub fn Palette.paint(self, heat: Heat) -> tui.Run {
   }
 }
 
+// The style for a mark that's drawn over a cell.
+pub fn Palette.ink(self, heat: Heat) -> Style {
+  Style { ..@paint(heat).style, bold: true, dim: false }
+}
+
 // The scale from faint to busy, for the legend.
 pub fn Palette.scale(self) -> List<tui.Run> {
   levels = if self is :colors { color_ramp.size } else { shade_ramp.size }

@@ -60,6 +60,20 @@ pub fn step(minutes: Int) -> Text {
   if minutes % 60 == 0 { "{minutes / 60} h" } else { "{minutes} min" }
 }
 
+pub fn requests(count: Int) -> Text {
+  if count == 1 { "1 request" } else { "{count.with_commas()} requests" }
+}
+
+// Only nothing is 0%, and only everything is 100%.
+pub fn share(part: Int, whole: Int) -> Text {
+  if part == 0 { return "0%" }
+  if part == whole { return "100%" }
+  percent = 100.0 * F64(part) / F64(whole)
+  if percent < 0.1 { "<0.1%" } else if percent > 99.9 { ">99.9%" } else { "{percent.to_fixed(1)}%" }
+}
+
+expect share(0, 0) == "0%" and share(1, 3) == "33.3%" and share(3, 3) == "100%"
+expect share(1, 9999) == "<0.1%" and share(9998, 9999) == ">99.9%"
 expect duration(0) == "0ms" and duration(1) == "0.000001ms" and duration(250_000_000) == "250ms"
 expect duration(10_000_000_000) == "10s" and duration(1_000_000_001) == "1.000000001s"
 expect band(Band { above: 5_000_000, up_to: 7_500_000 }) == "5ms–7.5ms"

@@ -63,6 +63,7 @@ pub fn draw(edit frame: Frame, app: App, palette: Palette) {
     cells.sum(column => column.blocks.sum(block => block.count)),
   )
   draw_cells(edit frame, layout, heat, palette)
+  if app.is_framing() { draw_frame(edit frame, app, layout, heat, palette) }
   draw_cursor(edit frame, app, layout, heat, palette)
   draw_duration_axis(edit frame, app, layout)
   draw_time_axis(edit frame, app, layout)
@@ -81,7 +82,7 @@ fn draw_heading(edit frame: Frame, app: App, layout: Layout, requests: Int) {
   shown = app.trimmed(Span { start: columns.start, end: columns.span_of(columns.count - 1).end })
   put_line(edit frame, 0, [
     Run { text: "{labels.span(shown)} UTC", style: Style { bold: true } },
-    Run { text: "  {requests.with_commas()} requests" },
+    Run { text: "  {labels.requests(requests)}" },
     Run { text: "  {labels.step(columns.step)}/column", style: muted },
   ])
 }
@@ -97,15 +98,58 @@ fn draw_cells(edit frame: Frame, layout: Layout, heat: HeatMap, palette: Palette
   }
 }
 
+// Outlines what the details count, which may be taller than what the user framed. A side that's
+// scrolled out of view is left open.
+fn draw_frame(edit frame: Frame, app: App, layout: Layout, heat: HeatMap, palette: Palette) {
+  band = app.summary?.framed.band else app.patch.band
+  outline = Outline {
+    left: layout.left_of(layout.columns.column_of(app.patch.span.start)),
+    right: layout.left_of(layout.columns.column_of(app.patch.span.end - 1) + 1) - 1,
+    top: layout.top_of(app.rows.row_of(band.up_to)),
+    bottom: layout.top_of(app.rows.row_of(band.above + 1) - 1) - 1,
+  }
+
+  for column, cells in heat.cells {
+    for row in layout.first_row..layout.first_row + layout.row_count {
+      for y in layout.top_of(row)..layout.top_of(row - 1) {
+        for x in layout.left_of(column)..layout.left_of(column + 1) {
+          if outline.glyph_at(x, y) is some(glyph) {
+            frame.put(x, y, glyph, palette.ink(cells[row]))
+          }
+        }
+      }
+    }
+  }
+}
+
+// The sides are part of it.
+data Outline { left: Int, right: Int, top: Int, bottom: Int }
+
+fn Outline.glyph_at(self, x: Int, y: Int) -> Str? {
+  if not (@left <= x <= @right and @top <= y <= @bottom) { return none }
+  border(x == @left, x == @right, y == @top, y == @bottom)
+}
+
+table border(is_left: Bool, is_right: Bool, is_top: Bool, is_bottom: Bool) -> Str? {
+  true  | true  | true  | true  => "□"
+  true  | true  | true  | false => "┬"
+  true  | true  | false | true  => "┴"
+  true  | false | true  | true  => "├"
+  false | true  | true  | true  => "┤"
+  true  | false | true  | false => "┌"
+  false | true  | true  | false => "┐"
+  true  | false | false | true  => "└"
+  false | true  | false | true  => "┘"
+  false | false | false | false => none
+  false | false | _     | _     => "─"
+  _     | _     | _     | _     => "│"
+}
+
 fn draw_cursor(edit frame: Frame, app: App, layout: Layout, heat: HeatMap, palette: Palette) {
   (column, row) = (layout.columns.column_of(app.cursor.minute), app.cursor_row())
   x = layout.left_of(column) + layout.cell_width / 2
   y = (layout.top_of(row) + layout.top_of(row - 1)) / 2
-  frame.put(x, y, "+", Style {
-    ..palette.paint(heat.cells[column][row]).style,
-    bold: true,
-    dim: false,
-  })
+  frame.put(x, y, "+", palette.ink(heat.cells[column][row]))
 }
 
 fn draw_duration_axis(edit frame: Frame, app: App, layout: Layout) {

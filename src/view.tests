@@ -20,7 +20,7 @@ fn four_minutes() -> Timeline {
 }
 
 test "time runs across and duration runs upward" {
-  expect screen_after(four_minutes(), "", (58, 8)).lines().first_items(7) == [
+  expect screen_after(four_minutes(), "", (58, 14)).lines().first_items(7) == [
     "1970-01-01 00:00–00:04 UTC  2,121 requests  1 min/column",
     ">20ms│.............             /////////////█████████████",
     "≤20ms│             ░░░░░░░░░░░░░/////////////",
@@ -36,7 +36,7 @@ test "a window that's too small says so" {
 }
 
 test "zooming out merges the columns, and the rows that they don't share" {
-  expect screen_after(four_minutes(), "-", (58, 8)).lines().first_items(5) == [
+  expect screen_after(four_minutes(), "-", (58, 14)).lines().first_items(5) == [
     "1970-01-01 00:00–00:04 UTC  2,121 requests  2 min/column",
     ">20ms│..........................██████████████████████████",
     "≤20ms│▒▒▒▒▒▒▒▒▒▒▒▒▒▒▒▒▒▒▒▒▒▒▒▒▒▒",
@@ -47,7 +47,42 @@ test "zooming out merges the columns, and the rows that they don't share" {
 
 test "arrows show where the map goes on" {
   day = demo.day()
-  expect ["▲", "▼", "◀", "▶"].all(arrow => not screen_after(day, "", (80, 16)).contains(arrow))
-  zoomed = screen_after(day, "LLL++++]]]]kkkkkkkkk", (80, 16))
+  expect ["▲", "▼", "◀", "▶"].all(arrow => not screen_after(day, "", (80, 22)).contains(arrow))
+  zoomed = screen_after(day, "LLL++++]]]]kkkkkkkkk", (80, 22))
   expect ["▲", "▼", "◀", "▶"].all(arrow => zoomed.contains(arrow))
+}
+
+test "a frame is outlined, with its count, percentiles and servers below" {
+  expect screen_after(four_minutes(), "k lk", (74, 14)).lines().first_items(13) == [
+    "1970-01-01 00:00–00:04 UTC  2,121 requests  1 min/column",
+    ">20ms│.................                 /////////////////█████████████████",
+    "≤20ms│┌────────────────────────+───────┐/////////////////",
+    "≤10ms│└────────────────────────────────┘/////////////////",
+    " ≤5ms│█████████████████                 /////////////////",
+    "      └Jan 1           └00:01           └00:02           └00:03",
+    "1 .░▒▓█ 1,000 per cell  / no report",
+    "120 requests (10.7%) in frame: 5ms–20ms, 1970-01-01 00:00–00:02",
+    "       In frame       All durations  Top 2 of 2  Requests  Share",
+    "p50    5ms–20ms       ≤5ms           a                100  83.3%",
+    "p90    5ms–20ms       5ms–20ms       b                 20  16.7%",
+    "p99    5ms–20ms       5ms–20ms",
+    "p99.9  5ms–20ms       5ms–20ms",
+  ]
+}
+
+test "a frame that would cut a bucket is widened, and says so" {
+  screen = screen_after(four_minutes(), "k l", (74, 14))
+  expect screen.contains("120 requests (10.7%) in frame: 5ms–20ms (widened)")
+  expect screen.lines()[2].starts_with("≤20ms│┌") and screen.lines()[3].starts_with("≤10ms│└")
+}
+
+test "a minute with no report isn't shown as one with no requests" {
+  expect screen_after(four_minutes(), "ll").contains("No server reported in this cell")
+  expect screen_after(four_minutes(), "lll").contains("0 requests (0%) in cell")
+}
+
+test "a and End frame everything, and Esc drops the frame" {
+  expect screen_after(four_minutes(), "a\x1b[F")
+    .contains("2,121 requests (100%) in frame: any duration")
+  expect screen_after(four_minutes(), "a\x1b").contains("1,000 requests (90.8%) in cell")
 }
