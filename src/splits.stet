@@ -1,0 +1,107 @@
+// Finds the periods in which the traffic splits into a fast band and a slow one.
+//
+// Each minute is judged alone. Merging minutes first would make one band that moves look like two,
+// and would make the answer depend on the zoom.
+import ./histogram { Count, Edge, Histogram, top }
+import ./timeline { Span, Timeline }
+
+// Each band holds at least this share of the minute's requests.
+const min_band_share = 0.01
+
+// The valley between the bands is at most this fraction as dense as the peak of either.
+const max_valley_density = 0.5
+
+// It's also this many standard deviations emptier than chance would leave it.
+const min_deviations = 3.0
+
+// Narrower buckets are joined until their ends have this ratio, as they'd have too few requests.
+const min_bin_ratio = 1.3
+
+// A period has at least this many split minutes, and runs on through a lapse of up to this many.
+const min_split_minutes = 3
+const max_lapse_minutes = 2
+
+// The slow band is the requests that took longer than `divide`.
+pub data Period { span: Span, divide: Edge }
+
+data SplitMinute { number: Int, divide: Edge }
+
+pub fn periods(timeline: Timeline) -> List<Period> {
+  var found = List<Period>(), run = List<SplitMinute>()
+  for minute in timeline.minutes {
+    divide = divide_of(minute.merged) else continue
+    if run.last() is some(last) and minute.number - last.number - 1 > max_lapse_minutes {
+      if period_of(run) is some(period) { found.push(period) }
+      run.clear()
+    }
+
+    run.push(SplitMinute { number: minute.number, divide })
+  }
+
+  if period_of(run) is some(period) { found.push(period) }
+  found
+}
+
+fn period_of(run: [SplitMinute]) -> Period? {
+  if run.size < min_split_minutes { return none }
+  Period {
+    span: Span { start: run[0].number, end: run[run.size - 1].number + 1 },
+    divide: run.map(minute => minute.divide).sorted()[run.size / 2],
+  }
+}
+
+// One or more whole buckets. `width` is on a logarithmic scale, where a bucket that's busy only
+// because it's wide doesn't look like a peak.
+data Bin { up_to: Edge, count: Count, width: F64 }
+
+fn Bin.density(self) -> F64 { F64(@count) / @width }
+
+fn bins_of(histogram: Histogram) -> List<Bin> {
+  var bins = List<Bin>()
+  for bucket in histogram.buckets() {
+    band = bucket.band
+
+    // A bucket that's open at one end has no known width. Guessing wide, at a factor of ten, keeps
+    // a long tail from passing for a second band.
+    is_open = band.above <= 0 or band.up_to == top
+    width = if is_open { F64(10).ln() } else { (F64(band.up_to) / F64(band.above)).ln() }
+    if edit bins.last() is some(last) and last.width < min_bin_ratio.ln() {
+      last = Bin { up_to: band.up_to, count: last.count + bucket.count, width: last.width + width }
+    } else {
+      bins.push(Bin { up_to: band.up_to, count: bucket.count, width })
+    }
+  }
+
+  bins
+}
+
+// Where the emptiest valley between two bands ends, or none if there aren't two bands.
+fn divide_of(histogram: Histogram) -> Edge? {
+  bins = bins_of(histogram)
+  var emptiest: Bin? = none
+  for at in 1..bins.size - 1 {
+    valley = bins[at]
+    if emptiest is some(best) and best.density() <= valley.density() { continue }
+    if is_band(bins[..at], valley, histogram.total())
+        and is_band(bins[at + 1..], valley, histogram.total()) {
+      emptiest = valley
+    }
+  }
+
+  emptiest?.up_to
+}
+
+// Whether the bins on one side of a valley hold a band of their own.
+fn is_band(side: [Bin], valley: Bin, total: Count) -> Bool {
+  F64(side.sum(bin => bin.count)) >= min_band_share * F64(total)
+    and side.any(bin => is_peak(bin, valley))
+}
+
+fn is_peak(bin: Bin, valley: Bin) -> Bool {
+  if bin.count == 0 or valley.density() > max_valley_density * bin.density() { return false }
+
+  // If the two were equally dense, each of their requests would be in the valley with this chance.
+  chance = valley.width / (valley.width + bin.width)
+  expected = F64(bin.count + valley.count) * chance
+  expected - F64(valley.count) >= min_deviations * (expected * (1.0 - chance)).sqrt()
+}

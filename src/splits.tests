@@ -1,0 +1,88 @@
+import random
+import ./demo
+import ./helpers { counted, ms, timeline_of }
+
+const doubling = [5, 10, 20, 40, 80, 160]
+
+test "two bands are divided at the end of the emptiest valley" {
+  expect divide_of(counted(doubling, [0, 900, 30, 2, 10, 80, 0])) == ms(40)
+}
+
+test "requests that time out past the last bound are a band" {
+  expect divide_of(counted(doubling, [10, 900, 30, 0, 0, 0, 50])) == ms(40)
+}
+
+test "these aren't two bands" {
+  expect divide_of(
+    each(
+      counted([], [5]),
+      counted(doubling, [0, 0, 0, 0, 0, 0, 0]),
+      counted(doubling, [0, 900, 300, 100, 50, 25, 60]),    // a long tail
+      counted(doubling, [0, 90, 0, 0, 0, 3, 0]),            // a few stragglers
+      counted(doubling, [0, 90_000, 0, 0, 0, 800, 0]),      // under 1%
+      counted(doubling, [0, 9000, 6000, 9000, 0, 0, 0]),    // a shallow dip
+      counted([10, 20, 28, 100], [0, 1000, 480, 1800, 0]),  // a narrow bucket between wide ones
+    )
+  ) is none
+}
+
+// Each character is a minute: 2 has two bands, f and s have one that's fast or slow, and a space
+// has no report.
+fn marked(minutes: Str) -> List<(Int, Int)> {
+  var entries = List<(Int, Size, Histogram)>()
+  for at, kind in minutes.bytes {
+    if kind == ' ' { continue }
+    (fast, slow) = (if kind == 's' { 0 } else { 500 }, if kind == 'f' { 0 } else { 500 })
+    entries.push((at, 0, counted(doubling, [0, fast, 0, 0, 0, slow, 0])))
+  }
+
+  periods(timeline_of(entries)).map(period => (period.span.start, period.span.end))
+}
+
+test "a period outlasts a short lapse, but not a long one" {
+  expect marked("f222f") == [(1, 4)] and marked("22f 2") == [(0, 5)]
+  expect marked("222fff222   222") == [(0, 3), (6, 9), (12, 15)]
+}
+
+test "one band that jumps isn't marked" {
+  expect marked(each("fffsss", "fff2sss", "fsfsfsfs", "f22f")).is_empty()
+}
+
+test "the demo's incidents are marked to the minute, and its slowdown isn't" {
+  day = demo.day()
+  midnight = day.span().start
+  expect periods(day).map(period => (period.span.start - midnight, period.span.end - midnight))
+    == [(120, 160), (550, 640), (1160, 1260)]
+}
+
+// Two hours of random requests around 20ms, of which `slow_share` take 30 times as long.
+fn random_traffic(per_minute: Int, spread: F64, slow_share: F64, bounds: [Int]) -> Timeline {
+  var rng = random.new(7), entries = List<(Int, Size, Histogram)>()
+  for minute in 0..120 {
+    var counts = List<Count>.filled(bounds.size + 1, 0)
+    for _ in 0..per_minute {
+      draw = rng.float()
+      took = (draw / (1.0 - draw)).pow(spread) * if rng.float() < slow_share { 600.0 } else { 20.0 }
+      counts[bounds.partition_point(bound => F64(bound) < took)] += 1
+    }
+
+    entries.push((minute, 0, counted(bounds, counts)))
+  }
+
+  timeline_of(entries)
+}
+
+fn each_layout() -> List<Int> {
+  each([5, 10, 25, 50, 75, 100, 250, 500, 750, 1000], List.filled_by(400, i => 3 * i))
+}
+
+test "noise in one band isn't marked, however it's spread and counted" {
+  expect periods(random_traffic(each(10, 100, 2000), each(0.1, 0.4, 1.0), 0.0, each_layout()))
+    .is_empty()
+}
+
+test "a noisy second band is marked as one period" {
+  found = periods(random_traffic(1000, 0.2, each(0.05, 0.5, 0.95), each_layout()))
+  expect found.map(period => period.span) == [Span { start: 0, end: 120 }]
+  expect ms(40) <= found[0].divide <= ms(300)
+}
