@@ -1,8 +1,9 @@
 // What the user is looking at, and how each command changes that. This module knows nothing about
 // the terminal.
 import ./grid { Boundary, Columns, Positive, Rows }
-import ./histogram { Nanos, any_duration }
+import ./histogram { Band, Nanos, any_duration, top }
 import ./patch { Patch, Summary, summarize }
+import ./splits { Period }
 import ./timeline { Span, Timeline }
 
 // How many columns and rows the screen has room for.
@@ -29,11 +30,14 @@ pub type Command =
   | toggle_frame
   | drop_frame
   | frame_all_durations
+  | next_split
+  | previous_split
 
 // The state is copied for each key, so its large parts are shared between the copies.
 pub type App {
   pub readonly timeline: Frozen<Timeline>,
   pub readonly boundaries: Frozen<List<Boundary>>,
+  pub readonly splits: Frozen<List<Period>>,
   pub readonly room: Room = Room { columns: 2, rows: 2 },
   // These cover the whole timeline, including any part that's scrolled out of view.
   pub readonly columns: Columns,
@@ -64,6 +68,7 @@ pub fn App.new(take timeline: Timeline) -> App {
     columns: Columns.covering(timeline.span(), 1),
     rows: Rows.new(boundaries, 1),
     boundaries: Frozen.of(boundaries),
+    splits: Frozen.of(splits.periods(timeline)),
     timeline: Frozen.of(timeline),
   }
 
@@ -102,6 +107,14 @@ pub fn App.apply(edit self, command: Command) {
     :frame_all_durations => {
       @anchor = Patch { span: (@anchor else @patch).span, band: any_duration }
       @select(Patch { span: @patch.span, band: any_duration })
+    }
+    :next_split => {
+      ahead = @splits.first_where(it => it.span.end > @cursor.minute and not @has_framed(it))
+      if ahead is some(period) { @frame_slow_band(period) }
+    }
+    :previous_split => {
+      behind = @splits.last_where(it => it.span.start <= @cursor.minute and not @has_framed(it))
+      if behind is some(period) { @frame_slow_band(period) }
     }
   }
 
@@ -149,6 +162,21 @@ fn App.stretch_frame(edit self) {
   if @anchor is some(anchor) { @select(anchor.joined(@cursor_cell())) }
 }
 
+fn App.has_framed(self, period: Period) -> Bool { @is_framing() and @patch.span == period.span }
+
+// The cursor goes to the band's lower left corner, so the arrows adjust the frame from there.
+fn App.frame_slow_band(edit self, period: Period) {
+  span = period.span
+  @cursor = Point { minute: span.start, duration: period.divide + 1 }
+  @anchor = Patch {
+    span: Span { start: span.end - 1, end: span.end },
+    band: Band { above: top - 1, up_to: top },
+  }
+
+  @select(Patch { span, band: Band { above: period.divide, up_to: top } })
+  @center_on(span)
+}
+
 fn App.select(edit self, patch: Patch) {
   if patch == @patch { return }
   @patch = patch
@@ -172,6 +200,10 @@ fn App.set_row_limit(edit self, limit: Positive) {
 
 fn App.zoom_to(edit self, span: Span) {
   @set_step(grid.step_to_fit(span, @room.columns))
+  @center_on(span)
+}
+
+fn App.center_on(edit self, span: Span) {
   width = Columns.covering(span, @columns.step).count
   @first_column = @columns.column_of(span.start) - (@room.columns - width) / 2
 }

@@ -48,9 +48,12 @@ pub fn tick(minute: Int) -> Text {
 }
 
 // A span that ends at midnight ends at 24:00 of the day before.
-pub fn span(span: Span) -> Text {
+pub fn span(span: Span) -> Text { "{date_of(span.start)} {times(span)}" }
+
+// A span without the date that it starts on.
+pub fn times(span: Span) -> Text {
   last = span.end - 1
-  from = "{date_of(span.start)} {clock(span.start.floor_mod(minutes_per_day))}"
+  from = clock(span.start.floor_mod(minutes_per_day))
   to = clock(last.floor_mod(minutes_per_day) + 1)
   if date_of(span.start) == date_of(last) { "{from}–{to}" } else { "{from}–{date_of(last)} {to}" }
 }

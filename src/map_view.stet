@@ -6,11 +6,12 @@ import ./heat { HeatMap, Palette }
 import ./labels
 import ./timeline { Span }
 
-const lines_above = 1  // the heading
+const lines_above = 2  // the heading, and the marks for two bands
 const lines_below = 2  // the time axis and the legend
 const tick_spacing = 8
 
 const muted = Style { dim: true }
+const split_style = Style { color: :cyan, bold: true }
 
 // The width of the duration axis. It suits every boundary, so that zooming doesn't change it.
 fn gutter_width(app: App) -> Int {
@@ -62,13 +63,14 @@ pub fn draw(edit frame: Frame, app: App, palette: Palette) {
     layout,
     cells.sum(column => column.blocks.sum(block => block.count)),
   )
+  draw_split_marks(edit frame, app, layout)
   draw_cells(edit frame, layout, heat, palette)
   if app.is_framing() { draw_frame(edit frame, app, layout, heat, palette) }
   draw_cursor(edit frame, app, layout, heat, palette)
   draw_duration_axis(edit frame, app, layout)
   draw_time_axis(edit frame, app, layout)
   draw_scroll_arrows(edit frame, app, layout)
-  draw_legend(edit frame, layout, heat.peak, palette)
+  draw_legend(edit frame, app, layout, heat.peak, palette)
 }
 
 // Ends in an ellipsis if it doesn't fit, so that a number is never silently cut short.
@@ -85,6 +87,16 @@ fn draw_heading(edit frame: Frame, app: App, layout: Layout, requests: Int) {
     Run { text: "  {labels.requests(requests)}" },
     Run { text: "  {labels.step(columns.step)}/column", style: muted },
   ])
+}
+
+// A column is marked if any of its minutes is, so zooming out never hides a split.
+fn draw_split_marks(edit frame: Frame, app: App, layout: Layout) {
+  for column in 0..layout.columns.count {
+    span = layout.columns.span_of(column)
+    if app.splits.any(period => period.span.overlaps(span)) {
+      frame.put(layout.left_of(column), lines_above - 1, "━".repeat(layout.cell_width), split_style)
+    }
+  }
 }
 
 fn draw_cells(edit frame: Frame, layout: Layout, heat: HeatMap, palette: Palette) {
@@ -186,9 +198,18 @@ fn draw_scroll_arrows(edit frame: Frame, app: App, layout: Layout) {
   if app.first_column + layout.columns.count < app.columns.count { frame.put(2, axis, "▶", style) }
 }
 
-fn draw_legend(edit frame: Frame, layout: Layout, peak: Int, palette: Palette) {
+fn draw_legend(edit frame: Frame, app: App, layout: Layout, peak: Int, palette: Palette) {
   runs = [Run { text: "{min(peak, 1)} ", style: muted }]
     + palette.scale()
-    + [Run { text: " {peak.with_commas()} per cell  / no report", style: muted }]
+    + [Run { text: " {peak.with_commas()} per cell  / no report  ", style: muted }]
+    + [Run { text: "━ two bands: {describe_splits(app)}", style: split_style }]
   put_line(edit frame, lines_above + layout.height + 1, runs)
+}
+
+// The period that the patch is in, or else how many there are.
+fn describe_splits(app: App) -> Text {
+  if app.splits.is_empty() { return "none" }
+  at = app.splits.find_where(period => period.span.overlaps(app.patch.span))
+    else return app.splits.size.with_noun("period", "periods")
+  "{labels.times(app.splits[at].span)} ({at + 1} of {app.splits.size})"
 }

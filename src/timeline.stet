@@ -5,6 +5,7 @@ import ./histogram { Count, Histogram, merging_adds_at_shared_edges }
 pub data Span { start: Int, end: Int } where start < end
 
 pub fn Span.size(self) -> Int { @end - @start }
+pub fn Span.overlaps(self, other: Span) -> Bool { @start < other.end and other.start < @end }
 pub fn Span.holds(self, minute: Int) -> Bool { @start <= minute < @end }
 
 // What one server counted in one minute. `server` is a position in the timeline's `servers`.

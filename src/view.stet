@@ -6,7 +6,7 @@ import ./details_view
 import ./heat { Palette }
 import ./map_view
 
-const moving_hint = "arrows move  space frame  +/- zoom  0 all  q quit"
+const moving_hint = "arrows move  space frame  +/- zoom  0 all  n next split  q quit"
 const framing_hint = "arrows stretch  a all durations  enter zoom to it  esc drop it  q quit"
 
 pub fn show(edit app: App, palette: Palette) {
@@ -49,5 +49,7 @@ table command_for(key: tui.Key) -> Command? {
   :char(' ')               => :toggle_frame
   :escape                  => :drop_frame
   :char('a')               => :frame_all_durations
+  :char('n')               => :next_split
+  :char('p')               => :previous_split
   _                        => none
 }

@@ -20,14 +20,15 @@ fn four_minutes() -> Timeline {
 }
 
 test "time runs across and duration runs upward" {
-  expect screen_after(four_minutes(), "", (58, 14)).lines().first_items(7) == [
+  expect screen_after(four_minutes(), "", (58, 15)).lines().first_items(8) == [
     "1970-01-01 00:00–00:04 UTC  2,121 requests  1 min/column",
+    "",
     ">20ms│.............             /////////////█████████████",
     "≤20ms│             ░░░░░░░░░░░░░/////////////",
     "≤10ms│▓▓▓▓▓▓▓▓▓▓▓▓▓░░░░░░░░░░░░░/////////////",
     " ≤5ms│██████+██████             /////////////",
     "      └Jan 1       └00:01       └00:02       └00:03",
-    "1 .░▒▓█ 1,000 per cell  / no report",
+    "1 .░▒▓█ 1,000 per cell  / no report  ━ two bands: none",
   ]
 }
 
@@ -36,8 +37,9 @@ test "a window that's too small says so" {
 }
 
 test "zooming out merges the columns, and the rows that they don't share" {
-  expect screen_after(four_minutes(), "-", (58, 14)).lines().first_items(5) == [
+  expect screen_after(four_minutes(), "-", (58, 15)).lines().first_items(6) == [
     "1970-01-01 00:00–00:04 UTC  2,121 requests  2 min/column",
+    "",
     ">20ms│..........................██████████████████████████",
     "≤20ms│▒▒▒▒▒▒▒▒▒▒▒▒▒▒▒▒▒▒▒▒▒▒▒▒▒▒",
     "≤10ms│▒▒▒▒▒▒▒▒▒▒▒▒▒▒▒▒▒▒▒▒▒▒▒▒▒▒",
@@ -53,14 +55,15 @@ test "arrows show where the map goes on" {
 }
 
 test "a frame is outlined, with its count, percentiles and servers below" {
-  expect screen_after(four_minutes(), "k lk", (74, 14)).lines().first_items(13) == [
+  expect screen_after(four_minutes(), "k lk", (74, 15)).lines().first_items(14) == [
     "1970-01-01 00:00–00:04 UTC  2,121 requests  1 min/column",
+    "",
     ">20ms│.................                 /////////////////█████████████████",
     "≤20ms│┌────────────────────────+───────┐/////////////////",
     "≤10ms│└────────────────────────────────┘/////////////////",
     " ≤5ms│█████████████████                 /////////////////",
     "      └Jan 1           └00:01           └00:02           └00:03",
-    "1 .░▒▓█ 1,000 per cell  / no report",
+    "1 .░▒▓█ 1,000 per cell  / no report  ━ two bands: none",
     "120 requests (10.7%) in frame: 5ms–20ms, 1970-01-01 00:00–00:02",
     "       In frame       All durations  Top 2 of 2  Requests  Share",
     "p50    5ms–20ms       ≤5ms           a                100  83.3%",
@@ -71,9 +74,9 @@ test "a frame is outlined, with its count, percentiles and servers below" {
 }
 
 test "a frame that would cut a bucket is widened, and says so" {
-  screen = screen_after(four_minutes(), "k l", (74, 14))
+  screen = screen_after(four_minutes(), "k l", (74, 15))
   expect screen.contains("120 requests (10.7%) in frame: 5ms–20ms (widened)")
-  expect screen.lines()[2].starts_with("≤20ms│┌") and screen.lines()[3].starts_with("≤10ms│└")
+  expect screen.lines()[3].starts_with("≤20ms│┌") and screen.lines()[4].starts_with("≤10ms│└")
 }
 
 test "a minute with no report isn't shown as one with no requests" {
@@ -85,4 +88,24 @@ test "a and End frame everything, and Esc drops the frame" {
   expect screen_after(four_minutes(), "a\x1b[F")
     .contains("2,121 requests (100%) in frame: any duration")
   expect screen_after(four_minutes(), "a\x1b").contains("1,000 requests (90.8%) in cell")
+}
+
+test "the columns with two bands are marked" {
+  screen = screen_after(demo.day(), "")
+  expect screen.lines()[1]
+    == " ".repeat(7 + 6) + "━━" + " ".repeat(19) + "━━━━━" + " ".repeat(26) + "━━━━━"
+  expect screen.contains("two bands: 3 periods")
+}
+
+test "n and p frame each slow band, which names the server behind it" {
+  (keys, period, server) = each(
+    ("n", "02:00–02:40 (1 of 3)", "web-1"),
+    ("nn", "09:10–10:40 (2 of 3)", "web-3"),
+    ("nnnn", "19:20–21:00 (3 of 3)", "spare-1"),
+    ("++++nnnp", "09:10–10:40 (2 of 3)", "web-3"),
+  )
+
+  screen = screen_after(demo.day(), keys)
+  expect screen.contains("two bands: {period}") and screen.contains("┐")
+  expect screen.lines().any(line => line.starts_with("p50") and line.contains(server))
 }
