@@ -49,6 +49,7 @@ pub type App {
   // as minutes and durations, so a zoom doesn't change it.
   pub readonly patch: Patch,
   pub readonly summary: Frozen<Summary>? = none,
+  pub is_help_open: Bool = false,
   // The corner of the frame that stays where it is as the cursor moves.
   anchor: Patch? = none,
   // The most boundaries that the rows may use.

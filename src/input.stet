@@ -1,5 +1,6 @@
 // Reads histograms from JSON Lines, and refuses anything that would make a count wrong.
 import json { Json }
+import time
 import ./histogram { Count, Histogram, Nanos }
 import ./timeline { Report, Timeline }
 
@@ -26,6 +27,10 @@ pub fn Loader.add_line(edit self, bytes: [u8]) {
   if bytes.trim().is_empty() { return }
   line = json.decode<Line>(bytes) catch e { fail BadLine { reason: "{e}" } }
   if line.server.is_blank() { fail BadLine { reason: "the server has no name" } }
+  if not time.min_millis <= line.time.ms() <= time.max_millis {
+    fail BadLine { reason: "in UTC, the time is outside the years 0 to 9999" }
+  }
+
   counted = histogram_of(line)
 
   server = @servers.get(line.server) else @servers.size

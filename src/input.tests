@@ -64,6 +64,11 @@ test "damaged lines are refused" {
   expect refusal([line().first_bytes(50)]) != "accepted"
 }
 
+test "a time that its offset takes off the calendar is refused" {
+  at = each("0000-01-01T00:00:00+23:59", "9999-12-31T23:59:59-23:59")
+  expect refusal([line(at)]) == "in UTC, the time is outside the years 0 to 9999"
+}
+
 test "counts that overflow only together are refused" {
   huge = "{Int.max_value()},0"
   expect refusal([line(counts: huge)]) == "accepted"

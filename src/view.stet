@@ -6,8 +6,10 @@ import ./details_view
 import ./heat { Palette }
 import ./map_view
 
-const moving_hint = "arrows move  space frame  +/- zoom  0 all  n next split  q quit"
-const framing_hint = "arrows stretch  a all durations  enter zoom to it  esc drop it  q quit"
+const moving_hint = "arrows move  space frame  +/- zoom  0 all  n next split  ? keys  q quit"
+
+const framing_hint =
+  "arrows stretch  a all durations  enter zoom to it  esc drop it  ? keys  q quit"
 
 pub fn show(edit app: App, palette: Palette) {
   ui.with_size((width, height) => {
@@ -24,10 +26,38 @@ pub fn show(edit app: App, palette: Palette) {
   })
 
   if ui.is_pressed(:char('q')) { ui.quit() }
+  if ui.is_pressed(:char('?')) { app.is_help_open = true }
   ui.on_event(event => {
     :key(key, :plain) = event else return false
     app.apply(command_for(key) else return false)
     true
+  })
+
+  if app.is_help_open { show_help(edit app) }
+}
+
+const key_guide: List<(Text, Text)> = [
+  ("arrows, h j k l", "move the cursor, or stretch the frame"),
+  ("PgUp PgDn, H L", "move further in time"),
+  ("Home End", "go to the first or the last minute"),
+  ("space", "start a frame at the cursor, or drop it"),
+  ("a", "frame all durations"),
+  ("Esc", "drop the frame"),
+  ("n p", "frame the next or previous slow band"),
+  ("+ -", "zoom in or out in time"),
+  ("] [", "show finer or coarser durations"),
+  ("Enter", "zoom in time to the frame"),
+  ("0", "show everything"),
+  ("q", "quit"),
+]
+
+fn show_help(edit app: App) {
+  ui.dialog("help", "Keys", width: :fixed(62), () => {
+    for (keys, action) in key_guide { ui.label(keys.pad_end(17) + action) }
+    ui.separator()
+    ui.text("A range such as 5ms–10ms means over 5ms and at most 10ms. Esc closes this.")
+    if ui.is_pressed(:escape) or ui.is_pressed(:char('?')) { app.is_help_open = false }
+    if ui.is_pressed(:char('q')) { ui.quit() }
   })
 }
 

@@ -1,6 +1,7 @@
 // A Session runs the view with no terminal.
 import ./demo
-import ./helpers { counted, timeline_of }
+import ./helpers { Samples, counted, sampled, timeline_of }
+import ./input
 import ./timeline { Timeline }
 
 // Returns the text on the screen after these keys are typed.
@@ -108,4 +109,49 @@ test "n and p frame each slow band, which names the server behind it" {
   screen = screen_after(demo.day(), keys)
   expect screen.contains("two bands: {period}") and screen.contains("┐")
   expect screen.lines().any(line => line.starts_with("p50") and line.contains(server))
+}
+
+test "? lists the keys, and closing it leaves the frame alone" {
+  expect screen_after(four_minutes(), "?").contains("show everything")
+  expect screen_after(four_minutes(), " l?l\x1b") == screen_after(four_minutes(), " l")
+}
+
+type Width = Int where 1 <= it <= 90
+type Height = Int where 1 <= it <= 30
+type KeyChoice = Int where 0 <= it < 18
+
+test "any keys can be drawn at any size" (
+  samples: Samples,
+  choices: List<KeyChoice>,
+  width: Width,
+  height: Height,
+) {
+  keys = choices.first_items(20).map(at => "{Char("hjklHL+-[]0 anp?\r\t"[at])}").join("")
+  expect screen_after(sampled(samples), keys, (width, height)).lines().size <= height
+}
+
+test "the extremes of time, duration and count can be drawn" {
+  var loader = input.Loader.new()
+  for (at, bounds, counts) in [
+    ("0000-01-01T00:00:00Z", "0,9223372036854.775806", "1,0,1"),
+    ("9999-12-31T23:59:59Z", "0", "9223372036854775804,1"),
+  ] {
+    loader.add_line(
+      `{"server":"\u001b[2J","time":"`
+        + at
+        + `","bounds_ms":[`
+        + bounds
+        + `],"counts":[`
+        + counts
+        + "]}"
+    )
+  }
+
+  timeline = loader.finish() else panic("it's empty")
+  screen = screen_after(
+    timeline,
+    "a\x1b[F" + each("", "-----------[[", "++++++++++++++++++++++++++++++++++++"),
+  )
+  expect screen.contains("9,223,372,036,854,775,807 requests (100%)")
+    and not screen.contains("\x1b")
 }
