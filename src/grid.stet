@@ -44,15 +44,17 @@ pub fn step_to_fit(span: Span, room: Int) -> Positive {
   step
 }
 
-// A boundary that all of the servers shared in `minutes` of the minutes.
-pub data Boundary { edge: Nanos, minutes: Count }
+// A boundary, and the minutes in which all of the servers had it.
+pub data Boundary { edge: Nanos, minutes: List<Int> }
 
 // The boundaries that a row could begin or end at, from the fastest to the slowest.
 pub fn boundaries_of(timeline: Timeline) -> List<Boundary> {
-  var minutes_with = Map<Edge, Int>()
+  var minutes_with = Map<Edge, List<Int>>()
   for minute in timeline.minutes {
     marks = minute.merged.marks
-    for mark in marks[1..marks.size - 1] { minutes_with.increment(mark.edge) }
+    for mark in marks[1..marks.size - 1] {
+      minutes_with.get_or_insert(mark.edge, []).push(minute.number)
+    }
   }
 
   minutes_with.map((edge, minutes) => Boundary { edge, minutes }).sorted_by(it => it.edge)
@@ -65,35 +67,53 @@ pub type Rows { ruler: Histogram }
 
 // Rows that are parted by at most `limit` of these boundaries.
 pub fn Rows.new(boundaries: [Boundary], limit: Positive) -> Rows {
-  kept = if boundaries.size <= limit { copy boundaries } else { thin_out(boundaries, limit) }
-  ruler = Histogram.of(
-    kept.map(boundary => boundary.edge),
-    List<Count>.filled(kept.size + 1, 0),
-  ) catch _ {
+  edges = if boundaries.size <= limit {
+    boundaries.map(it => it.edge)
+  } else {
+    thin_out(boundaries, limit)
+  }
+
+  ruler = Histogram.of(edges, List<Count>.filled(edges.size + 1, 0)) catch _ {
     panic("the boundaries are in order")
   }
 
   Rows { ruler }
 }
 
-// Cuts the boundaries into groups of equal use, and keeps the most used of each. So one odd minute
-// with many boundaries of its own can't crowd out those of the rest of the day.
-fn thin_out(boundaries: [Boundary], groups: Positive) -> List<Boundary> {
-  all_use = boundaries.sum(boundary => boundary.minutes)
-  var kept = List<Boundary>(), use_so_far = 0, last_group = -1
-  for boundary in boundaries {
-    group = (2 * use_so_far + boundary.minutes) * groups / (2 * all_use)
-    use_so_far += boundary.minutes
-    if group != last_group {
-      kept.push(boundary)
-    } else if boundary.minutes > kept[kept.size - 1].minutes {
-      kept[kept.size - 1] = boundary
+// Keeps one boundary from each group: the one whose minutes have gone without for longest. That
+// favors boundaries that many minutes share, and makes sets that are used at different times of
+// day take turns.
+fn thin_out(boundaries: [Boundary], limit: Positive) -> List<Nanos> {
+  var edges = List<Nanos>(), passed_by_minute = Map<Int, Int>(), start = 0
+  for end in group_ends(boundaries, limit) {
+    group = boundaries[start..end]
+    for boundary in group {
+      for minute in boundary.minutes { passed_by_minute.increment(minute) }
     }
 
+    kept = group.max_by(boundary => boundary.minutes.sum(minute => passed_by_minute[minute]))
+      else panic("no group is empty")
+    for minute in kept.minutes { passed_by_minute[minute] = 0 }
+    edges.push(kept.edge)
+    start = end
+  }
+
+  edges
+}
+
+// Cuts the boundaries into at most `limit` groups of about equal use, so that one odd minute with
+// many boundaries of its own can't crowd out those of the rest of the day.
+fn group_ends(boundaries: [Boundary], limit: Positive) -> List<Int> {
+  all_use = boundaries.sum(boundary => boundary.minutes.size)
+  var ends = List<Int>(), use_so_far = 0, last_group = 0
+  for at, boundary in boundaries {
+    group = (2 * use_so_far + boundary.minutes.size) * limit / (2 * all_use)
+    if at > 0 and group != last_group { ends.push(at) }
+    use_so_far += boundary.minutes.size
     last_group = group
   }
 
-  kept
+  ends + [boundaries.size]
 }
 
 pub fn Rows.count(self) -> Positive { @ruler.marks.size - 1 }

@@ -31,6 +31,18 @@ test "one odd minute doesn't take the rows from the rest" {
   expect rows.band_of(rows.row_of(ms(401))) == band_ms(400, 800)
 }
 
+test "boundaries that change during the day share the rows" {
+  changed_at = each(50, 60)
+  before = counted(List.filled_by(12, i => 10 * i + 10), List<Count>.filled(13, 1))
+  after = counted(List.filled_by(12, i => 10 * i + 15), List<Count>.filled(13, 1))
+  timeline = timeline_of(
+    List.filled_by(100, at => (at, Size(0), if at < changed_at { before } else { after }))
+  )
+  drawn =
+    cells(timeline, Columns.covering(timeline.span(), 1), Rows.new(boundaries_of(timeline), 12))
+  expect drawn[0].blocks.size >= 6 and drawn[99].blocks.size >= 6
+}
+
 type Zoom = Int where 1 <= it <= 14
 
 test "every block holds the requests that belong in it" (
