@@ -70,3 +70,9 @@ test "there has to be something to show" {
     and Log.lines == ["heatmap: there are no histograms to show"]
   expect run_with([]) == 2 and run_with(["--demo", "a.jsonl"]) == 2
 }
+
+test "--demo needs no files" {
+  run_as_written()
+  Stdin.after(1s, "q")
+  expect run_with(["--demo"]) == 0 and Stdout.out.contains("2027-01-05")
+}
