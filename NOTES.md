@@ -12,3 +12,27 @@
 4. A frame's count is exactly the requests inside it, and its servers' counts add up to that.
 5. Input that's damaged or loaded twice is refused, and never quietly skipped or counted again.
 6. A period is marked when its traffic has two bands, and not when one band merely moves or spreads.
+
+## Other rules
+Input
+- A histogram belongs to the UTC minute that its time falls in. Two from one server in the same minute are both counted, unless their times are the same to the millisecond, which is refused as a repeat.
+- The first bad line stops the program with its file and line number, and exit code 1. Blank lines and unknown fields are ignored.
+- A bound is a whole number of nanoseconds, and isn't negative. One with more than six decimal places of a millisecond is refused, and not rounded.
+- A histogram with no requests still limits its minute to the boundaries that it has.
+
+The map
+- Columns begin at multiples of their length, so an hour's column begins on the hour.
+- The rows are boundaries from the data, and aren't to scale. If they don't all fit, rows are merged, keeping the boundaries that serve the most minutes.
+- A tall block is colored for its requests per row. Even one request shows. The scale follows the busiest cell in the columns on screen.
+- The heading counts the requests in the columns on screen, including any rows that are scrolled out of view.
+- With fewer than 256 colors, or with NO_COLOR, the cells are shaded characters.
+
+Frames
+- With no frame, the details are of the cursor's cell. A zoom never changes a frame.
+- A percentile is the least duration that at least that share of the requests don't exceed. Past the last shared boundary it has no upper limit, as in `>2.5s`.
+- The top four servers are listed, by their requests in the frame and then by name.
+
+Two bands
+- Each minute is judged alone, on all servers together, so the marks don't depend on the zoom. A column is marked if any of its minutes is.
+- A minute has two bands if at least 1% of its requests are on each side of a valley. The valley has to be at most half as dense as a peak on each side, on a logarithmic scale of duration, and three standard deviations below it. So a band needs about ten requests a minute.
+- A period has at least three such minutes, and runs on through a lapse of up to two.
