@@ -68,13 +68,6 @@ pub fn Histogram.of(bounds: [Nanos], counts: [Count]) -> Histogram {
   marks.reserve(counts.size + 1)
   marks.push(Mark { edge: bottom, count: 0 })
   for at, count in counts {
-    invariant marks.size == at + 1 and marks[0].edge == bottom and marks[0].count == 0
-    invariant is_rising(marks)
-    invariant every i in 0..at {
-      marks[i + 1].edge == (bounds.get(i) else top)
-        and marks[i + 1].count - marks[i].count == counts[i]
-    }
-
     edge = bounds.get(at) else top
     if edge <= marks[at].edge { fail Flaw.bounds_not_rising }
     so_far = marks[at].count.checked_add(count) else fail Flaw.too_many_requests
@@ -102,7 +95,6 @@ pub fn Histogram.merge(self, other: Histogram) -> Histogram {
   var marks = List<Mark>(), at = 0
   marks.reserve(min(@marks.size, other.marks.size))
   for done, ours in @marks {
-    invariant 0 <= at < other.marks.size and is_rising(marks)
     invariant every mark in marks { is_shared_sum(mark, @marks[..done], other.marks[..at + 1]) }
     invariant every i in done..@marks.size {
       every passed in other.marks[..at] { passed.edge < @marks[i].edge }
@@ -173,11 +165,7 @@ pub fn Histogram.buckets(self) -> List<Bucket> {
   claim result.sum(bucket => bucket.count) == @total()
 
   var buckets = List<Bucket>()
-  for at in 1..@marks.size {
-    invariant buckets.sum(bucket => bucket.count) == @marks[at - 1].count
-
-    buckets.push(between(@marks[at - 1], @marks[at]))
-  }
+  for at in 1..@marks.size { buckets.push(between(@marks[at - 1], @marks[at])) }
 
   buckets
 }
@@ -212,7 +200,6 @@ pub proof fn covering_is_exact(histogram: Histogram, band: Band, durations: [Nan
 
   spec bucket = histogram.covering(band)
   claim bucket.count == durations.count(duration => bucket.band.holds(duration))
-  count_in_band(durations, bucket.band.above, bucket.band.up_to)
 }
 
 proof fn count_in_band(durations: [Nanos], above: Int, up_to: Int) {

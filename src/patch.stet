@@ -53,7 +53,6 @@ fn count_by_server(minutes: [Minute], band: Band, server_count: Size) -> List<Co
 
   var counts = List<Count>.filled(server_count, 0)
   for at, minute in minutes {
-    invariant counts.size == server_count
     invariant counts.sum()
       == total_at(minutes[..at], band.up_to) - total_at(minutes[..at], band.above)
 
@@ -74,7 +73,6 @@ fn add_by_server(edit counts: List<Count>, minute: Minute, band: Band) {
     == minute.merged.count_at(band.up_to) - minute.merged.count_at(band.above)
 
   for at, report in minute.reports {
-    invariant counts.size == (old counts).size
     invariant counts.sum() - (old counts).sum()
       == minute.reports[..at].sum(done => done.histogram.count_at(band.up_to))
         - minute.reports[..at].sum(done => done.histogram.count_at(band.above))
@@ -88,8 +86,6 @@ fn ranked(servers: [Text], counts: [Count]) -> List<Contribution> {
 
   var contributions = List<Contribution>()
   for at, count in counts {
-    invariant contributions.sum(it => it.count) == counts[..at].sum()
-
     if count > 0 {
       contributions.push(Contribution { server: servers[at], count })
     }

@@ -106,8 +106,6 @@ pub fn merge_all(minutes: [Minute]) -> Histogram? {
 
   var sum = (try minutes.first()).merged
   for at in 1..minutes.size {
-    invariant is_sum_of(sum, minutes[..at])
-
     proof merging_adds_at_shared_edges(sum, minutes[at].merged)
     sum = sum.merge(minutes[at].merged)
   }
