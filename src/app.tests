@@ -46,6 +46,24 @@ test "zooming to a frame shows all of it as closely as it can" {
   expect app.shown_columns() == Columns { start: 234, step: 1, count: 72 }
 }
 
+test "framing all durations keeps an open frame's minutes" {
+  app = app_after([:right, :toggle_frame, :right, :frame_all_durations])
+  expect app.patch == Patch { span: Span { start: 20, end: 60 }, band: any_duration }
+}
+
+test "Esc, Home, a, End frames everything, whatever came before" (
+  samples: Samples,
+  commands: List<Command>,
+) {
+  var app = App.new(sampled(samples))
+  for command in commands + [:drop_frame, :first, :frame_all_durations, :last] {
+    app.apply(command)
+  }
+
+  expect app.patch == Patch { span: app.timeline.span(), band: any_duration }
+  expect app.summary?.framed.count == samples.sum(sample => sample.durations.size)
+}
+
 type Side = Int where 2 <= it <= 9
 type Event = command(Command) | resize(Side, Side)
 

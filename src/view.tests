@@ -7,7 +7,7 @@ import ./timeline { Timeline }
 // Returns the text on the screen after these keys are typed.
 fn screen_after(timeline: Timeline, keys: Str, size: (Int, Int) = (80, 24)) -> Text {
   var app = App.new(timeline), session = ui.Session.new(size)
-  session.send_keys(keys)
+  session.send_keys(keys, uses_alt: false)
   session.render((edit provider) => with ui.View = edit provider { show(edit app, :shades) }).text()
 }
 
@@ -89,6 +89,12 @@ test "a and End frame everything, and Esc drops the frame" {
   expect screen_after(four_minutes(), "a\x1b[F")
     .contains("2,121 requests (100%) in frame: any duration")
   expect screen_after(four_minutes(), "a\x1b").contains("1,000 requests (90.8%) in cell")
+}
+
+test "Home stretches an open frame, so framing everything begins with Esc" {
+  expect screen_after(demo.day(), "n\x1b[Ha\x1b[F").contains("any duration, 2027-01-05 02:39–24:00")
+  expect screen_after(demo.day(), "n\x1b\x1b[Ha\x1b[F")
+    .contains("any duration, 2027-01-05 00:00–24:00")
 }
 
 test "the columns with two bands are marked" {
