@@ -190,6 +190,13 @@ pub fn Histogram.covering(self, band: Band) -> Bucket {
   claim result.count == @count_at(result.band.up_to) - @count_at(result.band.above)
   claim if @has_edge(band.above) and @has_edge(band.up_to) { result.band == band }
 
+  // Each end stops at the first boundary that it comes to.
+  claim every edge: Int {
+    if @has_edge(edge) {
+      not (result.band.above < edge <= band.above) and not (band.up_to <= edge < result.band.up_to)
+    }
+  }
+
   (low, high) = @marks_around(band)
   between(low, high)
 }
@@ -223,6 +230,8 @@ pub fn Histogram.percentile(self, band: Band, permille: Permille) -> Band? {
   claim if result is some(found) {
     every mark in @marks { not (found.above < mark.edge < found.up_to) }
   }
+
+  claim if result is some(found) { @has_edge(found.above) and @has_edge(found.up_to) }
 
   (low, high) = @marks_around(band)
   if low.count == high.count { return none }

@@ -32,6 +32,8 @@ test "a band grows to whole buckets" {
   histogram = counted([5, 10, 25, 50], [1, 2, 4, 8, 16])
   expect histogram.covering(band_ms(5, 25)) == Bucket { band: band_ms(5, 25), count: 6 }
   expect histogram.covering(band_ms(7, 26)) == Bucket { band: band_ms(5, 50), count: 14 }
+  expect histogram.covering(band_ms(10, 11)) == Bucket { band: band_ms(10, 25), count: 4 }
+  expect histogram.covering(band_ms(24, 25)) == Bucket { band: band_ms(10, 25), count: 4 }
   expect histogram.covering(any_duration).count == 31
 }
 
