@@ -35,6 +35,7 @@ fn Minute.new(take first: Report) -> Minute {
 
 fn Minute.add(edit self, take report: Report) {
   require report.minute == @number
+  claim @number == old @number and @reports == old @reports + [old report]
 
   proof merging_adds_at_shared_edges(@merged, report.histogram)
   @merged = @merged.merge(report.histogram)
@@ -51,10 +52,15 @@ spec fn is_in_order(minutes: [Minute]) -> Bool {
   }
 }
 
+pub spec fn reports_of(minutes: [Minute]) -> [Report] { minutes.flat_map(minute => minute.reports) }
+
 // The reports may be in any order. All of their counts together have to fit in an Int.
 pub fn Timeline.new(take servers: List<Text>, take reports: List<Report>) -> Timeline {
   require reports.size > 0
   claim result.total() == (old reports).sum(report => report.histogram.total())
+
+  // Each report is kept once, as it was given. Minute's claim puts it under its own minute.
+  claim is_permutation(reports_of(result.minutes), old reports) and result.servers == old servers
 
   reports.sort_by_int(report => report.minute)
   spec sorted = reports
@@ -62,6 +68,7 @@ pub fn Timeline.new(take servers: List<Text>, take reports: List<Report>) -> Tim
   for at, report in take reports {
     invariant is_in_order(minutes) and (minutes.size > 0) == (at > 0)
     invariant if at > 0 { minutes[minutes.size - 1].number == sorted[at - 1].minute }
+    invariant reports_of(minutes) == sorted[..at]
     invariant minutes.sum(minute => minute.merged.total())
       == sorted[..at].sum(done => done.histogram.total())
 
