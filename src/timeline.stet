@@ -96,20 +96,35 @@ pub spec fn Timeline.requests_between(self, start: Int, end: Int) -> Int {
   @minutes.sum(minute => if start <= minute.number < end { minute.merged.total() } else { 0 })
 }
 
+pub spec fn Timeline.reports_in(self, span: Span) -> [Report] {
+  reports_of(@minutes).filter(report => span.holds(report.minute))
+}
+
 pub fn Timeline.minutes_in(self, span: Span) -> [Minute] {
   claim result.sum(minute => minute.merged.total()) == @requests_between(span.start, span.end)
   claim every minute in result { span.holds(minute.number) }
   claim result.size == @minutes.count(minute => span.holds(minute.number))
+  claim reports_of(result) == @reports_in(span)
 
   first = @minutes.partition_point(minute => minute.number < span.start)
   end = @minutes.partition_point(minute => minute.number < span.end)
+  prove @minutes[first..end] == @minutes.filter(minute => span.holds(minute.number))
+  proof reports_follow_minutes(@minutes, span)
   @minutes[first..end]
+}
+
+proof fn reports_follow_minutes(minutes: [Minute], span: Span) {
+  claim reports_of(minutes.filter(minute => span.holds(minute.number)))
+    == reports_of(minutes).filter(report => span.holds(report.minute))
+
+  if minutes.size > 0 { reports_follow_minutes(minutes[..minutes.size - 1], span) }
 }
 
 // Merges these minutes at the boundaries that all of them share. Returns none if there are none.
 pub fn merge_all(minutes: [Minute]) -> Histogram? {
   claim (result is none) == minutes.is_empty()
   claim if result is some(sum) { is_sum_of(sum, minutes) }
+  claim if result is some(sum) { is_merge_of(sum, reports_of(minutes)) }
 
   var sum = (try minutes.first()).merged
   for at in 1..minutes.size {
@@ -117,6 +132,7 @@ pub fn merge_all(minutes: [Minute]) -> Histogram? {
     sum = sum.merge(minutes[at].merged)
   }
 
+  proof sum_of_minutes_is_merge(sum, minutes)
   sum
 }
 
@@ -130,4 +146,37 @@ pub spec fn is_sum_of(sum: Histogram, minutes: [Minute]) -> Bool {
         sum.count_at(edge) == minutes.sum(minute => minute.merged.count_at(edge))
       }
     }
+}
+
+// Whether `merged` has just the boundaries that all of the reports share, and their sum at each.
+pub spec fn is_merge_of(merged: Histogram, reports: [Report]) -> Bool {
+  every edge: Int {
+    merged.has_edge(edge) == every report in reports { report.histogram.has_edge(edge) }
+  }
+    and every edge: Int {
+      if merged.has_edge(edge) {
+        merged.count_at(edge) == reports.sum(report => report.histogram.count_at(edge))
+      }
+    }
+}
+
+proof fn sum_of_minutes_is_merge(sum: Histogram, minutes: [Minute]) {
+  require is_sum_of(sum, minutes)
+  claim is_merge_of(sum, reports_of(minutes))
+
+  prove every edge: Int {
+    if sum.has_edge(edge) {
+      sum.count_at(edge) == reports_of(minutes).sum(report => report.histogram.count_at(edge))
+    }
+  } by {
+    sum_by_minute(minutes, edge)
+  }
+}
+
+proof fn sum_by_minute(minutes: [Minute], edge: Int) {
+  require every minute in minutes { minute.merged.has_edge(edge) }
+  claim minutes.sum(minute => minute.merged.count_at(edge))
+    == reports_of(minutes).sum(report => report.histogram.count_at(edge))
+
+  if minutes.size > 0 { sum_by_minute(minutes[..minutes.size - 1], edge) }
 }

@@ -1,0 +1,77 @@
+// The requests that the servers really handled. The program never sees them, so this is all for
+// claims: it's what the counts and ranges on the screen are proved to be true of.
+import ./histogram { Histogram, Nanos }
+import ./timeline { Report, Span, Timeline, is_merge_of, reports_of }
+
+// A report, and how long each of the requests behind it took.
+pub spec data Batch { report: Report, durations: List<Nanos> }
+
+// Whether these are the batches' reports, in any order, and each server counted correctly.
+pub spec fn are_true_reports(reports: [Report], batches: [Batch]) -> Bool {
+  is_permutation(reports, batches.map(batch => batch.report))
+    and every batch in batches { batch.report.histogram.describes(batch.durations) }
+}
+
+pub spec fn is_record_of(timeline: Timeline, traffic: [Batch]) -> Bool {
+  are_true_reports(reports_of(timeline.minutes), traffic)
+}
+
+pub spec fn batches_in(traffic: [Batch], span: Span) -> [Batch] {
+  traffic.filter(batch => span.holds(batch.report.minute))
+}
+
+pub spec fn durations_of(batches: [Batch]) -> [Nanos] { batches.flat_map(batch => batch.durations) }
+
+// True reports, given in any order, make a true timeline.
+pub proof fn gathering_stays_true(servers: List<Text>, reports: List<Report>, traffic: [Batch]) {
+  require reports.size > 0, are_true_reports(reports, traffic)
+  claim is_record_of(Timeline.new(servers, reports), traffic)
+}
+
+// A span's reports are those of the requests in its minutes.
+pub proof fn span_is_true(timeline: Timeline, traffic: [Batch], span: Span) {
+  require is_record_of(timeline, traffic)
+  claim are_true_reports(timeline.reports_in(span), batches_in(traffic, span))
+
+  permutation_filter(
+    reports_of(timeline.minutes),
+    traffic.map(batch => batch.report),
+    report => span.holds(report.minute),
+  )
+  prove traffic.map(batch => batch.report).filter(report => span.holds(report.minute))
+    == batches_in(traffic, span).map(batch => batch.report)
+}
+
+// Merging any number of true reports gives a true record of all their requests.
+pub proof fn merge_is_true(merged: Histogram, reports: [Report], batches: [Batch]) {
+  require is_merge_of(merged, reports), are_true_reports(reports, batches)
+  claim merged.describes(durations_of(batches))
+
+  prove every mark in merged.marks {
+    mark.count == durations_of(batches).count(duration => duration <= mark.edge)
+  } by {
+    prove merged.has_edge(mark.edge) and merged.count_at(mark.edge) == mark.count
+    sum_at_edge_is_true(reports, batches, mark.edge)
+  }
+}
+
+pub proof fn sum_at_edge_is_true(reports: [Report], batches: [Batch], edge: Int) {
+  require are_true_reports(reports, batches)
+  require every report in reports { report.histogram.has_edge(edge) }
+  claim reports.sum(report => report.histogram.count_at(edge))
+    == durations_of(batches).count(duration => duration <= edge)
+
+  spec given = batches.map(batch => batch.report)
+  permutation_sum(reports, given, report => report.histogram.count_at(edge))
+  permutation_all(given, reports, report => report.histogram.has_edge(edge))
+  prove every batch in batches {
+    batch.report.histogram.count_at(edge) == batch.durations.count(duration => duration <= edge)
+  }
+
+  count_by_batch(batches, edge)
+}
+
+proof fn count_by_batch(batches: [Batch], edge: Int) {
+  claim durations_of(batches).count(duration => duration <= edge)
+    == batches.sum(batch => batch.durations.count(duration => duration <= edge))
+}
