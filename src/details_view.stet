@@ -2,7 +2,7 @@
 import extra/term_ui as ui
 import extra/tui { Run, Style }
 import ./app { App }
-import ./histogram { Band, Histogram, Permille, any_duration }
+import ./histogram { Band, Permille }
 import ./labels
 import ./patch { Summary }
 
@@ -30,8 +30,8 @@ pub fn show(app: App) {
     show_count(app, summary, subject)
     ui.row(gap: 2, () => {
       table_column("", percentiles.map(((name, _)) => name), width: :fixed(5))
-      show_percentiles("In {subject}", summary.merged, summary.framed.band)
-      show_percentiles("All durations", summary.merged, any_duration)
+      show_percentiles("In {subject}", permille => summary.framed_percentile(permille))
+      show_percentiles("All durations", permille => summary.overall_percentile(permille))
       show_servers(summary)
     })
   })
@@ -51,10 +51,9 @@ fn show_count(app: App, summary: Summary, subject: Str) {
   )
 }
 
-fn show_percentiles(title: Str, merged: Histogram, band: Band) {
+fn show_percentiles(title: Str, range_of: fn(Permille) -> Band?) {
   ranges = percentiles.map(
-    ((_, permille)) => merged.percentile(band, permille).map(found => labels.band(found))
-      else "none"
+    ((_, permille)) => range_of(permille).map(found => labels.band(found)) else "none"
   )
 
   // In a narrow window, the servers give way to these.

@@ -1,6 +1,10 @@
 // What's inside a framed patch of the map.
-import ./histogram { Band, Bucket, Count, Histogram }
-import ./timeline { Minute, Span, Timeline, merge_all }
+import ./histogram {
+  Band, Bucket, Count, Histogram, Nanos, Permille, any_duration, covering_is_exact, is_percentile,
+  percentile_is_honest,
+}
+import ./timeline { Minute, Span, Timeline, is_merge_of, merge_all }
+import ./traffic { Batch, batches_in, durations_of, is_record_of, merge_is_true, span_is_true }
 
 pub data Patch { span: Span, band: Band }
 
@@ -27,11 +31,23 @@ pub data Summary {
   contributions: List<Contribution>,
 }
 
+// The range that holds this percentile of the framed requests, or none if there are none.
+pub fn Summary.framed_percentile(self, permille: Permille) -> Band? {
+  @merged.percentile(@framed.band, permille)
+}
+
+// The same, of all the requests in the patch's minutes.
+pub fn Summary.overall_percentile(self, permille: Permille) -> Band? {
+  @merged.percentile(any_duration, permille)
+}
+
 // Returns none if no server reported in the patch's minutes.
 pub fn summarize(timeline: Timeline, patch: Patch) -> Summary? {
   claim (result is none) == not timeline.minutes.any(minute => patch.span.holds(minute.number))
+  claim (result is none) == timeline.reports_in(patch.span).is_empty()
   claim if result is some(summary) {
     summary.merged.total() == timeline.requests_between(patch.span.start, patch.span.end)
+      and is_merge_of(summary.merged, timeline.reports_in(patch.span))
       and summary.framed == summary.merged.covering(patch.band)
       and summary.contributions.sum(it => it.count) == summary.framed.count
   }
@@ -41,6 +57,57 @@ pub fn summarize(timeline: Timeline, patch: Patch) -> Summary? {
   framed = merged.covering(patch.band)
   counts = count_by_server(minutes, framed.band, timeline.servers.size)
   Summary { merged, framed, contributions: ranked(timeline.servers, counts) }
+}
+
+// Whichever requests lie behind the reports, a summary's two counts are exactly theirs.
+pub proof fn counts_are_true(timeline: Timeline, traffic: [Batch], patch: Patch) {
+  require is_record_of(timeline, traffic)
+
+  spec durations = durations_of(batches_in(traffic, patch.span))
+  claim if summarize(timeline, patch) is some(summary) {
+    summary.merged.describes(durations)
+      and summary.merged.total() == durations.size
+      and summary.framed.count == durations.count(duration => summary.framed.band.holds(duration))
+  }
+
+  if summarize(timeline, patch) is some(summary) {
+    span_is_true(timeline, traffic, patch.span)
+    merge_is_true(summary.merged, timeline.reports_in(patch.span), batches_in(traffic, patch.span))
+    covering_is_exact(summary.merged, patch.band, durations)
+  }
+}
+
+// Their true percentiles are inside its ranges.
+pub proof fn percentiles_are_true(
+  timeline: Timeline,
+  traffic: [Batch],
+  patch: Patch,
+  permille: Permille,
+  value: Nanos,
+) {
+  require is_record_of(timeline, traffic)
+
+  spec durations = durations_of(batches_in(traffic, patch.span))
+  claim if summarize(timeline, patch) is some(summary)
+      and is_percentile(value, permille, summary.framed.band, durations) {
+    summary.framed_percentile(permille) is some(range) and range.holds(value)
+  }
+
+  claim if summarize(timeline, patch) is some(summary)
+      and is_percentile(value, permille, any_duration, durations) {
+    summary.overall_percentile(permille) is some(range) and range.holds(value)
+  }
+
+  counts_are_true(timeline, traffic, patch)
+  if summarize(timeline, patch) is some(summary) {
+    if is_percentile(value, permille, summary.framed.band, durations) {
+      percentile_is_honest(summary.merged, summary.framed.band, permille, durations, value)
+    }
+
+    if is_percentile(value, permille, any_duration, durations) {
+      percentile_is_honest(summary.merged, any_duration, permille, durations, value)
+    }
+  }
 }
 
 fn count_by_server(minutes: [Minute], band: Band, server_count: Size) -> List<Count> {

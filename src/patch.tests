@@ -46,6 +46,5 @@ test "a summary agrees with the raw requests" (
   expect summary.contributions == expected.sorted_by(it => -it.count)
   if durations.is_empty() { return }
   value = durations[(durations.size * permille).ceil_div(1000) - 1]
-  expect summary.merged.percentile(band, permille) is some(range)
-    and range.above < value <= range.up_to
+  expect summary.framed_percentile(permille) is some(range) and range.above < value <= range.up_to
 }

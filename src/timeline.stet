@@ -16,7 +16,7 @@ pub type Minute {
   pub readonly reports: List<Report>,
   pub readonly merged: Histogram,
 }
-  claim every report in @reports { report.minute == @number }
+  claim @reports.size > 0 and every report in @reports { report.minute == @number }
   claim @merged.total() == @reports.sum(report => report.histogram.total())
 
   // `merged` has just the boundaries that all of the servers share, and their sum at each.
