@@ -45,7 +45,11 @@ pub fn day() -> Timeline {
   date = time.Date { year: 2027, month: 1, day: 5 }
   var rng = random.new(1), reports = List<Report>()
   for minute in 0..1440 {
+    invariant every report in reports { report.server < servers.size }
+
     for at, server in servers {
+      invariant every report in reports { report.server < servers.size }
+
       if not server.running.holds(minute) or no_reports.holds(minute) { continue }
       histogram = serve(server, minute, edit rng)
       reports.push(Report { minute: date.day_number() * 1440 + minute, server: at, histogram })

@@ -209,7 +209,7 @@ pub proof fn covering_is_exact(histogram: Histogram, band: Band, durations: [Nan
   claim bucket.count == durations.count(duration => bucket.band.holds(duration))
 }
 
-proof fn count_in_band(durations: [Nanos], above: Int, up_to: Int) {
+pub proof fn count_in_band(durations: [Nanos], above: Int, up_to: Int) {
   require above <= up_to
   claim durations.count(duration => above < duration <= up_to)
     == durations.count(duration => duration <= up_to)

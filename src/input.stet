@@ -19,6 +19,8 @@ pub type Loader {
   // Since this fits in an Int, so does every sum that's taken later.
   total: Count = 0,
 }
+  claim every at, entry in @servers.entry_list() { entry.value == at }
+  claim every report in @reports { report.server < @servers.size }
   claim @total == @reports.sum(report => report.histogram.total())
 
 pub fn Loader.new() -> Loader { Loader {} }

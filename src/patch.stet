@@ -1,10 +1,13 @@
 // What's inside a framed patch of the map.
 import ./histogram {
-  Band, Bucket, Count, Histogram, Nanos, Permille, any_duration, covering_is_exact, is_percentile,
-  percentile_is_honest,
+  Band, Bucket, Count, Histogram, Nanos, Permille, any_duration, count_in_band, covering_is_exact,
+  is_percentile, percentile_is_honest,
 }
-import ./timeline { Minute, Span, Timeline, is_merge_of, merge_all }
-import ./traffic { Batch, batches_in, durations_of, is_record_of, merge_is_true, span_is_true }
+import ./timeline { Minute, Report, Span, Timeline, is_merge_of, merge_all, reports_of }
+import ./traffic {
+  Batch, batches_from, batches_in, durations_of, is_record_of, merge_is_true, server_is_true,
+  span_is_true, sum_at_edge_is_true,
+}
 
 pub data Patch { span: Span, band: Band }
 
@@ -52,11 +55,46 @@ pub fn summarize(timeline: Timeline, patch: Patch) -> Summary? {
       and summary.contributions.sum(it => it.count) == summary.framed.count
   }
 
+  // Each server is credited with what its own reports have in the band.
+  claim if result is some(summary) {
+    is_ranking(summary.contributions, timeline.servers) and every server, name in timeline.servers {
+      credit_of(summary.contributions, name)
+        == requests_from(timeline.reports_in(patch.span), server, summary.framed.band)
+    }
+  }
+
   minutes = timeline.minutes_in(patch.span)
   merged = try merge_all(minutes)
   framed = merged.covering(patch.band)
   counts = count_by_server(minutes, framed.band, timeline.servers.size)
   Summary { merged, framed, contributions: ranked(timeline.servers, counts) }
+}
+
+// Whether each is one of `servers`, has a request and is listed once, with the largest first, and
+// by name where they tie.
+pub spec fn is_ranking(contributions: [Contribution], servers: [Text]) -> Bool {
+  every it in contributions { it.count > 0 and servers.has(it.server) }
+    and contributions.all_distinct(it => it.server)
+    and every j, later in contributions {
+      every earlier in contributions[..j] {
+        earlier.count > later.count
+          or (earlier.count == later.count and earlier.server <= later.server)
+      }
+    }
+}
+
+// This is 0 for a server that isn't listed.
+pub spec fn credit_of(contributions: [Contribution], name: Str) -> Int {
+  contributions.sum(it => if it.server == name { it.count } else { 0 })
+}
+
+// It means nothing unless the server's reports all have both of the band's ends.
+pub spec fn requests_from(reports: [Report], server: Int, band: Band) -> Int {
+  reports.sum(report => if report.server == server {
+    report.histogram.count_at(band.up_to) - report.histogram.count_at(band.above)
+  } else {
+    0
+  })
 }
 
 // Whichever requests lie behind the reports, a summary's two counts are exactly theirs.
@@ -110,16 +148,55 @@ pub proof fn percentiles_are_true(
   }
 }
 
+// Each server is credited with exactly the framed requests that it handled.
+pub proof fn credit_is_true(timeline: Timeline, traffic: [Batch], patch: Patch, server: Size) {
+  require is_record_of(timeline, traffic), server < timeline.servers.size
+
+  spec handled = batches_from(batches_in(traffic, patch.span), server)
+  claim if summarize(timeline, patch) is some(summary) {
+    credit_of(summary.contributions, timeline.servers[server])
+      == durations_of(handled).count(duration => summary.framed.band.holds(duration))
+  }
+
+  if summarize(timeline, patch) is some(summary) {
+    spec band = summary.framed.band
+    spec reports = timeline.reports_in(patch.span)
+    spec own = reports.filter(report => report.server == server)
+    span_is_true(timeline, traffic, patch.span)
+    server_is_true(reports, batches_in(traffic, patch.span), server)
+    prove every report in reports {
+      report.histogram.has_edge(band.above) and report.histogram.has_edge(band.up_to)
+    }
+
+    sum_at_edge_is_true(own, handled, band.above)
+    sum_at_edge_is_true(own, handled, band.up_to)
+    count_in_band(durations_of(handled), band.above, band.up_to)
+    own_reports_add_up(reports, server, band)
+  }
+}
+
+proof fn own_reports_add_up(reports: [Report], server: Int, band: Band) {
+  spec own = reports.filter(report => report.server == server)
+  claim requests_from(reports, server, band)
+    == own.sum(report => report.histogram.count_at(band.up_to))
+      - own.sum(report => report.histogram.count_at(band.above))
+}
+
 fn count_by_server(minutes: [Minute], band: Band, server_count: Size) -> List<Count> {
   proved require every minute in minutes {
     minute.merged.has_edge(band.above) and minute.merged.has_edge(band.up_to)
   }
 
   claim result.size == server_count
+  claim every server, count in result { count == requests_from(reports_of(minutes), server, band) }
   claim result.sum() == total_at(minutes, band.up_to) - total_at(minutes, band.above)
 
   var counts = List<Count>.filled(server_count, 0)
   for at, minute in minutes {
+    invariant every server, count in counts {
+      count == requests_from(reports_of(minutes[..at]), server, band)
+    }
+
     invariant counts.sum()
       == total_at(minutes[..at], band.up_to) - total_at(minutes[..at], band.above)
 
@@ -136,10 +213,19 @@ spec fn total_at(minutes: [Minute], edge: Int) -> Int {
 fn add_by_server(edit counts: List<Count>, minute: Minute, band: Band) {
   proved require minute.merged.has_edge(band.above) and minute.merged.has_edge(band.up_to)
   claim counts.size == (old counts).size
+  claim every server, count in counts {
+    count == (old counts)[server] + requests_from(minute.reports, server, band)
+  }
+
   claim counts.sum() - (old counts).sum()
     == minute.merged.count_at(band.up_to) - minute.merged.count_at(band.above)
 
   for at, report in minute.reports {
+    invariant counts.size == (old counts).size
+    invariant every server, count in counts {
+      count == (old counts)[server] + requests_from(minute.reports[..at], server, band)
+    }
+
     invariant counts.sum() - (old counts).sum()
       == minute.reports[..at].sum(done => done.histogram.count_at(band.up_to))
         - minute.reports[..at].sum(done => done.histogram.count_at(band.above))
@@ -149,10 +235,19 @@ fn add_by_server(edit counts: List<Count>, minute: Minute, band: Band) {
 }
 
 fn ranked(servers: [Text], counts: [Count]) -> List<Contribution> {
+  proved require counts.size == servers.size and servers.all_distinct(name => name)
   claim result.sum(it => it.count) == counts.sum()
+  claim is_ranking(result, servers)
+  claim every server, name in servers { credit_of(result, name) == counts[server] }
 
   var contributions = List<Contribution>()
   for at, count in counts {
+    invariant every it in contributions { it.count > 0 and servers[..at].has(it.server) }
+    invariant contributions.all_distinct(it => it.server)
+    invariant every server, name in servers {
+      credit_of(contributions, name) == if server < at { counts[server] } else { 0 }
+    }
+
     if count > 0 {
       contributions.push(Contribution { server: servers[at], count })
     }

@@ -46,6 +46,10 @@ fn Minute.add(edit self, take report: Report) {
 pub type Timeline { pub readonly servers: List<Text>, pub readonly minutes: List<Minute> }
   claim @minutes.size > 0 and is_in_order(@minutes)
 
+  // Every report's server has a name, and no two servers have the same one.
+  claim every report in reports_of(@minutes) { report.server < @servers.size }
+  claim @servers.all_distinct(name => name)
+
 spec fn is_in_order(minutes: [Minute]) -> Bool {
   every j in 0..minutes.size {
     every i in 0..j { minutes[i].number < minutes[j].number }
@@ -57,6 +61,8 @@ pub spec fn reports_of(minutes: [Minute]) -> [Report] { minutes.flat_map(minute 
 // The reports may be in any order. All of their counts together have to fit in an Int.
 pub fn Timeline.new(take servers: List<Text>, take reports: List<Report>) -> Timeline {
   require reports.size > 0
+  proved require servers.all_distinct(name => name)
+  proved require every report in reports { report.server < servers.size }
   claim result.total() == (old reports).sum(report => report.histogram.total())
 
   // Each report is kept once, as it was given. Minute's claim puts it under its own minute.

@@ -20,10 +20,16 @@ pub spec fn batches_in(traffic: [Batch], span: Span) -> [Batch] {
   traffic.filter(batch => span.holds(batch.report.minute))
 }
 
+pub spec fn batches_from(batches: [Batch], server: Int) -> [Batch] {
+  batches.filter(batch => batch.report.server == server)
+}
+
 pub spec fn durations_of(batches: [Batch]) -> [Nanos] { batches.flat_map(batch => batch.durations) }
 
 // True reports, given in any order, make a true timeline.
 pub proof fn gathering_stays_true(servers: List<Text>, reports: List<Report>, traffic: [Batch]) {
+  require servers.all_distinct(name => name),
+    every report in reports { report.server < servers.size }
   require reports.size > 0, are_true_reports(reports, traffic)
   claim is_record_of(Timeline.new(servers, reports), traffic)
 }
@@ -40,6 +46,19 @@ pub proof fn span_is_true(timeline: Timeline, traffic: [Batch], span: Span) {
   )
   prove traffic.map(batch => batch.report).filter(report => span.holds(report.minute))
     == batches_in(traffic, span).map(batch => batch.report)
+}
+
+// A server's reports are those of the requests that it handled.
+pub proof fn server_is_true(reports: [Report], batches: [Batch], server: Int) {
+  require are_true_reports(reports, batches)
+  claim are_true_reports(
+    reports.filter(report => report.server == server),
+    batches_from(batches, server),
+  )
+
+  permutation_filter(reports, batches.map(batch => batch.report), report => report.server == server)
+  prove batches.map(batch => batch.report).filter(report => report.server == server)
+    == batches_from(batches, server).map(batch => batch.report)
 }
 
 // Merging any number of true reports gives a true record of all their requests.
