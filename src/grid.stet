@@ -1,6 +1,12 @@
 // Divides the timeline into the map's columns and rows, at any zoom.
-import ./histogram { Band, Bucket, Count, Edge, Histogram, Nanos }
-import ./timeline { Span, Timeline, merge_all }
+import ./histogram {
+  Band, Bucket, Count, Edge, Histogram, Nanos, bottom, count_in_band, merging_adds_at_shared_edges,
+  top,
+}
+import ./timeline { Report, Span, Timeline, merge_all }
+import ./traffic {
+  Batch, batches_in, durations_of, is_record_of, span_is_true, sum_at_edge_is_true,
+}
 
 pub type Positive = Int where it >= 1
 
@@ -16,6 +22,8 @@ pub fn Columns.covering(span: Span, step: Positive) -> Columns {
 }
 
 pub fn Columns.span_of(self, column: Int) -> Span {
+  claim result.start == @start + column * @step and result.end == @start + (column + 1) * @step
+
   start = @start + column * @step
   Span { start, end: start + @step }
 }
@@ -133,11 +141,54 @@ pub data Column { blocks: List<Bucket> }
 
 pub spec fn Column.requests(self) -> Int { @blocks.sum(block => block.count) }
 
+// Whether the blocks are parted at just the boundaries that the rows and the reports all share, and
+// each has the reports' count between its two.
+pub spec fn Column.shows(self, reports: [Report], rows: Rows) -> Bool {
+  if reports.is_empty() { return @blocks.is_empty() }
+  is_stacked(@blocks) and every block in @blocks {
+    is_shared(block.band.above, reports, rows)
+      and is_shared(block.band.up_to, reports, rows)
+      and every edge: Int {
+        if block.band.above < edge < block.band.up_to { not is_shared(edge, reports, rows) }
+      }
+      and block.count
+        == reports.sum(report => report.histogram.count_at(block.band.up_to))
+          - reports.sum(report => report.histogram.count_at(block.band.above))
+  }
+}
+
+// Whether every duration is in exactly one of the blocks.
+pub spec fn is_stacked(blocks: [Bucket]) -> Bool {
+  blocks.size > 0
+    and blocks[0].band.above == bottom
+    and blocks[blocks.size - 1].band.up_to == top
+    and every at in 1..blocks.size { blocks[at - 1].band.up_to == blocks[at].band.above }
+}
+
+pub spec fn is_shared(edge: Int, reports: [Report], rows: Rows) -> Bool {
+  rows.ruler.has_edge(edge) and every report in reports { report.histogram.has_edge(edge) }
+}
+
 fn column_for(timeline: Timeline, span: Span, rows: Rows) -> Column {
   claim result.requests() == timeline.requests_between(span.start, span.end)
+  claim result.shows(timeline.reports_in(span), rows)
 
   merged = merge_all(timeline.minutes_in(span)) else return Column { blocks: [] }
-  Column { blocks: merged.merge(rows.ruler).buckets() }
+  fitted = merged.merge(rows.ruler)
+  spec reports = timeline.reports_in(span)
+  proof merging_adds_at_shared_edges(merged, rows.ruler)
+  prove reports.size > 0
+  prove every edge: Int { fitted.has_edge(edge) == is_shared(edge, reports, rows) }
+  prove every edge: Int { rows.ruler.count_at(edge) == 0 }
+  prove every mark in fitted.marks {
+    fitted.has_edge(mark.edge) and fitted.count_at(mark.edge) == mark.count
+  }
+
+  prove every mark in fitted.marks {
+    mark.count == reports.sum(report => report.histogram.count_at(mark.edge))
+  }
+
+  Column { blocks: fitted.buckets() }
 }
 
 // The map's cells.
@@ -150,6 +201,7 @@ pub fn cells(timeline: Timeline, columns: Columns, rows: Rows) -> List<Column> {
     )
   }
 
+  claim every at, column in result { column.shows(timeline.reports_in(columns.span_of(at)), rows) }
   claim result.sum(column => column.requests())
     == timeline.requests_between(columns.start, columns.start + columns.count * columns.step)
 
@@ -170,4 +222,31 @@ pub proof fn zooming_keeps_every_request(timeline: Timeline, step: Positive, row
   claim cells(timeline, Columns.covering(timeline.span(), step), rows)
       .sum(column => column.requests())
     == timeline.total()
+}
+
+// Whichever requests lie behind the reports, a block counts exactly those of its minutes and
+// durations.
+pub proof fn blocks_are_true(
+  timeline: Timeline,
+  traffic: [Batch],
+  columns: Columns,
+  rows: Rows,
+  at: Size,
+) {
+  require is_record_of(timeline, traffic), at < columns.count
+
+  spec span = columns.span_of(at)
+  spec durations = durations_of(batches_in(traffic, span))
+  claim every block in cells(timeline, columns, rows)[at].blocks {
+    block.count == durations.count(duration => block.band.holds(duration))
+  }
+
+  span_is_true(timeline, traffic, span)
+  prove every block in cells(timeline, columns, rows)[at].blocks {
+    block.count == durations.count(duration => block.band.holds(duration))
+  } by {
+    sum_at_edge_is_true(timeline.reports_in(span), batches_in(traffic, span), block.band.above)
+    sum_at_edge_is_true(timeline.reports_in(span), batches_in(traffic, span), block.band.up_to)
+    count_in_band(durations, block.band.above, block.band.up_to)
+  }
 }

@@ -163,6 +163,11 @@ fn between(low: Mark, high: Mark) -> Bucket {
 // The buckets, from the fastest to the slowest.
 pub fn Histogram.buckets(self) -> List<Bucket> {
   claim result.sum(bucket => bucket.count) == @total()
+  claim result.size == @marks.size - 1 and every at, bucket in result {
+    bucket.band.above == @marks[at].edge
+      and bucket.band.up_to == @marks[at + 1].edge
+      and bucket.count == @marks[at + 1].count - @marks[at].count
+  }
 
   var buckets = List<Bucket>()
   for at in 1..@marks.size { buckets.push(between(@marks[at - 1], @marks[at])) }
