@@ -57,8 +57,22 @@ pub type App {
   // Until the user zooms, the map is fitted again whenever the window changes.
   is_zoomed: Bool = false,
 }
+  // The details and the marks are never out of date.
+  claim match @summary {
+    some(summary) => summarize(@timeline, @patch) is some(fresh) and summary == fresh
+    none => summarize(@timeline, @patch) is none
+  }
+  claim @splits == splits.periods(@timeline)
+
+  // At any zoom, the columns are those that `zooming_keeps_every_request` is about.
+  claim @columns == Columns.covering(@timeline.span(), @columns.step)
+
+  // No key changes what was loaded.
+  claim every method { identical(@timeline, old @timeline) }
 
 pub fn App.new(take timeline: Timeline) -> App {
+  claim identical(result.timeline, old timeline)
+
   boundaries = grid.boundaries_of(timeline)
   median = timeline.minutes[0].merged.percentile(any_duration, 500)
   whole = Patch { span: timeline.span(), band: any_duration }
@@ -78,6 +92,8 @@ pub fn App.new(take timeline: Timeline) -> App {
 }
 
 pub fn App.resize(edit self, room: Room) {
+  claim if (old self).is_framing() { @is_framing() and @patch == old @patch }
+
   if room == @room { return }
   @room = room
   if not @is_zoomed { @show_all() }
@@ -85,6 +101,13 @@ pub fn App.resize(edit self, room: Room) {
 }
 
 pub fn App.apply(edit self, command: Command) {
+  // A zoom never changes a frame, and so never changes its details.
+  claim if (old self).is_framing()
+      and command is :zoom_in | :zoom_out | :finer_rows | :coarser_rows | :show_all
+        | :zoom_to_patch {
+    @is_framing() and @patch == old @patch
+  }
+
   leap = @shown_columns().count.ceil_div(6)
   match command {
     :left => @move_across(-1)
