@@ -2,7 +2,7 @@
 import json { Json }
 import time
 import ./histogram { Count, Histogram, Nanos }
-import ./timeline { Report, Timeline }
+import ./timeline { Report, Timeline, reports_of }
 
 // A bound with more places is refused, since rounding it could invent a shared boundary.
 type Milliseconds = Decimal(6)
@@ -18,14 +18,52 @@ pub type Loader {
   reports: List<Report> = [],
   // Since this fits in an Int, so does every sum that's taken later.
   total: Count = 0,
+  accepted: ProofOnly<List<Line>> = proof_only([]),
 }
   claim every at, entry in @servers.entry_list() { entry.value == at }
   claim every report in @reports { report.server < @servers.size }
   claim @total == @reports.sum(report => report.histogram.total())
 
-pub fn Loader.new() -> Loader { Loader {} }
+  // There's one report for each line that was accepted, and it says what that line does.
+  claim @reports.size == @accepted.size
+    and every at, line in @accepted { is_report_of(@reports[at], line, @servers) }
+
+  // No histogram is counted twice.
+  claim every j, later in @accepted {
+    every earlier in @accepted[..j] { not is_repeat(earlier, later) }
+  }
+  claim every at, line in @accepted { @seen.has((@reports[at].server, line.time.ms())) }
+
+spec fn is_repeat(a: Line, b: Line) -> Bool { a.server == b.server and a.time.ms() == b.time.ms() }
+
+spec fn is_report_of(report: Report, line: Line, servers: Map<Text, Size>) -> Bool {
+  report.minute * 60_000 <= line.time.ms() < (report.minute + 1) * 60_000
+    and servers.get(line.server) == report.server
+    and is_histogram_of(report.histogram, line)
+}
+
+spec fn is_histogram_of(counted: Histogram, line: Line) -> Bool {
+  marks = counted.marks
+  marks.size == line.counts.size + 1
+    and marks.size == line.bounds_ms.size + 2
+    and every at, bound in line.bounds_ms { marks[at + 1].edge == bound.units }
+    and every at, count in line.counts { marks[at + 1].count - marks[at].count == count }
+}
+
+pub fn Loader.new() -> Loader {
+  claim result.accepted.is_empty()
+
+  Loader {}
+}
 
 pub fn Loader.add_line(edit self, bytes: [u8]) {
+  // Only a blank line is skipped.
+  claim if succeeds and not bytes.trim().is_empty() {
+    json.decode<Line>(bytes) returns line and @accepted == old @accepted + [line]
+  }
+
+  claim if fails or bytes.trim().is_empty() { identical(self, old self) }
+
   if bytes.trim().is_empty() { return }
   line = json.decode<Line>(bytes) catch e { fail BadLine { reason: "{e}" } }
   if line.server.is_blank() { fail BadLine { reason: "the server has no name" } }
@@ -45,9 +83,12 @@ pub fn Loader.add_line(edit self, bytes: [u8]) {
   @servers[line.server] = server
   @seen.add((server, line.time.ms()))
   @reports.push(Report { minute: line.time.ms().floor_div(60_000), server, histogram: counted })
+  @accepted = proof_only(@accepted + [line])
 }
 
 fn histogram_of(line: Line) -> Histogram {
+  claim if succeeds { is_histogram_of(result, line) }
+
   var bounds = List<Nanos>()
   for bound in line.bounds_ms {
     bounds.push(Nanos.of(bound.units) else fail BadLine { reason: "a bound is negative" })
@@ -58,6 +99,12 @@ fn histogram_of(line: Line) -> Histogram {
 
 // Returns none if no histogram was read.
 pub fn Loader.finish(take self) -> Timeline? {
+  claim (result is none) == (old @accepted).is_empty()
+  claim if result is some(loaded) {
+    is_permutation(reports_of(loaded.minutes), old @reports)
+      and every name, server in old @servers { loaded.servers.get(server) == name }
+  }
+
   if @reports.is_empty() { return none }
   Timeline.new(@servers.keys(), @reports)
 }

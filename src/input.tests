@@ -1,4 +1,4 @@
-import ./helpers { counted }
+import ./helpers { Samples, counted, recorded, sampled }
 
 fn line(
   at: Str = "2027-01-06T09:00:00Z",
@@ -62,6 +62,36 @@ test "damaged lines are refused" {
   expect refusal([line(bounds: each("0.0000001", "1e30"))]).contains("bounds_ms[0]")
   expect refusal([line(at: "09:00")]).contains("time")
   expect refusal([line().first_bytes(50)]) != "accepted"
+}
+
+test "a line that was cut short, or that runs into the next, is refused" {
+  for size in 1..line().size { expect refusal([line().first_bytes(size)]) != "accepted" }
+  expect refusal([line() + each("", "\r", " ") + line(server: "b")]).contains("syntax error")
+  expect refusal([line().replace("}", `,"counts":[9,9]}`)]).contains("appears twice")
+}
+
+test "a field that the program doesn't know is ignored" {
+  expect load([line().replace("}", `,"region":"eu"}`)])?.total() == 3
+}
+
+test "every sound line is accepted, and is refused if it comes again" (samples: Samples, pick: u8) {
+  var lines = List<Text>()
+  for at, sample in samples {
+    buckets = recorded(sample.bounds, sample.durations).buckets()
+    lines.push(
+      line(
+        at: "{Moment.from_ms(sample.minute * 60_000 + at)}",
+        server: "web-{sample.server}",
+        bounds: buckets[1..].map(bucket => "{bucket.band.above / 1_000_000}").join(","),
+        counts: buckets.map(bucket => "{bucket.count}").join(","),
+      )
+    )
+  }
+
+  loaded = load(lines) else panic("it's empty")
+  expect loaded.minutes.map(it => (it.number, it.merged))
+    == sampled(samples).minutes.map(it => (it.number, it.merged))
+  expect refusal(lines + [lines[Int(pick) % lines.size]]).contains("already has a histogram")
 }
 
 test "a time that its offset takes off the calendar is refused" {
