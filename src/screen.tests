@@ -3,11 +3,13 @@
 import random
 import extra/term_ui as ui
 import ./app { App }
-import ./histogram { Band, any_duration }
+import ./histogram { Band, any_duration, bottom, top }
 import ./labels
 import ./raw_requests {
-  Served, band_text, durations_in, loaded, made_up, served_in, shared_edges, span_text, widened,
+  Served, band_text, durations_in, edge_text, loaded, made_up, served_in, shared_edges, span_text,
+  stamp, widened,
 }
+import ./timeline { Span }
 import ./view
 
 const keys: List<Text> = [
@@ -126,4 +128,154 @@ fn check_details(all_served: [Served], app: App, screen: [Text], width: Int) {
 
 test "the count, the ranges and the servers on the screen are the true ones" (seed: u64) {
   play(seed, check_details)
+}
+
+// The map as it's drawn, from the top down and without the duration axis.
+data Drawn { lines: List<List<Char>>, bands: List<Band>, spans: List<Span> }
+
+// Reads the map off the screen, and checks that its axes name the rows and columns that are in
+// view.
+fn read_map(app: App, screen: [Text], width: Int) -> Drawn {
+  gutter = width - app.room.columns
+  lines = screen[2..screen.size - 9].map(line => line.pad_end(width).char_list())
+
+  // A row's label is on its first line.
+  var bands = List<Band>(), row = app.first_row + app.shown_row_count()
+  for line in lines {
+    label = text_of(line[..gutter - 1])
+    if not label.is_blank() {
+      row -= 1
+      expect label.trim() == row_text(app.rows.band_of(row))
+    }
+
+    bands.push(app.rows.band_of(row))
+  }
+
+  expect row == app.first_row
+
+  columns = app.shown_columns()
+  cell_width = app.room.columns / columns.count
+  spans = List.filled_by(columns.count * cell_width, x => {
+    start = columns.start + x / cell_width * columns.step
+    Span { start, end: start + columns.step }
+  })
+
+  axis = screen[screen.size - 9].char_list()
+  for x, glyph in axis {
+    if glyph != '└' { continue }
+    minute = spans[x - gutter].start
+    expect text_of(axis[x + 1..]).starts_with(if minute == 0 { "Jan 1" } else { stamp(minute).1 })
+  }
+
+  Drawn { lines: lines.map(line => copy line[gutter..]), bands, spans }
+}
+
+fn text_of(chars: [Char]) -> Text { chars.map(glyph => "{glyph}").join("") }
+
+fn row_text(band: Band) -> Text {
+  if band.up_to != top { return "≤{edge_text(band.up_to)}" }
+  if band.above == bottom { "any" } else { ">{edge_text(band.above)}" }
+}
+
+// The requests per row in the block that each row is part of, or none where no server reported.
+fn true_loads(all_served: [Served], span: Span, rows: [Band]) -> List<Int?> {
+  served = served_in(all_served, span)
+  if served.is_empty() { return List<Int?>.filled(rows.size, none) }
+  edges = shared_edges(served).filter(edge => edge == bottom or rows.any(row => row.up_to == edge))
+  rows.map(row => {
+    block = widened(row, edges)
+    height = rows.count(other => block.above < other.up_to <= block.up_to)
+    some(durations_in(served, block).size.ceil_div(height))
+  })
+}
+
+const shades = " .░▒▓█".char_list()
+const outline = "□┬┴├┤┌┐└┘─│".char_list()
+
+fn check_cells(served: [Served], app: App, screen: [Text], width: Int) {
+  drawn = read_map(app, screen, width)
+  rows = List.filled_by(app.rows.count(), row => app.rows.band_of(row))
+  var shade_of = Map<Int, Int>(), peak = 0, loads = List<Int?>()
+  for x, span in drawn.spans {
+    if x == 0 or span != drawn.spans[x - 1] { loads = true_loads(served, span, rows) }
+    for load in loads { peak = max(peak, load else 0) }
+    for y, band in drawn.bands {
+      glyph = drawn.lines[y][x]
+      if glyph == '+' or outline.has(glyph) { continue }
+      load = loads[rows.find(band) else panic("it's one of the rows")]
+      expect (glyph == '/') == (load is none) and (glyph == ' ') == (load == 0)
+      if load is some(count) {
+        shade = shades.find(glyph) else panic("{glyph} isn't a shade")
+        expect shade_of.get_or_insert(count, shade) == shade
+      }
+    }
+  }
+
+  // A busier cell is never fainter, and the scale ends at the busiest.
+  expect shade_of.keys().sorted().map(count => shade_of[count]).is_sorted()
+  expect peak == 0 or (shade_of.get(peak) else 5) == 5
+  legend = screen[screen.size - 8]
+  expect legend.starts_with("{min(peak, 1)} .░▒▓█ {peak.with_commas()} per cell")
+    or (width < 25 and legend.ends_with("…"))
+
+  minutes = served.map(it => it.minute)
+  shown = Span {
+    start: max(drawn.spans[0].start, minutes.min() else 0),
+    end: min(drawn.spans[drawn.spans.size - 1].end, (minutes.max() else 0) + 1),
+  }
+
+  count = durations_in(served_in(served, shown), any_duration).size
+  step = labels.step(drawn.spans[0].end - drawn.spans[0].start)
+  expect says(screen[0], "{span_text(shown)} UTC  {requests_text(count)}  {step}/column", width)
+}
+
+test "the heading, the axes and each cell's shade are true to the requests" (seed: u64) {
+  play(seed, check_cells)
+}
+
+fn overlap(a: Span, b: Span) -> Bool { max(a.start, b.start) < min(a.end, b.end) }
+
+fn check_overlays(all_served: [Served], app: App, screen: [Text], width: Int) {
+  drawn = read_map(app, screen, width)
+  served = served_in(all_served, app.patch.span)
+  band = if served.is_empty() {
+    app.patch.band
+  } else {
+    widened(app.patch.band, shared_edges(served))
+  }
+
+  in_span = drawn.spans.map(span => overlap(span, app.patch.span))
+  in_band = drawn.bands.map(row => row.above < band.up_to and band.above < row.up_to)
+  expect drawn.lines.sum(line => line.count(glyph => glyph == '+')) == 1
+
+  for y, line in drawn.lines {
+    for x, span in drawn.spans {
+      if line[x] == '+' {
+        expect in_span[x] and in_band[y]
+        if not app.is_framing() {
+          expect app.patch.band == drawn.bands[y] and app.patch.span == app.trimmed(span)
+        }
+
+        continue
+      }
+
+      // A side that's scrolled out of view is left open.
+      is_side = (x == 0 or not in_span[x - 1]) and span.start <= app.patch.span.start
+        or (x == in_span.size - 1 or not in_span[x + 1]) and span.end >= app.patch.span.end
+        or (y == 0 or not in_band[y - 1]) and drawn.bands[y].up_to >= band.up_to
+        or (y == in_band.size - 1 or not in_band[y + 1]) and drawn.bands[y].above <= band.above
+      expect outline.has(line[x]) == (app.is_framing() and in_span[x] and in_band[y] and is_side)
+    }
+  }
+
+  marks = screen[1].pad_end(width).char_list()[width - app.room.columns..]
+  for x, span in drawn.spans {
+    expect (marks[x] == '━') == app.splits.any(period => overlap(period.span, span))
+  }
+}
+
+test "the cursor and the outline are on what's counted, and the marks are over the splits" (
+  seed: u64,
+) {
+  play(seed, check_overlays)
 }
