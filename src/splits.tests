@@ -26,6 +26,31 @@ test "these aren't two bands" {
   ) is none
 }
 
+test "each threshold is met at its limit, and not just short of it, by either band" {
+  (enough, too_few) = each(
+    ([0, 9900, 0, 0, 0, 100, 0], [0, 9901, 0, 0, 0, 100, 0]),          // 1% of the requests
+    ([0, 0, 9000, 3000, 6000, 0, 0], [0, 0, 9000, 3001, 6000, 0, 0]),  // half as dense
+    ([0, 100, 0, 0, 0, 10, 0], [0, 100, 0, 0, 0, 8, 0]),               // three standard deviations
+  )
+
+  is_mirrored = each(false, true)
+  for (counts, is_split) in [(enough, true), (too_few, false)] {
+    ordered =
+      (if is_mirrored { counts.reversed() } else { copy counts[..] }).map(count => Count(count))
+    expect (divide_of(counted(doubling, ordered)) is not none) == is_split
+  }
+}
+
+test "counts that rise to one peak and then fall are never two bands" (
+  rising: List<u32>,
+  falling: List<u32>,
+) {
+  counts =
+    [u32(0)] + rising.first_items(15).sorted() + falling.first_items(15).sorted().reversed() + [0]
+  bounds = List.filled_by(counts.size - 1, at => 1 << at)
+  expect divide_of(counted(bounds, counts.map(count => Count(count)))) is none
+}
+
 // Each character is a minute: 2 has two bands, f and s have one that's fast or slow, and a space
 // has no report.
 fn marked(minutes: Str) -> List<(Int, Int)> {
@@ -42,6 +67,32 @@ fn marked(minutes: Str) -> List<(Int, Int)> {
 test "a period outlasts a short lapse, but not a long one" {
   expect marked("f222f") == [(1, 4)] and marked("22f 2") == [(0, 5)]
   expect marked("222fff222   222") == [(0, 3), (6, 9), (12, 15)]
+}
+
+test "every pattern of nine minutes is marked as the rule says" {
+  for pattern in 0..512 {
+    split = List.filled_by(9, at => at).filter(at => ((pattern >> at) & 1) == 1)
+    begins = split.filter(at => not split.any(other => 0 < at - other <= 3))
+    ends = split.filter(at => not split.any(other => 0 < other - at <= 3))
+    expected = List
+      .filled_by(begins.size, run => (begins[run], ends[run] + 1))
+      .filter(((start, end)) => split.count(at => start <= at < end) >= 3)
+
+    for lapse in ["f", " "] {
+      minutes = List.filled_by(9, at => Text(if split.has(at) { "2" } else { lapse })).join("")
+      expect marked(minutes + "s") == expected
+    }
+  }
+}
+
+test "a period's bands are divided at the median of its minutes' valleys" {
+  timeline = timeline_of([
+    (0, 0, counted(doubling, [0, 500, 9, 0, 9, 500, 0])),
+    (1, 0, counted(doubling, [0, 500, 9, 9, 0, 500, 0])),
+    (2, 0, counted(doubling, [0, 500, 0, 9, 9, 500, 0])),
+  ])
+
+  expect periods(timeline).map(period => period.divide) == [ms(40)]
 }
 
 test "one band that jumps isn't marked" {
