@@ -76,3 +76,14 @@ test "--demo needs no files" {
   Stdin.after(1s, "q")
   expect run_with(["--demo"]) == 0 and Stdout.out.contains("2027-01-05")
 }
+
+test "the cells are colored where the terminal allows it, and are shaded otherwise" {
+  run_as_written()
+  (term, no_color, is_shaded) =
+    each(("xterm-256color", false, false), ("xterm-256color", true, true), ("xterm", false, true))
+  Env.vars["TERM"] = term
+  if no_color { Env.vars["NO_COLOR"] = "1" }
+  Stdin.after(1s, "q")
+  expect run_with(["a.jsonl"]) == 0
+  expect Stdout.out.contains("█") == is_shaded and Stdout.out.contains("48;5;229") == not is_shaded
+}

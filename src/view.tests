@@ -122,6 +122,23 @@ test "? lists the keys, and closing it leaves the frame alone" {
   expect screen_after(four_minutes(), " l?l\x1b") == screen_after(four_minutes(), " l")
 }
 
+test "each key does what its other spelling does" {
+  (key, letter) = each(
+    ("\x1b[D", "h"),
+    ("\x1b[B", "j"),
+    ("\x1b[A", "k"),
+    ("\x1b[C", "l"),
+    ("\x1b[5~", "H"),
+    ("\x1b[6~", "L"),
+    ("=", "+"),
+  )
+
+  histogram = counted([5, 10], [1, 5, 1])
+  day = timeline_of(List.filled_by(100, minute => (minute, Size(0), histogram)))
+  expect screen_after(day, "L" + key) == screen_after(day, "L" + letter)
+  expect screen_after(day, "L" + key) != screen_after(day, "L")
+}
+
 type Width = Int where 1 <= it <= 90
 type Height = Int where 1 <= it <= 30
 type KeyChoice = Int where 0 <= it < 18
