@@ -46,6 +46,13 @@ test "zooming to a frame shows all of it as closely as it can" {
   expect app.shown_columns() == Columns { start: 234, step: 1, count: 72 }
 }
 
+test "a frame shrinks back, and crosses the cell where it began" {
+  began: List<Command> = [:right, :right, :toggle_frame, :right, :right, :up]
+  expect app_after(began + [:left, :down]).patch
+    == app_after([:right, :right, :toggle_frame, :right]).patch
+  expect app_after(began + [:first]).patch.span == Span { start: 0, end: 60 }
+}
+
 test "framing all durations keeps an open frame's minutes" {
   app = app_after([:right, :toggle_frame, :right, :frame_all_durations])
   expect app.patch == Patch { span: Span { start: 20, end: 60 }, band: any_duration }

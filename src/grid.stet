@@ -16,6 +16,10 @@ pub data Columns { start: Int, step: Positive, count: Positive }
 // Columns begin at multiples of their step, so that an hour's column begins on the hour.
 pub fn Columns.covering(span: Span, step: Positive) -> Columns {
   claim result.start <= span.start and span.end <= result.start + result.count * result.step
+  claim result.step == step and result.start.floor_mod(step) == 0
+
+  // The first column and the last are both needed.
+  claim span.start < result.start + step and result.start + (result.count - 1) * step < span.end
 
   start = span.start - span.start.floor_mod(step)
   Columns { start, step, count: (span.end - start).ceil_div(step) }

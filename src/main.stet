@@ -27,6 +27,9 @@ Options is cli.Cli { files as "FILE" }
 data LoadFailure { message: Text }
 
 fn load(files: [cli.File]) -> Timeline {
+  // A line that's refused stops the loading.
+  claim if succeeds { input.Loader.add_line never failed }
+
   var loader = input.Loader.new()
   for file in files {
     var line_number = 0

@@ -167,6 +167,11 @@ fn read_map(app: App, screen: [Text], width: Int) -> Drawn {
     expect text_of(axis[x + 1..]).starts_with(if minute == 0 { "Jan 1" } else { stamp(minute).1 })
   }
 
+  expect (lines[0][gutter - 1] == '▲') == (bands[0].up_to != top)
+  expect (lines[lines.size - 1][gutter - 1] == '▼') == (bands[bands.size - 1].above != bottom)
+  expect axis.has('◀') == (spans[0].start > app.timeline.span().start)
+  expect axis.has('▶') == (spans[spans.size - 1].end < app.timeline.span().end)
+
   Drawn { lines: lines.map(line => copy line[gutter..]), bands, spans }
 }
 

@@ -12,6 +12,14 @@ test "requests that time out past the last bound are a band" {
   expect divide_of(counted(doubling, [10, 900, 30, 0, 0, 0, 50])) == ms(40)
 }
 
+test "a bucket that's open at one end is taken to span a factor of ten" {
+  // That's 3.32 doublings, so it takes 6.64 times the valley's requests to be twice as dense.
+  for (count, is_split) in [(6700, true), (6600, false)] {
+    counts: List<Count> = each([count, 1000, 9000, 0], [0, 9000, 1000, count])
+    expect (divide_of(counted([5, 10, 20], counts)) is not none) == is_split
+  }
+}
+
 test "these aren't two bands" {
   expect divide_of(
     each(

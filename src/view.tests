@@ -117,6 +117,32 @@ test "n and p frame each slow band, which names the server behind it" {
   expect screen.lines().any(line => line.starts_with("p50") and line.contains(server))
 }
 
+test "n frames just the slow band, even from inside its period" {
+  histogram = counted([5, 10, 20, 40], [0, 500, 0, 70, 0])
+  screen = screen_after(
+    timeline_of(List.filled_by(4, minute => (minute, Size(0), histogram))),
+    each("n", "lln", "llp"),
+  )
+  expect screen.contains("280 requests (12.3%) in frame: >20ms, 1970-01-01 00:00–00:04")
+}
+
+test "space drops the frame that it started" {
+  expect screen_after(four_minutes(), " l ") == screen_after(four_minutes(), "l")
+}
+
+test "Enter zooms to the frame, [ and ] change the rows, and 0 undoes every zoom" {
+  histogram = counted([5, 10, 20, 40], [1, 1, 1, 1, 1])
+  day = timeline_of(List.filled_by(1440, minute => (minute, Size(0), histogram)))
+  expect screen_after(day, " llll\r").contains("2 min/column")
+  expect ["", "[", "[]"].map(keys => screen_after(day, keys).count("ms│")) == [5, 3, 5]
+  expect screen_after(day, "+++[0") == screen_after(day, "")
+}
+
+test "a long range is shown whole" {
+  screen = screen_after(timeline_of([(0, 0, counted([1001, 123_456], [9, 1, 0]))]), "")
+  expect screen.contains("1.001s–123.456s")
+}
+
 test "? lists the keys, and closing it leaves the frame alone" {
   expect screen_after(four_minutes(), "?").contains("show everything")
   expect screen_after(four_minutes(), " l?l\x1b") == screen_after(four_minutes(), " l")
