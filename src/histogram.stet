@@ -77,6 +77,23 @@ pub fn Histogram.of(bounds: [Nanos], counts: [Count]) -> Histogram {
   Histogram { marks }
 }
 
+// Files give a count for each bucket. If those are right, so are the running totals.
+pub proof fn true_buckets_give_true_totals(histogram: Histogram, durations: [Nanos]) {
+  spec marks = histogram.marks
+  claim histogram.describes(durations) == every at in 1..marks.size {
+    marks[at].count - marks[at - 1].count
+      == durations.count(duration => marks[at - 1].edge < duration <= marks[at].edge)
+  }
+
+  prove every at in 1..marks.size {
+    durations.count(duration => marks[at - 1].edge < duration <= marks[at].edge)
+      == durations.count(duration => duration <= marks[at].edge)
+        - durations.count(duration => duration <= marks[at - 1].edge)
+  } by {
+    count_in_band(durations, marks[at - 1].edge, marks[at].edge)
+  }
+}
+
 pub fn Histogram.total(self) -> Count { @marks[@marks.size - 1].count }
 
 // Adds two histograms at the boundaries that they share, and drops the other boundaries. The caller
