@@ -48,8 +48,6 @@ pub fn day() -> Timeline {
     invariant every report in reports { report.server < servers.size }
 
     for at, server in servers {
-      invariant every report in reports { report.server < servers.size }
-
       if not server.running.holds(minute) or no_reports.holds(minute) { continue }
       histogram = serve(server, minute, edit rng)
       reports.push(Report { minute: date.day_number() * 1440 + minute, server: at, histogram })

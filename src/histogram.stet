@@ -89,8 +89,6 @@ pub proof fn true_buckets_give_true_totals(histogram: Histogram, durations: [Nan
     durations.count(duration => marks[at - 1].edge < duration <= marks[at].edge)
       == durations.count(duration => duration <= marks[at].edge)
         - durations.count(duration => duration <= marks[at - 1].edge)
-  } by {
-    count_in_band(durations, marks[at - 1].edge, marks[at].edge)
   }
 }
 

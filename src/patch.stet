@@ -193,10 +193,6 @@ fn count_by_server(minutes: [Minute], band: Band, server_count: Size) -> List<Co
 
   var counts = List<Count>.filled(server_count, 0)
   for at, minute in minutes {
-    invariant every server, count in counts {
-      count == requests_from(reports_of(minutes[..at]), server, band)
-    }
-
     invariant counts.sum()
       == total_at(minutes[..at], band.up_to) - total_at(minutes[..at], band.above)
 
@@ -221,7 +217,6 @@ fn add_by_server(edit counts: List<Count>, minute: Minute, band: Band) {
     == minute.merged.count_at(band.up_to) - minute.merged.count_at(band.above)
 
   for at, report in minute.reports {
-    invariant counts.size == (old counts).size
     invariant every server, count in counts {
       count == (old counts)[server] + requests_from(minute.reports[..at], server, band)
     }

@@ -38,14 +38,6 @@ pub proof fn gathering_stays_true(servers: List<Text>, reports: List<Report>, tr
 pub proof fn span_is_true(timeline: Timeline, traffic: [Batch], span: Span) {
   require is_record_of(timeline, traffic)
   claim are_true_reports(timeline.reports_in(span), batches_in(traffic, span))
-
-  permutation_filter(
-    reports_of(timeline.minutes),
-    traffic.map(batch => batch.report),
-    report => span.holds(report.minute),
-  )
-  prove traffic.map(batch => batch.report).filter(report => span.holds(report.minute))
-    == batches_in(traffic, span).map(batch => batch.report)
 }
 
 // A server's reports are those of the requests that it handled.
@@ -56,7 +48,6 @@ pub proof fn server_is_true(reports: [Report], batches: [Batch], server: Int) {
     batches_from(batches, server),
   )
 
-  permutation_filter(reports, batches.map(batch => batch.report), report => report.server == server)
   prove batches.map(batch => batch.report).filter(report => report.server == server)
     == batches_from(batches, server).map(batch => batch.report)
 }
@@ -69,7 +60,6 @@ pub proof fn merge_is_true(merged: Histogram, reports: [Report], batches: [Batch
   prove every mark in merged.marks {
     mark.count == durations_of(batches).count(duration => duration <= mark.edge)
   } by {
-    prove merged.has_edge(mark.edge) and merged.count_at(mark.edge) == mark.count
     sum_at_edge_is_true(reports, batches, mark.edge)
   }
 }
@@ -80,9 +70,12 @@ pub proof fn sum_at_edge_is_true(reports: [Report], batches: [Batch], edge: Int)
   claim reports.sum(report => report.histogram.count_at(edge))
     == durations_of(batches).count(duration => duration <= edge)
 
-  spec given = batches.map(batch => batch.report)
-  permutation_sum(reports, given, report => report.histogram.count_at(edge))
-  permutation_all(given, reports, report => report.histogram.has_edge(edge))
+  // The order of the reports doesn't matter, so they can be taken a batch at a time.
+  permutation_sum(
+    reports,
+    batches.map(batch => batch.report),
+    report => report.histogram.count_at(edge),
+  )
   prove every batch in batches {
     batch.report.histogram.count_at(edge) == batch.durations.count(duration => duration <= edge)
   }
