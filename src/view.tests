@@ -1,6 +1,7 @@
 // A Session runs the view with no terminal.
 import ./demo
 import ./helpers { Samples, counted, sampled, timeline_of }
+import ./histogram { Histogram }
 import ./input
 import ./timeline { Timeline }
 
@@ -124,6 +125,20 @@ test "n frames just the slow band, even from inside its period" {
     each("n", "lln", "llp"),
   )
   expect screen.contains("280 requests (12.3%) in frame: >20ms, 1970-01-01 00:00–00:04")
+}
+
+test "n leaves out the fast band when a server with other boundaries joins during the period" {
+  bounds = [10, 25, 50, 100, 250, 500]
+  var entries = List<(Int, Size, Histogram)>()
+  entries.push((4, 2, counted([10, 100, 250, 500], [30, 20, 0, 0, 0])))
+  for minute in 0..5 {
+    entries.push((minute, 0, counted(bounds, [3000, 2000, 0, 0, 0, 0, 0])))
+    entries.push((minute, 1, counted(bounds, [300, 200, 0, 0, 0, 200, 0])))
+  }
+
+  screen = screen_after(timeline_of(entries), "n")
+  expect screen.contains("1,000 requests (3.5%) in frame: >100ms, 1970-01-01 00:00–00:05")
+  expect screen.lines().any(line => line.starts_with("p50") and line.contains(" b "))
 }
 
 test "space drops the frame that it started" {
