@@ -1,6 +1,8 @@
 import random
 import ./demo
 import ./helpers { counted, ms, timeline_of }
+import ./histogram { Band }
+import ./patch { Contribution, Patch, summarize }
 
 const doubling = [5, 10, 20, 40, 80, 160]
 
@@ -101,6 +103,43 @@ test "a period's bands are divided at the median of its minutes' valleys" {
   ])
 
   expect periods(timeline).map(period => period.divide) == [ms(40)]
+}
+
+// One minute of an incident. Its servers all have boundaries at 100ms and 250ms, and may lack any
+// of the others. The fast band is somewhere below those two, and the slow band is above them.
+data Incident { lacks: [Bool; 6], fast: FastMillis, slow: SlowMillis }
+type FastMillis = Int where 1 <= it <= 100
+type SlowMillis = Int where 251 <= it <= 1100
+
+fn Incident.report(self, fast_count: Count, slow_count: Count) -> Histogram {
+  optional = [5, 10, 25, 50, 500, 1000]
+  var bounds: List<Int> = [100, 250]
+  for at, bound in optional {
+    if not @lacks[at] { bounds.push(bound) }
+  }
+
+  bounds.sort()
+  var counts = List<Count>.filled(bounds.size + 1, 0)
+  counts[bounds.count(bound => bound < @fast)] = fast_count
+  counts[bounds.count(bound => bound < @slow)] = slow_count
+  counted(bounds, counts)
+}
+
+test "if a shared boundary parts the bands, a period's slow band is just its slow requests" (
+  first: [Incident; 3],
+  later: List<Incident>,
+) {
+  minutes = first[..] + later
+  var entries = List<(Int, Size, Histogram)>()
+  for at, minute in minutes {
+    entries.append([(at, 0, minute.report(5000, 0)), (at, 1, minute.report(500, 200))])
+  }
+
+  timeline = timeline_of(entries)
+  [period] = periods(timeline) else panic("every minute has two bands")
+  slow_band = Patch { span: period.span, band: Band { above: period.divide, up_to: top } }
+  expect summarize(timeline, slow_band)?.contributions
+    == [Contribution { server: "b", count: 200 * minutes.size }]
 }
 
 test "one band that jumps isn't marked" {
