@@ -2,8 +2,8 @@
 //
 // Each minute is judged alone. Merging minutes first would make one band that moves look like two,
 // and would make the answer depend on the zoom.
-import ./histogram { Count, Edge, Histogram, top }
-import ./timeline { Span, Timeline }
+import ./histogram { Band, Bucket, Count, Edge, Histogram, top }
+import ./timeline { Span, Timeline, merge_all }
 
 // Each band holds at least this share of the minute's requests.
 const min_band_share = 0.01
@@ -24,30 +24,57 @@ const max_lapse_minutes = 2
 // The slow band is the requests that took longer than `divide`.
 pub data Period { span: Span, divide: Edge }
 
-data SplitMinute { number: Int, divide: Edge }
+data SplitMinute { number: Int, merged: Histogram, divide: Edge }
 
 pub fn periods(timeline: Timeline) -> List<Period> {
   var found = List<Period>(), run = List<SplitMinute>()
   for minute in timeline.minutes {
     divide = divide_of(minute.merged) else continue
     if run.last() is some(last) and minute.number - last.number - 1 > max_lapse_minutes {
-      if period_of(run) is some(period) { found.push(period) }
+      if period_of(run, timeline) is some(period) { found.push(period) }
       run.clear()
     }
 
-    run.push(SplitMinute { number: minute.number, divide })
+    run.push(SplitMinute { number: minute.number, merged: minute.merged, divide })
   }
 
-  if period_of(run) is some(period) { found.push(period) }
+  if period_of(run, timeline) is some(period) { found.push(period) }
   found
 }
 
-fn period_of(run: [SplitMinute]) -> Period? {
+fn period_of(run: [SplitMinute], timeline: Timeline) -> Period? {
   if run.size < min_split_minutes { return none }
-  Period {
-    span: Span { start: run[0].number, end: run[run.size - 1].number + 1 },
-    divide: run.map(minute => minute.divide).sorted()[run.size / 2],
+  span = Span { start: run[0].number, end: run[run.size - 1].number + 1 }
+  shared = merge_all(timeline.minutes_in(span)) else panic("the run's minutes have reports")
+  Period { span, divide: best_divide(run, shared) }
+}
+
+// Bands move, and a frame is widened to the boundaries that its minutes share, so the median of the
+// minutes' divides may let the fast band in. It's kept unless a shared boundary does better.
+fn best_divide(run: [SplitMinute], shared: Histogram) -> Edge {
+  median = run.map(minute => minute.divide).sorted()[run.size / 2]
+  choices = [median] + shared.buckets().map(bucket => bucket.band.above)
+  choices.min_by(edge => misfit(run, slower_than(edge, shared).band.above))
+    else panic("there's a choice")
+}
+
+// How badly `edge` parts the bands: whether it leaves out most of the slow requests, and then how
+// many requests it puts in the wrong band.
+fn misfit(run: [SplitMinute], edge: Edge) -> (Bool, Int) {
+  var kept = 0, left_out = 0, let_in = 0
+  for minute in run {
+    slow = slower_than(minute.divide, minute.merged).count
+    framed = slower_than(edge, minute.merged).count
+    kept += min(slow, framed)
+    left_out += max(slow - framed, 0)
+    let_in += max(framed - slow, 0)
   }
+
+  (left_out > kept, left_out + let_in)
+}
+
+fn slower_than(edge: Edge, histogram: Histogram) -> Bucket {
+  histogram.covering(Band { above: edge, up_to: top })
 }
 
 // One or more whole buckets. `width` is on a logarithmic scale, where a bucket that's busy only

@@ -1,7 +1,6 @@
 import random
 import ./demo
 import ./helpers { counted, ms, timeline_of }
-import ./histogram { Band }
 import ./patch { Contribution, Patch, summarize }
 
 const doubling = [5, 10, 20, 40, 80, 160]
@@ -103,6 +102,23 @@ test "a period's bands are divided at the median of its minutes' valleys" {
   ])
 
   expect periods(timeline).map(period => period.divide) == [ms(40)]
+}
+
+test "a fast band that moves during a period stays out of the slow band" {
+  timeline = timeline_of([
+    (0, 0, counted(doubling, [0, 500, 0, 0, 0, 50, 0])),
+    (1, 0, counted(doubling, [0, 500, 0, 0, 0, 50, 0])),
+    (2, 0, counted(doubling, [0, 0, 0, 500, 0, 50, 0])),
+  ])
+
+  expect periods(timeline).map(period => period.divide) == [ms(40)]
+}
+
+test "if no shared boundary parts the bands, the slow band is widened and not lost" {
+  split = counted(doubling, [0, 500, 0, 0, 0, 50, 0])
+  coarse = counted([5, 160], [0, 550, 0])
+  timeline = timeline_of([(0, 0, split), (1, 0, coarse), (2, 0, split), (3, 0, split)])
+  expect periods(timeline).map(period => period.divide) == [ms(20)]
 }
 
 // One minute of an incident. Its servers all have boundaries at 100ms and 250ms, and may lack any
