@@ -3,7 +3,7 @@ import ./demo
 import ./helpers { Samples, counted, sampled, timeline_of }
 import ./histogram { Histogram }
 import ./input
-import ./timeline { Timeline }
+import ./timeline { Report, Timeline }
 
 // Returns the text on the screen after these keys are typed.
 fn screen_after(timeline: Timeline, keys: Str, size: (Int, Int) = (80, 24)) -> Text {
@@ -156,6 +156,24 @@ test "Enter zooms to the frame, [ and ] change the rows, and 0 undoes every zoom
 test "a long range is shown whole" {
   screen = screen_after(timeline_of([(0, 0, counted([1001, 123_456], [9, 1, 0]))]), "")
   expect screen.contains("1.001s–123.456s")
+}
+
+// One minute in which the first of these servers has the most requests, and the last the fewest.
+fn fleet(names: [Text]) -> Timeline {
+  reports = List.filled_by(names.size, server => Report {
+    minute: 0,
+    server,
+    histogram: counted([5], [1_000_000 * (names.size - server), 0]),
+  })
+
+  Timeline.new(copy names, reports)
+}
+
+test "servers whose long names differ only at the end can be told apart" {
+  pods = fleet(["checkout-service-7d9f8b6c5d-x2k4p", "checkout-service-7d9f8b6c5d-9qwrt"])
+  wide = screen_after(pods, "", (160, 24))
+  expect pods.servers.all(name => wide.contains(name))
+  expect ["x2k4p", "9qwrt", "66.7%"].all(part => screen_after(pods, "").contains(part))
 }
 
 test "? lists the keys, and closing it leaves the frame alone" {
