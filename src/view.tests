@@ -176,6 +176,40 @@ test "servers whose long names differ only at the end can be told apart" {
   expect ["x2k4p", "9qwrt", "66.7%"].all(part => screen_after(pods, "").contains(part))
 }
 
+// Whether `shown` could stand for `name`, if each ellipsis stands for any text.
+fn could_be(shown: Str, name: Str) -> Bool {
+  (start, some(rest)) = shown.cut_text("…") else return shown == name
+  tail = name.strip_prefix(start) else return false
+  any at in 0..=tail.size { could_be(rest, tail[at..]) }
+}
+
+type Padding = Size where it <= 40
+type UsualWidth = Int where 80 <= it <= 200
+
+test "each listed name fits only its own server, wherever the names differ" (
+  before: Padding,
+  between: Padding,
+  after: Padding,
+  width: UsualWidth,
+) {
+  words = "checkout-service.production.example.com."
+  var names = List<Text>()
+  for region in ["eu", "us"] {
+    for number in [107, 108, 117, 207] {
+      names.push("{words[..before]}{region}{words[..between]}{number}{words[..after]}")
+    }
+  }
+
+  for at, line in screen_after(fleet(names), "", (width, 24)).lines()[19..23] {
+    [_, _, _, shown, requests, share] = line.words().list() else panic("{line} lacks a cell")
+    expect names.filter(name => could_be(shown, name)) == [names[at]]
+    expect requests == "{8 - at},000,000" and share.ends_with("%")
+
+    // The rest of the table takes 55 columns.
+    expect shown == names[at] or 55 + names[at].size > width
+  }
+}
+
 test "? lists the keys, and closing it leaves the frame alone" {
   expect screen_after(four_minutes(), "?").contains("show everything")
   expect screen_after(four_minutes(), " l?l\x1b") == screen_after(four_minutes(), " l")
