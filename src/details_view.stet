@@ -20,19 +20,26 @@ const heading = Style { dim: true }
 
 // Most ranges fit in this, so the table holds still as the cursor moves.
 const range_width = 13
+const gap = 2
 
-pub fn show(app: App) {
+// `width` is the window's.
+pub fn show(app: App, width: Int) {
   ui.column(height: :fixed(height), () => {
     subject = if app.is_framing() { "frame" } else { "cell" }
     summary = app.summary
       else return ui.label("No server reported in this {subject}: {labels.span(app.patch.span)}")
 
     show_count(app, summary, subject)
-    ui.row(gap: 2, () => {
-      table_column("", percentiles.map(((name, _)) => name), width: :fixed(5))
-      show_percentiles("In {subject}", permille => summary.framed_percentile(permille))
-      show_percentiles("All durations", permille => summary.overall_percentile(permille))
-      show_servers(summary)
+    ranges = [
+      Column { title: "", cells: percentiles.map(((name, _)) => name) },
+      range_column("In {subject}", permille => summary.framed_percentile(permille)),
+      range_column("All durations", permille => summary.overall_percentile(permille)),
+    ]
+
+    ui.row(gap: gap, () => {
+      // In a narrow window, the servers give way to these.
+      for column in ranges { column.show(:fixed(column.width())) }
+      show_servers(summary, app.timeline.servers, width - room_for(ranges))
     })
   })
 }
@@ -51,31 +58,43 @@ fn show_count(app: App, summary: Summary, subject: Str) {
   )
 }
 
-fn show_percentiles(title: Str, range_of: fn(Permille) -> Band?) {
+fn range_column(title: Str, range_of: fn(Permille) -> Band?) -> Column {
   ranges = percentiles.map(
     ((_, permille)) => range_of(permille).map(found => labels.band(found)) else "none"
   )
 
-  // In a narrow window, the servers give way to these.
-  width = max(range_width, ranges.map(range => range.char_count()).max() else 0)
-  table_column(title, ranges, width: :fixed(width))
+  Column { title, cells: ranges, min_width: range_width }
 }
 
-fn show_servers(summary: Summary) {
+// The names get the room that the figures leave.
+fn show_servers(summary: Summary, fleet: [Text], room: Int) {
   top = summary.contributions.first_items(percentiles.size)
   if top.is_empty() { return }
-  table_column(
-    "Top {top.size} of {summary.contributions.size}",
-    top.map(it => it.server),
-    width: :at_most(24),
-  )
-  table_column("Requests", top.map(it => it.count.with_commas()), align: :right)
-  table_column("Share", top.map(it => labels.share(it.count, summary.framed.count)), align: :right)
+  shares = top.map(it => labels.share(it.count, summary.framed.count))
+  figures = [
+    Column { title: "Requests", cells: top.map(it => it.count.with_commas()), align: :right },
+    Column { title: "Share", cells: shares, align: :right },
+  ]
+
+  title = "Top {top.size} of {summary.contributions.size}"
+  name_width = max(room - room_for(figures), title.size)
+  Column { title, cells: top.map(it => labels.server(it.server, fleet, name_width)) }.show(:fit)
+  for column in figures { column.show(:fit) }
 }
 
-fn table_column(title: Str, cells: [Text], width: ui.Length = :fit, align: ui.Align = :left) {
+data Column { title: Text, cells: List<Text>, align: ui.Align = :left, min_width: Size = 0 }
+
+fn Column.width(self) -> Size {
+  widest = @cells.map(cell => tui.display_width(cell)).max() else 0
+  max(widest, max(tui.display_width(@title), @min_width))
+}
+
+// This counts a gap beside each.
+fn room_for(columns: [Column]) -> Int { columns.sum(column => column.width() + gap) }
+
+fn Column.show(self, width: ui.Length) {
   ui.column(width: width, () => {
-    ui.label(title, style: heading, align: align)
-    for cell in cells { ui.label(cell, align: align) }
+    ui.label(@title, style: heading, align: @align)
+    for cell in @cells { ui.label(cell, align: @align) }
   })
 }

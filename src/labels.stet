@@ -1,5 +1,6 @@
-// Durations and times as the screen writes them.
+// Durations, times and names as the screen writes them.
 import time
+import extra/tui
 import ./histogram { Band, Edge, bottom, top }
 import ./timeline { Span }
 
@@ -61,6 +62,37 @@ pub fn times(span: Span) -> Text {
 pub fn step(minutes: Int) -> Text {
   if minutes % minutes_per_day == 0 { return (minutes / minutes_per_day).with_noun("day", "days") }
   if minutes % 60 == 0 { "{minutes / 60} h" } else { "{minutes} min" }
+}
+
+// Shortens a name that's wider than `width`. The names in a fleet are mostly alike, so it keeps its
+// start, and as much as fits around each place where it first differs from another.
+pub fn server(name: Str, fleet: [Text], width: Size) -> Text {
+  if tui.display_width(name) <= width { return name }
+  var forks = Set.of([0])
+  for other in fleet {
+    if other != name { forks.add(name.common_prefix(other).char_count()) }
+  }
+
+  for reach in reverse 0..width {
+    short = kept_near(forks, reach, name)
+    if tui.display_width(short) <= width { return short }
+  }
+
+  tui.truncate(name, width)
+}
+
+// Puts an ellipsis for each run of characters that are further than `reach` from all of `places`.
+fn kept_near(places: Set<Int>, reach: Int, name: Str) -> Text {
+  var short = ""
+  for at, letter in name.char_list() {
+    if places.any(place => (at - place).abs() <= reach) {
+      short.push_char(letter)
+    } else if not short.ends_with("…") {
+      short.add("…")
+    }
+  }
+
+  short
 }
 
 pub fn requests(count: Int) -> Text {

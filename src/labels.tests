@@ -47,3 +47,11 @@ test "a share is right to a tenth, and is only 0% or 100% when it's exactly that
     }
   }
 }
+
+test "a name that doesn't fit keeps its start, and what tells it from the others" {
+  fleet: List<Text> = ["web-1.eu-west.example.com", "web-1.us-east.example.com", "東京サーバー-1"]
+  expect server(fleet[0], fleet, 25) == fleet[0]
+  expect server(fleet[0], fleet, 14) == "web-1.eu-west…"
+  expect server(fleet[1], fleet, 7) == "we….us…"
+  expect server(fleet[2], fleet, 8) == "東京サ…"
+}

@@ -19,7 +19,7 @@ pub fn show(edit app: App, palette: Palette) {
     // This isn't in a handler, but it changes nothing after the first pass at each size.
     app.resize(room)
     ui.canvas((edit frame) => map_view.draw(edit frame, app, palette))
-    details_view.show(app)
+    details_view.show(app, width)
     ui.label(if app.is_framing() { framing_hint } else { moving_hint }, style: tui.Style {
       dim: true,
     })
