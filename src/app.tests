@@ -53,6 +53,15 @@ test "a frame shrinks back, and crosses the cell where it began" {
   expect app_after(began + [:first]).patch.span == Span { start: 0, end: 60 }
 }
 
+test "after a zoom, an arrow stretches a frame only in its own direction" {
+  framed: List<Command> = [:up, :toggle_frame, :right, :right, :right]
+  taller = app_after(framed + [:zoom_in, :zoom_in, :up])
+  expect taller.patch.span == Span { start: 0, end: 80 }
+
+  longer = app_after(framed + [:coarser_rows, :right])
+  expect longer.patch.band == app_after(framed).patch.band
+}
+
 test "framing all durations keeps an open frame's minutes" {
   app = app_after([:right, :toggle_frame, :right, :frame_all_durations])
   expect app.patch == Patch { span: Span { start: 20, end: 60 }, band: any_duration }
