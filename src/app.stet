@@ -108,6 +108,16 @@ pub fn App.apply(edit self, command: Command) {
     @is_framing() and @patch == old @patch
   }
 
+  // Moving up or down keeps a frame's minutes, and moving in time keeps its durations.
+  claim if (old self).is_framing() and command is :up | :down {
+    @is_framing() and @patch.span == old @patch.span
+  }
+
+  claim if (old self).is_framing()
+      and command is :left | :right | :leap_left | :leap_right | :first | :last {
+    @is_framing() and @patch.band == old @patch.band
+  }
+
   leap = @shown_columns().count.ceil_div(6)
   match command {
     :left => @move_across(-1)
