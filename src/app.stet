@@ -179,21 +179,21 @@ pub fn App.trimmed(self, span: Span) -> Span {
 fn App.move_across(edit self, by: Int) {
   column = (@cursor_column() + by).clamp(0, @columns.count - 1)
   @cursor.minute = @trimmed(@columns.span_of(column)).start
-  @stretch_frame()
+  if @anchor is some(anchor) {
+    @select(Patch { span: anchor.joined(@cursor_cell()).span, band: @patch.band })
+  }
 }
 
 fn App.move_up(edit self, by: Int) {
   row = (@cursor_row() + by).clamp(0, @rows.count() - 1)
   @cursor.duration = @rows.band_of(row).up_to
-  @stretch_frame()
+  if @anchor is some(anchor) {
+    @select(Patch { span: @patch.span, band: anchor.joined(@cursor_cell()).band })
+  }
 }
 
 fn App.cursor_cell(self) -> Patch {
   Patch { span: @trimmed(@columns.span_of(@cursor_column())), band: @rows.band_of(@cursor_row()) }
-}
-
-fn App.stretch_frame(edit self) {
-  if @anchor is some(anchor) { @select(anchor.joined(@cursor_cell())) }
 }
 
 fn App.has_framed(self, period: Period) -> Bool { @is_framing() and @patch.span == period.span }
