@@ -2,6 +2,7 @@
 import sockets { FakeSignals }
 import system { FakeDisk, FakeEnv, FakeLog, FakeStdin, FakeStdout }
 import unix { FakeTerminal }
+import extra/tui
 
 const good_line = `{"time":"2027-01-06T09:00:00Z","server":"a","bounds_ms":[5],"counts":[1200,34]}`
 
@@ -75,6 +76,25 @@ test "--demo needs no files" {
   run_as_written()
   Stdin.after(1s, "q")
   expect run_with(["--demo"]) == 0 and Stdout.out.contains("2027-01-05")
+}
+
+// Runs the program on two minutes. Each burst of keys arrives all at once, a second after the last.
+// Returns the screen as it was before the program quit.
+fn screen_after(bursts: [Text]) -> Text {
+  Fs.files["later.jsonl"] = good_line.replace("09:00", "09:01").into_bytes()
+  Stdout.out = []
+  for at, keys in bursts + ["q"] { Stdin.after(1s * (at + 1), keys) }
+  expect run_with(["a.jsonl", "later.jsonl"]) == 0
+
+  leaves_screen = Stdout.out.find_bytes("\x1b[?1049l") else panic("it puts the screen back")
+  var screen = tui.Pane.new(80, 24, 0)
+  _ = screen.push(Stdout.out[..leaves_screen])
+  screen.frame(0).text()
+}
+
+test "Esc, Home, a, End frames everything, even if the keys arrive together" {
+  run_as_written()
+  expect screen_after(["l ", "\x1b\x1b[Ha\x1b[F"]).contains("2,468 requests (100%) in frame")
 }
 
 test "the cells are colored where the terminal allows it, and are shaded otherwise" {
