@@ -97,6 +97,20 @@ test "Esc, Home, a, End frames everything, even if the keys arrive together" {
   expect screen_after(["l ", "\x1b\x1b[Ha\x1b[F"]).contains("2,468 requests (100%) in frame")
 }
 
+test "two keys do the same whether they arrive together or apart" {
+  run_as_written()
+  keys: List<Text> = [
+    "h", "j", "k", "l", "H", "L", "+", "-", "[", "]", "0", " ", "a", "n", "p", "?", "\r", "\x1b",
+    "\x1b[A", "\x1b[D", "\x1b[H", "\x1b[F", "\x1b[5~",
+  ]
+
+  (first, second) = (each(keys), each(keys))
+
+  // These two together are how a terminal begins a key such as an arrow.
+  if first + second == "\x1b[" { return }
+  expect screen_after(["l ", first + second]) == screen_after(["l ", first, second])
+}
+
 test "the cells are colored where the terminal allows it, and are shaded otherwise" {
   run_as_written()
   (term, no_color, is_shaded) =
