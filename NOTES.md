@@ -29,6 +29,7 @@ The map
 
 Frames
 - With no frame, the details are of the cursor's cell. A zoom never changes a frame.
+- Alt and a key count as Esc and then that key. Esc followed at once by `[` is taken for the start of a key such as an arrow.
 - In a narrow window, a figure that's cut short ends in an ellipsis.
 - A percentile is the least duration that at least that share of the requests don't exceed. Past the last shared boundary it has no upper limit, as in `>2.5s`.
 - The top four servers are listed, by their requests in the frame and then by name. A name that doesn't fit keeps its start, and the places where it differs from the other servers' names.
