@@ -141,6 +141,16 @@ test "n leaves out the fast band when a server with other boundaries joins durin
   expect screen.lines().any(line => line.starts_with("p50") and line.contains(" b "))
 }
 
+test "End goes to the last minute, so p and a zoom find an incident that's still going on" {
+  day = timeline_of(List.filled_by(1440, minute => {
+    slow = if minute >= 1425 { 70 } else { 0 }
+    (minute, Size(0), counted([5, 10, 20, 40], [0, 500, 0, slow, 0]))
+  }))
+
+  expect screen_after(day, "\x1b[Fp").contains("in frame: >20ms, 1970-01-01 23:45–24:00")
+  expect screen_after(day, "\x1b[F++++++").contains("in cell: 5ms–10ms, 1970-01-01 23:59–24:00")
+}
+
 test "space drops the frame that it started" {
   expect screen_after(four_minutes(), " l ") == screen_after(four_minutes(), "l")
 }
