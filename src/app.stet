@@ -118,6 +118,10 @@ pub fn App.apply(edit self, command: Command) {
     @is_framing() and @patch.band == old @patch.band
   }
 
+  // Home and End reach the two ends of the timeline, at any zoom.
+  claim if command is :first { @cursor.minute == @timeline.span().start }
+  claim if command is :last { @cursor.minute == @timeline.span().end - 1 }
+
   leap = @shown_columns().count.ceil_div(6)
   match command {
     :left => @move_across(-1)
