@@ -130,8 +130,8 @@ pub fn App.apply(edit self, command: Command) {
     :down => @move_up(-1)
     :leap_left => @move_across(-leap)
     :leap_right => @move_across(leap)
-    :first => @move_across(-@columns.count)
-    :last => @move_across(@columns.count)
+    :first => @move_to(@timeline.span().start)
+    :last => @move_to(@timeline.span().end - 1)
     :zoom_in => @set_step(grid.shorter_step(@columns.step))
     :zoom_out => if @columns.step < @timeline.span().size() {
       @set_step(grid.longer_step(@columns.step))
@@ -180,9 +180,12 @@ pub fn App.trimmed(self, span: Span) -> Span {
   Span { start: max(span.start, whole.start), end: min(span.end, whole.end) }
 }
 
-fn App.move_across(edit self, by: Int) {
-  column = (@cursor_column() + by).clamp(0, @columns.count - 1)
-  @cursor.minute = @trimmed(@columns.span_of(column)).start
+fn App.move_across(edit self, by: Int) { @move_to(@columns.span_of(@cursor_column() + by).start) }
+
+// A move past either end of the timeline stops at that end.
+fn App.move_to(edit self, minute: Int) {
+  whole = @timeline.span()
+  @cursor.minute = minute.clamp(whole.start, whole.end - 1)
   if @anchor is some(anchor) {
     @select(Patch { span: anchor.joined(@cursor_cell()).span, band: @patch.band })
   }

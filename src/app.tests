@@ -13,6 +13,7 @@ test "the cursor stops at the edges" {
   expect app_after([:left, :down]).cursor.minute == 0
   app = app_after([:last, :right, :up, :up, :up])
   expect app.cursor_column() == 71 and app.cursor_row() == 2
+  expect app.cursor.minute == 1439
 }
 
 test "zooming in centers on the cursor, and showing all undoes it" {
