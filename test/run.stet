@@ -1,4 +1,4 @@
-// Runs the built program, PROGRAM, on a terminal of its own, with a whole day from 200 servers.
+// Runs the built program, PROGRAM, on a terminal of its own, with a whole day from 1,000 servers.
 import exec
 import io
 import net
@@ -6,15 +6,15 @@ import settings
 import tasks
 import extra/tui
 
-// Each histogram has 100 fast requests. From 09:00 to 10:00, web-7 also has 1,000 slow ones. Odd
+// Each histogram has 100 fast requests. From 09:00 to 10:00, web-7 also has 5,000 slow ones. Odd
 // servers have a boundary at 20ms, where even ones have 25ms.
 fn write_day() {
   io.save_with("day.jsonl", add => {
     for minute in 0..1440 {
       time = "2027-01-05T{(minute / 60).zero_pad(2)}:{(minute % 60).zero_pad(2)}:00Z"
-      for server in 0..200 {
+      for server in 0..1000 {
         bounds = "1,2,5,10,{if server % 2 == 1 { 20 } else { 25 }},50,100,250,500,1000"
-        slow = if server == 7 and minute / 60 == 9 { 1000 } else { 0 }
+        slow = if server == 7 and minute / 60 == 9 { 5000 } else { 0 }
         add("\{\"time\":\"{time}\",\"server\":\"web-{server}\",")
         add("\"bounds_ms\":[{bounds}],\"counts\":[0,0,10,60,25,5,0,0,{slow},0,0]}\n")
       }
@@ -45,11 +45,11 @@ fn main() {
   terminal = Exec.stream(child, :input) else panic("it has no terminal")
   var screen = tui.Pane.new(80, 24, 0)
   for (keys, text) in [
-    ("", "28,860,000 requests  20 min/column"),
-    ("--[", "28,860,000 requests  1 h/column"),
-    ("a\x1b[F", "28,860,000 requests (100%) in frame"),
-    ("p", "60,000 requests (4.8%) in frame: >100ms, 2027-01-05 09:00–10:00"),
-    ("", "p50    250ms–500ms    5ms–10ms       web-7         60,000   100%"),
+    ("", "144,300,000 requests  20 min/column"),
+    ("--[", "144,300,000 requests  1 h/column"),
+    ("a\x1b[F", "144,300,000 requests (100%) in frame"),
+    ("p", "300,000 requests (4.8%) in frame: >100ms, 2027-01-05 09:00–10:00"),
+    ("", "p50    250ms–500ms    5ms–10ms       web-7        300,000   100%"),
     ("", "p90    250ms–500ms    10ms–50ms"),
   ] {
     terminal.add(keys.bytes)
