@@ -4,6 +4,11 @@
 - The spec names no file format. The program reads JSON Lines, with one histogram on each line. Its counts are for that minute alone, and not running totals as in a raw Prometheus scrape.
 - The spec doesn't say what makes two bands. The thresholds are this program's own, and haven't been tried on the team's real traffic.
 - The spec doesn't say which requests a patch's percentiles are of. The viewer shows both readings: the framed requests, and all of the requests in the framed minutes.
+- Should each server also be judged alone for two bands? Today only the merged traffic is, and the legend says `two bands: none` in both of these cases: one server of 200 turns wholly slow, which is under 1% of the requests; or every server has two bands, but they share no boundary between them.
+- Should a histogram with no requests be left out of a merge? Today it limits its minute to the boundaries that it has, as the spec says of any histogram. So one idle server with odd boundaries turns the map into one block, and every percentile into `any duration`.
+- With three bands, such as cache hits, usual requests and slow ones, which is the slow band? Today `n` divides at the emptiest valley, which may frame the usual requests too. It could take the highest valley.
+- Should a server's second histogram in a minute be refused? Today both count, to allow for a clock that drifts. So two collectors that stamp the same counts a second apart double them, with no warning.
+- Should a bound finer than a nanosecond be rounded? Today it's refused, since rounding could invent a shared boundary. That turns away computed bounds, such as 1.0905077326652577 from an exponential histogram.
 
 ## Rules that must always hold
 1. Zooming never loses or invents a request.
@@ -15,10 +20,9 @@
 
 ## Other rules
 Input
-- A histogram belongs to the UTC minute that its time falls in. Two from one server in the same minute are both counted, unless their times are the same to the millisecond, which is refused as a repeat.
+- A histogram belongs to the UTC minute that its time falls in, and a leap second (23:59:60) is read as the midnight after it. Two from one server in the same minute are both counted, unless their times are the same to the millisecond, which is refused as a repeat.
 - The first bad line stops the program with its file and line number, and exit code 1. Blank lines and unknown fields are ignored.
 - A bound is a whole number of nanoseconds, and isn't negative. One with more than six decimal places of a millisecond is refused, and not rounded.
-- A histogram with no requests still limits its minute to the boundaries that it has.
 
 The map
 - Columns begin at multiples of their length, so an hour's column begins on the hour.
