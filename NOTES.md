@@ -1,32 +1,28 @@
 # Notes
 
 ## Open questions
-- The spec names no file format. The program reads JSON Lines, with one histogram on each line. Its counts are for that minute alone, and not running totals as in a raw Prometheus scrape.
-- The spec doesn't say what makes two bands. The thresholds are this program's own, and haven't been tried on the team's real traffic.
-- The spec doesn't say which requests a patch's percentiles are of. The viewer shows both readings: the framed requests, and all of the requests in the framed minutes.
-- Should each server also be judged alone for two bands? Today only the merged traffic is, and the legend says `two bands: none` in both of these cases: one server of 200 turns wholly slow, which is under 1% of the requests; or every server has two bands, but they share no boundary between them.
-- Should a histogram with no requests be left out of a merge? Today it limits its minute to the boundaries that it has, as the spec says of any histogram. So one idle server with odd boundaries turns the map into one block, and every percentile into `any duration`.
-- With three bands, such as cache hits, usual requests and slow ones, which is the slow band? Today `n` divides at the emptiest valley, which may frame the usual requests too. It could take the highest valley.
-- Should a server's second histogram in a minute be refused? Today both count, to allow for a clock that drifts. So two collectors that stamp the same counts a second apart double them, with no warning.
-- Should a bound finer than a nanosecond be rounded? Today it's refused, since rounding could invent a shared boundary. That turns away computed bounds, such as 1.0905077326652577 from an exponential histogram.
+None.
 
 ## Rules that must always hold
 1. Zooming never loses or invents a request.
 2. The true percentile is always inside the range that I'm shown.
-3. Histograms are combined only at the boundaries that they share, so no count is ever split by a guess.
+3. Histograms are combined only at the boundaries that they share, so no count is ever split by a guess. One with no requests has every boundary.
 4. A frame's count is exactly the requests inside it, and its servers' counts add up to that.
 5. Input that's damaged or loaded twice is refused, and never quietly skipped or counted again.
 6. A period is marked when its traffic has two bands, and not when one band merely moves or spreads.
+7. A server that handled no requests never changes a count, a percentile's range or a marked period.
 
 ## Other rules
 Input
+- A line's counts are for its minute alone, and aren't running totals as in a raw Prometheus scrape.
 - A histogram belongs to the UTC minute that its time falls in, and a leap second (23:59:60) is read as the midnight after it. Two from one server in the same minute are both counted, unless their times are the same to the millisecond, which is refused as a repeat.
 - The first bad line stops the program with its file and line number, and exit code 1. Blank lines and unknown fields are ignored.
-- A bound is a whole number of nanoseconds, and isn't negative. One with more than six decimal places of a millisecond is refused, and not rounded.
+- A bound may have any number of decimal places. Those past the sixth are dropped, and never rounded up. A negative bound is refused, however small, and so is a line in which two bounds become equal.
 
 The map
 - Columns begin at multiples of their length, so an hour's column begins on the hour.
 - The rows are boundaries from the data, and aren't to scale. If they don't all fit, rows are merged, keeping the boundaries that serve the most minutes.
+- A histogram with no requests limits no merge, and gives the map no rows. It's still a report, so a minute with only those shows 0 requests, and isn't `/`.
 - A tall block is colored for its requests per row. Even one request shows. The scale follows the busiest cell in the columns on screen.
 - The heading counts the requests in the columns on screen, including any rows that are scrolled out of view.
 - With fewer than 256 colors, or with NO_COLOR, the cells are shaded characters.
@@ -41,5 +37,6 @@ Frames
 Two bands
 - Each minute is judged alone, on all servers together, so the marks don't depend on the zoom. A column is marked if any of its minutes is.
 - A minute has two bands if at least 1% of its requests are on each side of a valley. The valley has to be at most half as dense as a peak on each side, on a logarithmic scale of duration, and three standard deviations below it. So a band needs about ten requests a minute.
+- A minute that has requests, but fewer than two shared boundaries, can't be judged. Its column has `?` above it, unless it has `━`. If there's such a minute, in view or not, and no period at all, the legend says `can't tell`.
 - A period has at least three such minutes, and runs on through a lapse of up to two.
 - A period's slow band begins at the boundary, of those that all of its minutes share, that puts the fewest requests in the wrong band while keeping at least half of the slow ones. If none lies between the bands, `n` frames some fast requests or misses some slow ones.
