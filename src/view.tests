@@ -1,7 +1,8 @@
 // A Session runs the view with no terminal.
+import time
 import ./demo
 import ./helpers { Samples, counted, sampled, timeline_of }
-import ./histogram { Histogram }
+import ./histogram { Count, Histogram }
 import ./input
 import ./timeline { Report, Timeline }
 
@@ -139,6 +140,44 @@ test "n leaves out the fast band when a server with other boundaries joins durin
   screen = screen_after(timeline_of(entries), "n")
   expect screen.contains("1,000 requests (3.5%) in frame: >100ms, 1970-01-01 00:00–00:05")
   expect screen.lines().any(line => line.starts_with("p50") and line.contains(" b "))
+}
+
+const usual_bounds: List<Int> = [10, 25, 50, 100, 250, 500, 1000, 2500]
+const nine_oclock = time.Date { year: 2027, month: 1, day: 6 }.day_number() * 1440 + 9 * 60
+
+// Servers from web-1 up report in each minute from 09:00. `counts_of` takes a server's number and
+// the minutes since then.
+fn morning(servers: Size, minutes: Int, counts_of: fn(Int, Int) -> List<Count>) -> Timeline {
+  var reports = List<Report>()
+  for minute in 0..minutes {
+    for server in 0..servers {
+      histogram = counted(usual_bounds, counts_of(server + 1, minute))
+      reports.push(Report { minute: nine_oclock + minute, server, histogram })
+    }
+  }
+
+  Timeline.new(List.filled_by(servers, server => "web-{server + 1}"), reports)
+}
+
+// Of 200 servers, only web-7 has slow requests, from 09:03 to 09:06.
+fn one_slow_server(fast: Count, slow: Count) -> Timeline {
+  morning(200, 10, (server, minute) => if server == 7 and 3 <= minute <= 6 {
+    [0, fast, 0, 0, 0, 0, slow, 0, 0]
+  } else {
+    [20, 40, 0, 0, 0, 0, 0, 0, 0]
+  })
+}
+
+// The name, the requests and the share of the server that's listed first.
+fn top_server(screen: Str) -> Text { screen.lines()[19].words().list().last_items(3).join(" ") }
+
+test "one server of 200 is marked if at least half of its requests turn slow" {
+  (fast, slow, framed): (Count, Count, Int) = each((0, 60, 240), (30, 30, 120))
+  screen = screen_after(one_slow_server(fast, slow), "n")
+  expect screen.contains("two bands: 09:03–09:07 (1 of 1)")
+  expect screen.lines()[17].starts_with("{framed} requests")
+  expect top_server(screen) == "web-7 {framed} 100%"
+  expect screen_after(one_slow_server(31, 29), "n").contains("two bands: none")
 }
 
 test "End goes to the last minute, so p and a zoom find an incident that's still going on" {
