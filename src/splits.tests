@@ -158,6 +158,47 @@ test "if a shared boundary parts the bands, a period's slow band is just its slo
     == [Contribution { server: "b", count: 200 * minutes.size }]
 }
 
+type Few = Int where 0 <= it <= 14
+type Crowd = Int where 0 <= it <= 8
+
+// Server a stands for the rest of the fleet, which has a few stragglers. Server b reports twice in
+// each minute, and it's the two together that count.
+test "a slow band is marked if it's 1% of the requests, or ten and half of one server's" (
+  fast: [Few; 2],
+  slow: [Few; 2],
+  stragglers: Few,
+  crowd: Crowd,
+) {
+  usual = 100 * Int(10).pow(crowd)
+  var entries = List<(Int, Size, Histogram)>()
+  for minute in 0..3 {
+    entries.push((minute, 0, counted(doubling, [0, usual, 0, 0, 0, 10 + stragglers, 0])))
+    for at in 0..2 {
+      entries.push((minute, 1, counted(doubling, [0, fast[at], 0, 0, 0, slow[at], 0])))
+    }
+  }
+
+  in_band = 10 + stragglers + slow.sum()
+  is_marked =
+    100 * in_band >= usual + fast.sum() + in_band or (slow.sum() >= 10 and slow.sum() >= fast.sum())
+  expect periods(timeline_of(entries))
+    == if is_marked { [Period { span: Span { start: 0, end: 3 }, divide: ms(20) }] } else { [] }
+}
+
+test "one server makes no band if it's the fast one, or if the merged traffic has no valley" {
+  (fleet, alone): (List<Count>, List<Count>) = each(
+    ([0, 0, 0, 0, 0, 90_000, 0], [0, 60, 0, 0, 0, 0, 0]),
+    ([0, 90_000, 9000, 900, 90, 0, 0], [0, 30, 0, 0, 0, 30, 0]),
+  )
+
+  var entries = List<(Int, Size, Histogram)>()
+  for minute in 0..3 {
+    entries.append([(minute, 0, counted(doubling, fleet)), (minute, 1, counted(doubling, alone))])
+  }
+
+  expect periods(timeline_of(entries)).is_empty()
+}
+
 test "one band that jumps isn't marked" {
   expect marked(each("fffsss", "fff2sss", "fsfsfsfs", "f22f")).is_empty()
 }
