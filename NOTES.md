@@ -37,6 +37,7 @@ Frames
 Two bands
 - Each minute is judged alone, on all servers together, so the marks don't depend on the zoom. A column is marked if any of its minutes is.
 - A minute has two bands if at least 1% of its requests are on each side of a valley. The valley has to be at most half as dense as a peak on each side, on a logarithmic scale of duration, and three standard deviations below it. So a band needs about ten requests a minute.
+- A slow band with under 1% also counts if it holds at least ten of one server's requests, and at least half of all that the server reported in that minute. The valley is still that of the merged traffic.
 - A minute that has requests, but fewer than two shared boundaries, can't be judged. Its column has `?` above it, unless it has `━`. If there's such a minute, in view or not, and no period at all, the legend says `can't tell`.
 - A period has at least three such minutes, and runs on through a lapse of up to two.
 - A period's slow band begins at the boundary, of those that all of its minutes share, that puts the fewest requests in the wrong band while keeping at least half of the slow ones. If none lies between the bands, `n` frames some fast requests or misses some slow ones.

@@ -3,10 +3,13 @@
 // Each minute is judged alone. Merging minutes first would make one band that moves look like two,
 // and would make the answer depend on the zoom.
 import ./histogram { Band, Bucket, Count, Edge, Histogram, top }
-import ./timeline { Span, Timeline, merge_all }
+import ./timeline { Minute, Report, Span, Timeline, merge_all }
 
 // Each band holds at least this share of the minute's requests.
 const min_band_share = 0.01
+
+// A slow band may instead hold this many of one server's requests, if that's at least half of them.
+const min_server_requests = 10
 
 // The valley between the bands is at most this fraction as dense as the peak of either.
 const max_valley_density = 0.5
@@ -29,13 +32,13 @@ data SplitMinute { number: Int, merged: Histogram, divide: Edge }
 pub fn periods(timeline: Timeline) -> List<Period> {
   var found = List<Period>(), run = List<SplitMinute>()
   for minute in timeline.minutes {
-    divide = divide_of(minute.merged) else continue
+    split = split_of(minute) else continue
     if run.last() is some(last) and minute.number - last.number - 1 > max_lapse_minutes {
       if period_of(run, timeline) is some(period) { found.push(period) }
       run.clear()
     }
 
-    run.push(SplitMinute { number: minute.number, merged: minute.merged, divide })
+    run.push(split)
   }
 
   if period_of(run, timeline) is some(period) { found.push(period) }
@@ -79,7 +82,7 @@ fn slower_than(edge: Edge, histogram: Histogram) -> Bucket {
 
 // One or more whole buckets. `width` is on a logarithmic scale, where a bucket that's busy only
 // because it's wide doesn't look like a peak.
-data Bin { up_to: Edge, count: Count, width: F64 }
+data Bin { band: Band, count: Count, width: F64 }
 
 fn Bin.density(self) -> F64 { F64(@count) / @width }
 
@@ -93,36 +96,59 @@ fn bins_of(histogram: Histogram) -> List<Bin> {
     is_open = band.above <= 0 or band.up_to == top
     width = if is_open { F64(10).ln() } else { (F64(band.up_to) / F64(band.above)).ln() }
     if edit bins.last() is some(last) and last.width < min_bin_ratio.ln() {
-      last = Bin { up_to: band.up_to, count: last.count + bucket.count, width: last.width + width }
+      last.band.up_to = band.up_to
+      last.count += bucket.count
+      last.width += width
     } else {
-      bins.push(Bin { up_to: band.up_to, count: bucket.count, width })
+      bins.push(Bin { band, count: bucket.count, width })
     }
   }
 
   bins
 }
 
-// Where the emptiest valley between two bands ends, or none if there aren't two bands.
-fn divide_of(histogram: Histogram) -> Edge? {
-  bins = bins_of(histogram)
+// Divides a minute where the emptiest valley between two bands ends, or returns none if there
+// aren't two bands.
+fn split_of(minute: Minute) -> SplitMinute? {
+  bins = bins_of(minute.merged)
   var emptiest: Bin? = none
   for at in 1..bins.size - 1 {
     valley = bins[at]
     if emptiest is some(best) and best.density() <= valley.density() { continue }
-    if is_band(bins[..at], valley, histogram.total())
-        and is_band(bins[at + 1..], valley, histogram.total()) {
-      emptiest = valley
-    }
+    (below, above) = (bins[..at], bins[at + 1..])
+    if not (has_peak(below, valley) and has_peak(above, valley)) { continue }
+
+    // There's no more above any higher valley.
+    if not is_slow_band(above, minute) { break }
+    if has_share(below, minute) { emptiest = valley }
   }
 
-  emptiest?.up_to
+  SplitMinute { number: minute.number, merged: minute.merged, divide: (try emptiest).band.up_to }
 }
 
-// Whether the bins on one side of a valley hold a band of their own.
-fn is_band(side: [Bin], valley: Bin, total: Count) -> Bool {
-  F64(side.sum(bin => bin.count)) >= min_band_share * F64(total)
-    and side.any(bin => is_peak(bin, valley))
+fn has_share(bins: [Bin], minute: Minute) -> Bool {
+  F64(bins.sum(bin => bin.count)) >= min_band_share * F64(minute.merged.total())
 }
+
+// Whether these bins have enough requests for a band that's above another.
+fn is_slow_band(bins: [Bin], minute: Minute) -> Bool {
+  band = Band { above: bins[0].band.above, up_to: bins[bins.size - 1].band.up_to }
+  has_share(bins, minute) or holds_half_a_server(band, minute.reports)
+}
+
+// A server may report more than once in a minute, so its reports are added up first.
+fn holds_half_a_server(band: Band, reports: [Report]) -> Bool {
+  var by_server = Map<Size, (Count, Count)>()
+  for report in reports {
+    edit counts = by_server.get_or_insert(report.server, (0, 0))
+    counts.0 += report.histogram.covering(band).count
+    counts.1 += report.histogram.total()
+  }
+
+  by_server.any((_, (inside, all)) => inside >= min_server_requests and inside >= all - inside)
+}
+
+fn has_peak(side: [Bin], valley: Bin) -> Bool { side.any(bin => is_peak(bin, valley)) }
 
 fn is_peak(bin: Bin, valley: Bin) -> Bool {
   if bin.count == 0 or valley.density() > max_valley_density * bin.density() { return false }

@@ -5,6 +5,11 @@ import ./patch { Contribution, Patch, summarize }
 
 const doubling = [5, 10, 20, 40, 80, 160]
 
+// Where a minute with this one report is divided.
+fn divide_of(histogram: Histogram) -> Edge? {
+  split_of(timeline_of([(0, 0, histogram)]).minutes[0])?.divide
+}
+
 test "two bands are divided at the end of the emptiest valley" {
   expect divide_of(counted(doubling, [0, 900, 30, 2, 10, 80, 0])) == ms(40)
 }
