@@ -180,6 +180,25 @@ test "one server of 200 is marked if at least half of its requests turn slow" {
   expect screen_after(one_slow_server(31, 29), "n").contains("two bands: none")
 }
 
+test "a third band is a period of its own, and n leads to the server behind it" {
+  cached = morning(2, 12, (server, minute) => if server == 1 {
+    [300, 0, 0, 400, 300, 0, 0, 0, 0]
+  } else {
+    [30, 0, 0, 40, 30, 0, 0, if 4 <= minute <= 7 { 100 } else { 0 }, 0]
+  })
+
+  (keys, period, framed, first) = each(
+    ("n", "09:00–09:04 (1 of 3)", "3,080", "web-1 2,800 90.9%"),
+    ("nn", "09:04–09:08 (2 of 3)", "400", "web-2 400 100%"),
+    ("nnn", "09:08–09:12 (3 of 3)", "3,080", "web-1 2,800 90.9%"),
+    ("nnnp", "09:04–09:08 (2 of 3)", "400", "web-2 400 100%"),
+  )
+
+  screen = screen_after(cached, keys)
+  expect screen.contains("two bands: {period}")
+  expect screen.lines()[17].starts_with("{framed} requests") and top_server(screen) == first
+}
+
 test "End goes to the last minute, so p and a zoom find an incident that's still going on" {
   day = timeline_of(List.filled_by(1440, minute => {
     slow = if minute >= 1425 { 70 } else { 0 }
