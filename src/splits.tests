@@ -83,15 +83,19 @@ test "a period outlasts a short lapse, but not a long one" {
   expect marked("222fff222   222") == [(0, 3), (6, 9), (12, 15)]
 }
 
+// The runs that make periods, among these minutes in order.
+fn long_runs(minutes: [Int]) -> List<Span> {
+  begins = minutes.filter(at => not minutes.any(other => 0 < at - other <= 3))
+  ends = minutes.filter(at => not minutes.any(other => 0 < other - at <= 3))
+  List
+    .filled_by(begins.size, run => Span { start: begins[run], end: ends[run] + 1 })
+    .filter(span => minutes.count(at => span.holds(at)) >= 3)
+}
+
 test "every pattern of nine minutes is marked as the rule says" {
   for pattern in 0..512 {
     split = List.filled_by(9, at => at).filter(at => ((pattern >> at) & 1) == 1)
-    begins = split.filter(at => not split.any(other => 0 < at - other <= 3))
-    ends = split.filter(at => not split.any(other => 0 < other - at <= 3))
-    expected = List
-      .filled_by(begins.size, run => (begins[run], ends[run] + 1))
-      .filter(((start, end)) => split.count(at => start <= at < end) >= 3)
-
+    expected = long_runs(split).map(span => (span.start, span.end))
     for lapse in ["f", " "] {
       minutes = List.filled_by(9, at => Text(if split.has(at) { "2" } else { lapse })).join("")
       expect marked(minutes + "s") == expected
@@ -202,6 +206,71 @@ test "one server makes no band if it's the fast one, or if the merged traffic ha
   }
 
   expect periods(timeline_of(entries)).is_empty()
+}
+
+type BandCount = Int where 0 <= it <= 4
+
+// Each minute has from one band to four, or has no report. Returns the spans of the periods.
+fn spans_marked(band_counts: [BandCount]) -> List<Span> {
+  var entries: List<(Int, Size, Histogram)> = [(-9, 0, counted([], [1]))]
+  for minute, bands in band_counts {
+    counts = List.filled_by(9, at => Count(if at % 2 == 1 and at < 2 * bands { 500 } else { 0 }))
+    if bands > 0 {
+      entries.push((minute, 0, counted(doubling[..] + [320, 640], counts)))
+    }
+  }
+
+  periods(timeline_of(entries)).map(period => period.span)
+}
+
+test "runs of three or more bands are cut out of a period, and all the rest stays marked" (
+  first: [BandCount; 16],
+  later: List<BandCount>,
+) {
+  band_counts = first[..] + later
+  minutes = List.filled_by(band_counts.size, at => at)
+  outer = long_runs(minutes.filter(at => band_counts[at] >= 2))
+  cuts = long_runs(minutes.filter(at => band_counts[at] >= 3)).flat_map(it => [it.start, it.end])
+
+  var expected = List<Span>()
+  for minute in minutes {
+    run = outer.first_where(span => span.holds(minute)) else continue
+    if minute == run.start or cuts.has(minute) {
+      expected.push(Span { start: minute, end: minute + 1 })
+    } else {
+      expected[expected.size - 1].end += 1
+    }
+  }
+
+  expect spans_marked(band_counts) == expected
+}
+
+// A band that fills one bucket, and the two nearly empty buckets below it.
+data Hump { valley: [Few; 2], extra: u8 }
+
+test "of three or more bands only the highest is framed, whichever valley is emptiest" (
+  first: [Hump; 2],
+  later: List<Hump>,
+  highest: Hump,
+  is_small: Bool,
+) {
+  var usual: List<Count> = [0]
+  for hump in first[..] + later.first_items(3) {
+    usual.append([hump.valley[0], hump.valley[1], 20_000 + 100 * Int(hump.extra)])
+  }
+
+  // The highest band is all of b's requests, so it counts even when it's under 1%.
+  slow = Int(highest.extra) + if is_small { 100 } else { 5000 }
+  bounds = List.filled_by(usual.size + 3, at => 1 << at)
+  healthy = counted(bounds, usual + [highest.valley[0], highest.valley[1], 0, 0])
+  sick = counted(bounds, List<Count>.filled(usual.size + 2, 0) + [slow, 0])
+  var entries = List<(Int, Size, Histogram)>()
+  for minute in 0..3 { entries.append([(minute, 0, healthy), (minute, 1, sick)]) }
+
+  // The slow band begins where the emptier bucket of the valley below it ends.
+  valley_at = usual.size + if highest.valley[1] < highest.valley[0] { 1 } else { 0 }
+  expect periods(timeline_of(entries))
+    == [Period { span: Span { start: 0, end: 3 }, divide: ms(bounds[valley_at]) }]
 }
 
 test "one band that jumps isn't marked" {
