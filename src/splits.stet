@@ -27,29 +27,58 @@ const max_lapse_minutes = 2
 // The slow band is the requests that took longer than `divide`.
 pub data Period { span: Span, divide: Edge }
 
-data SplitMinute { number: Int, merged: Histogram, divide: Edge }
+// A minute with two bands or more. The highest is above `divide`.
+data SplitMinute { number: Int, merged: Histogram, divide: Edge, has_third_band: Bool }
 
+// A run of minutes with a third band is a period of its own, and so is what's left on each side.
 pub fn periods(timeline: Timeline) -> List<Period> {
-  var found = List<Period>(), run = List<SplitMinute>()
-  for minute in timeline.minutes {
-    split = split_of(minute) else continue
-    if run.last() is some(last) and minute.number - last.number - 1 > max_lapse_minutes {
-      if period_of(run, timeline) is some(period) { found.push(period) }
-      run.clear()
+  var found = List<Period>()
+  for run in runs_of(timeline.minutes.filter_map(minute => split_of(minute))) {
+    whole = span_of(run)
+    var start = whole.start
+    for inner in runs_of(run.filter(minute => minute.has_third_band)) {
+      span = span_of(inner)
+      if start < span.start {
+        found.push(period_of(Span { start, end: span.start }, run, timeline))
+      }
+
+      found.push(period_of(span, inner, timeline))
+      start = span.end
     }
 
-    run.push(split)
+    if start < whole.end {
+      found.push(period_of(Span { start, end: whole.end }, run, timeline))
+    }
   }
 
-  if period_of(run, timeline) is some(period) { found.push(period) }
   found
 }
 
-fn period_of(run: [SplitMinute], timeline: Timeline) -> Period? {
-  if run.size < min_split_minutes { return none }
-  span = Span { start: run[0].number, end: run[run.size - 1].number + 1 }
+// Parts these minutes at each long lapse, and keeps the runs that are long enough for a period.
+fn runs_of(take minutes: List<SplitMinute>) -> List<List<SplitMinute>> {
+  var runs = List<List<SplitMinute>>()
+  for minute in take minutes {
+    if edit runs.last() is some(run) and minute.number - span_of(run).end <= max_lapse_minutes {
+      run.push(minute)
+    } else {
+      runs.push([minute])
+    }
+  }
+
+  runs.retain(run => run.size >= min_split_minutes)
+  runs
+}
+
+fn span_of(run: [SplitMinute]) -> Span {
+  Span { start: run[0].number, end: run[run.size - 1].number + 1 }
+}
+
+// The slow band is that of the run's minutes in `span`, and there has to be at least one.
+fn period_of(span: Span, run: [SplitMinute], timeline: Timeline) -> Period {
+  first = run.partition_point(minute => minute.number < span.start)
+  end = run.partition_point(minute => minute.number < span.end)
   shared = merge_all(timeline.minutes_in(span)) else panic("the run's minutes have reports")
-  Period { span, divide: best_divide(run, shared) }
+  Period { span, divide: best_divide(run[first..end], shared) }
 }
 
 // Bands move, and a frame is widened to the boundaries that its minutes share, so the median of the
@@ -107,23 +136,48 @@ fn bins_of(histogram: Histogram) -> List<Bin> {
   bins
 }
 
-// Divides a minute where the emptiest valley between two bands ends, or returns none if there
-// aren't two bands.
+// Divides a minute where the emptiest valley just below its highest band ends. Returns none if
+// there aren't two bands.
 fn split_of(minute: Minute) -> SplitMinute? {
   bins = bins_of(minute.merged)
-  var emptiest: Bin? = none
+  valleys = valleys_of(bins, minute)
+  highest = above_middle_band(valleys, bins, minute)
+  emptiest = try (highest else valleys).min_by(at => bins[at].density())
+  SplitMinute {
+    number: minute.number,
+    merged: minute.merged,
+    divide: bins[emptiest].band.up_to,
+    has_third_band: highest is not none,
+  }
+}
+
+// The positions of the bins that have a band on each side.
+fn valleys_of(bins: [Bin], minute: Minute) -> List<Int> {
+  var valleys = List<Int>()
   for at in 1..bins.size - 1 {
-    valley = bins[at]
-    if emptiest is some(best) and best.density() <= valley.density() { continue }
     (below, above) = (bins[..at], bins[at + 1..])
-    if not (has_peak(below, valley) and has_peak(above, valley)) { continue }
+    if not (has_peak(below, bins[at]) and has_peak(above, bins[at])) { continue }
 
     // There's no more above any higher valley.
     if not is_slow_band(above, minute) { break }
-    if has_share(below, minute) { emptiest = valley }
+    if has_share(below, minute) { valleys.push(at) }
   }
 
-  SplitMinute { number: minute.number, merged: minute.merged, divide: (try emptiest).band.up_to }
+  valleys
+}
+
+// The valleys that close off the highest band that lies between two, or none if no band does.
+fn above_middle_band(valleys: [Int], bins: [Bin], minute: Minute) -> List<Int>? {
+  for at, low in reverse valleys {
+    closing = valleys[at + 1..].filter(high => {
+      middle = bins[low + 1..high]
+      has_peak(middle, bins[low]) and has_peak(middle, bins[high]) and is_slow_band(middle, minute)
+    })
+
+    if not closing.is_empty() { return closing }
+  }
+
+  none
 }
 
 fn has_share(bins: [Bin], minute: Minute) -> Bool {

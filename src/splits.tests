@@ -273,6 +273,20 @@ test "of three or more bands only the highest is framed, whichever valley is emp
     == [Period { span: Span { start: 0, end: 3 }, divide: ms(bounds[valley_at]) }]
 }
 
+test "a middle band needs a peak, and 1% of the requests or half of one server's" {
+  (fleet, alone, has_third_band): (List<Count>, List<Count>, Bool) = each(
+    ([0, 4900, 0, 100, 0, 5000, 0], [0, 0, 0, 0, 0, 0, 0], true),
+    ([0, 4901, 0, 100, 0, 5000, 0], [0, 0, 0, 0, 0, 0, 0], false),
+    ([0, 5000, 0, 0, 0, 5000, 0], [0, 10, 0, 10, 0, 0, 0], true),
+    ([0, 5000, 0, 0, 0, 5000, 0], [0, 11, 0, 10, 0, 0, 0], false),
+    ([0, 5000, 0, 500, 900, 5000, 0], [0, 0, 0, 0, 0, 0, 0], false),
+    ([0, 5000, 900, 500, 0, 5000, 0], [0, 0, 0, 0, 0, 0, 0], false),
+  )
+
+  timeline = timeline_of([(0, 0, counted(doubling, fleet)), (0, 1, counted(doubling, alone))])
+  expect split_of(timeline.minutes[0])?.has_third_band == has_third_band
+}
+
 test "one band that jumps isn't marked" {
   expect marked(each("fffsss", "fff2sss", "fsfsfsfs", "f22f")).is_empty()
 }
