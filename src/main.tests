@@ -66,6 +66,23 @@ test "input that can't be loaded is reported, and nothing is shown" {
   expect Log.lines == ["heatmap: {message}"]
 }
 
+fn stamped(time: Str) -> Text { good_line.replace("09:00:00", time) + "\n" }
+
+test "a histogram that a second collector stamps within 30 seconds is refused" {
+  run_as_written()
+  Stdin.after(1s, "q")
+  time = each("09:00:01", "08:59:30")
+  Fs.files["both.jsonl"] = concat([stamped("09:00:00"), stamped(time)])
+  Fs.files["copy.jsonl"] = stamped(time).into_bytes()
+  (files, place): (List<Text>, Text) =
+    each((["both.jsonl"], "both.jsonl:2"), (["a.jsonl", "copy.jsonl"], "copy.jsonl:1"))
+
+  expect run_with(files) == 1 and Stdout.out.is_empty()
+  expect Log.lines == [
+    "heatmap: {place}: a already has the same histogram for 2027-01-06T09:00:00.000Z, within 30 seconds",
+  ]
+}
+
 test "there has to be something to show" {
   expect run_with(["empty.jsonl"]) == 1
     and Log.lines == ["heatmap: there are no histograms to show"]
