@@ -34,7 +34,16 @@ pub type Loader {
   }
   claim every at, line in @accepted { @seen.has((@reports[at].server, line.time.ms())) }
 
-spec fn is_repeat(a: Line, b: Line) -> Bool { a.server == b.server and a.time.ms() == b.time.ms() }
+spec fn is_repeat(a: Line, b: Line) -> Bool {
+  a.server == b.server and (a.time.ms() == b.time.ms() or is_restamped(a, b))
+}
+
+spec fn is_restamped(a: Line, b: Line) -> Bool {
+  a.bounds_ms == b.bounds_ms
+    and a.counts == b.counts
+    and a.counts.any(count => count > 0)
+    and -30_000_000 <= a.time.micros() - b.time.micros() <= 30_000_000
+}
 
 spec fn is_report_of(report: Report, line: Line, servers: Map<Text, Size>) -> Bool {
   report.minute * 60_000 <= line.time.ms() < (report.minute + 1) * 60_000

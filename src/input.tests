@@ -52,6 +52,60 @@ test "a histogram that's loaded twice is refused" {
     == "a already has a histogram for 2027-01-06T09:00:00.000Z"
 }
 
+// There are few of each, so that lines are often alike, and often just 30 seconds apart.
+data Sent { is_from_b: Bool, has_other_bound: Bool, slow: Slow, step: Step, is_late: Bool }
+type Slow = Int where 0 <= it <= 2
+type Step = Int where -5 <= it <= 5
+
+fn Sent.micros(self) -> Int {
+  @step * 15_000_000 + if @is_late { 1 } else { 0 }
+}
+
+fn Sent.repeats(self, other: Sent) -> Bool {
+  is_alike = @has_other_bound == other.has_other_bound and @slow == other.slow and @slow > 0
+  @is_from_b == other.is_from_b
+    and (@step == other.step or (is_alike and (@micros() - other.micros()).abs() <= 30_000_000))
+}
+
+test "a line is refused just if it repeats one that was counted" (
+  first: [Sent; 12],
+  later: List<Sent>,
+) {
+  var loader = Loader.new(), kept = List<Sent>()
+  for sent in first[..] + later {
+    text = line(
+      at: "{Moment.checked_from_micros(sent.micros()) else panic("it's near 1970")}",
+      server: if sent.is_from_b { "b" } else { "a" },
+      bounds: if sent.has_other_bound { "6" } else { "5" },
+      counts: "0,{sent.slow}",
+    )
+
+    is_refused = {
+      loader.add_line(text)
+      false
+    } catch _ {
+      true
+    }
+
+    expect is_refused == kept.any(earlier => sent.repeats(earlier))
+    if not is_refused { kept.push(sent) }
+  }
+
+  expect loader.finish()?.total() == kept.sum(sent => sent.slow)
+}
+
+test "a later copy, a short last report and an idle server's lines all count" {
+  (at, counts) = each(("09:00:31", "70,25,5"), ("09:00:01", "7,2,1"))
+  lines = [
+    line(bounds: "10,100", counts: "70,25,5"),
+    line("2027-01-06T{at}Z", "a", "10,100", counts),
+  ]
+  expect load(lines)?.total() == if at == "09:00:31" { 200 } else { 110 }
+
+  idle = ["00", "01"].map(second => line("2027-01-06T09:00:{second}Z", "a", "1000", "0,0"))
+  expect load(idle)?.total() == 0
+}
+
 test "damaged lines are refused" {
   expect refusal([line(counts: "1")]) == "there must be one more count than there are bounds"
   expect refusal([line(bounds: "5,5", counts: "1,1,1")])
