@@ -8,14 +8,15 @@ None.
 2. The true percentile is always inside the range that I'm shown.
 3. Histograms are combined only at the boundaries that they share, so no count is ever split by a guess. One with no requests has every boundary.
 4. A frame's count is exactly the requests inside it, and its servers' counts add up to that.
-5. Input that's damaged or loaded twice is refused, and never quietly skipped or counted again.
+5. Input that's damaged or loaded twice is refused, and never quietly skipped or counted again. The same histogram stamped twice within 30 seconds is never counted twice.
 6. A period is marked when its traffic has two bands, and not when one band merely moves or spreads.
 7. A server that handled no requests never changes a count, a percentile's range or a marked period.
 
 ## Other rules
 Input
 - A line's counts are for its minute alone, and aren't running totals as in a raw Prometheus scrape.
-- A histogram belongs to the UTC minute that its time falls in, and a leap second (23:59:60) is read as the midnight after it. Two from one server in the same minute are both counted, unless their times are the same to the millisecond, which is refused as a repeat.
+- A histogram belongs to the UTC minute that its time falls in, and a leap second (23:59:60) is read as the midnight after it.
+- Two lines from one server are refused as a repeat if their times are the same to the millisecond. So are two with the same bounds and counts, and at least one request, that are 30 seconds apart or less, in any order, file or minute. Any others both count, since a server that shuts down sends a short last report.
 - The first bad line stops the program with its file and line number, and exit code 1. Blank lines and unknown fields are ignored.
 - A bound may have any number of decimal places. Those past the sixth are dropped, and never rounded up. A negative bound is refused, however small, and so is a line in which two bounds become equal.
 

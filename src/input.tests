@@ -1,4 +1,4 @@
-import ./helpers { Samples, counted, recorded, sampled }
+import ./helpers { Sample, Samples, counted, recorded, sampled }
 
 fn line(
   at: Str = "2027-01-06T09:00:00Z",
@@ -128,7 +128,17 @@ test "a field that the program doesn't know is ignored" {
   expect load([line().replace("}", `,"region":"eu"}`)])?.total() == 3
 }
 
-test "every sound line is accepted, and is refused if it comes again" (samples: Samples, pick: u8) {
+test "every sound line is accepted, and is refused if it comes again" (drawn: Samples, pick: u8) {
+  // A minute's lines are stamped moments apart, so a copy of one with requests isn't sound.
+  var samples = List<Sample>()
+  for it in drawn {
+    is_copy = samples.any(
+      earlier => (earlier.minute, earlier.server) == (it.minute, it.server)
+        and recorded(earlier.bounds, earlier.durations) == recorded(it.bounds, it.durations)
+    )
+    if it.durations.is_empty() or not is_copy { samples.push(it) }
+  }
+
   var lines = List<Text>()
   for at, sample in samples {
     buckets = recorded(sample.bounds, sample.durations).buckets()

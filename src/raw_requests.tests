@@ -24,7 +24,20 @@ const known_bounds: List<(Int, Text, Text)> = [
 const servers: List<Text> = ["web-2", "db", "web-10", "api", "web-1", "cache"]
 
 // The requests that one server handled in one minute. `edges` includes `bottom` and `top`.
-pub data Served { minute: Int, server: Text, edges: List<Int>, durations: List<Int> }
+pub data Served { minute: Int, time: Moment, server: Text, edges: List<Int>, durations: List<Int> }
+
+fn Served.counts(self) -> List<Int> {
+  List.filled_by(@edges.size - 1, i => @durations.count(took => @edges[i] < took <= @edges[i + 1]))
+}
+
+// The program refuses these, as coming from a second collector.
+fn Served.is_copy_of(self, earlier: Served) -> Bool {
+  @server == earlier.server
+    and @time - earlier.time <= 30s
+    and @edges == earlier.edges
+    and @counts() == earlier.counts()
+    and @durations.size > 0
+}
 
 // Up to two hours around the start of 1970, in any order. It has gaps, idle minutes, servers that
 // lack a boundary or report twice, requests that are right on a boundary, and often two bands.
@@ -36,7 +49,7 @@ pub fn made_up(seed: u64) -> List<Served> {
   odd_share = rng.choice([0.0, 0.02, 0.2]) else panic("there's a choice")
   for minute in first..first + length {
     if minute > first and rng.chance(0.2) { continue }
-    for _ in 0..=rng.below(3) {
+    for turn in 0..=rng.below(3) {
       var edges: List<Int> = [bottom] + known_bounds.map(it => it.0) + [top]
       edges.retain(edge => edge == bottom or edge == top or not rng.chance(odd_share))
       durations = if slow_from <= minute < slow_from + 6 {
@@ -48,7 +61,9 @@ pub fn made_up(seed: u64) -> List<Served> {
         )
       }
 
-      served.push(Served { minute, server: servers[rng.below(servers.size)], edges, durations })
+      time = Moment.from_ms(minute * 60_000 + turn * 20_000 + rng.below(20_000))
+      next = Served { minute, time, server: servers[rng.below(servers.size)], edges, durations }
+      if not served.any(earlier => next.is_copy_of(earlier)) { served.push(next) }
     }
   }
 
@@ -59,17 +74,11 @@ pub fn made_up(seed: u64) -> List<Served> {
 // Writes each server's histogram as a line of a file, and loads those.
 pub fn loaded(served: [Served]) -> Timeline {
   var loader = input.Loader.new()
-  for at, it in served {
-    time = Moment.from_ms(it.minute * 60_000 + at * 149)
+  for it in served {
     bounds = known_bounds.filter(bound => it.edges.has(bound.0)).map(bound => bound.1).join(",")
-    counts = List
-      .filled_by(
-        it.edges.size - 1,
-        i => "{it.durations.count(took => it.edges[i] < took <= it.edges[i + 1])}",
-      )
-      .join(",")
+    counts = it.counts().map(count => "{count}").join(",")
     loader.add_line(
-      "\{\"time\":\"{time}\",\"server\":\"{it.server}\",\"bounds_ms\":[{bounds}],\"counts\":[{counts}]}"
+      "\{\"time\":\"{it.time}\",\"server\":\"{it.server}\",\"bounds_ms\":[{bounds}],\"counts\":[{counts}]}"
     ) catch e {
       panic("{e.reason}")
     }
