@@ -1,8 +1,5 @@
 // Divides the timeline into the map's columns and rows, at any zoom.
-import ./histogram {
-  Band, Bucket, Count, Edge, Histogram, Nanos, bottom, count_in_band, merging_adds_at_shared_edges,
-  top,
-}
+import ./histogram { Band, Bucket, Count, Edge, Histogram, Nanos, bottom, count_in_band, top }
 import ./timeline { Report, Span, Timeline, merge_all }
 import ./traffic {
   Batch, batches_in, durations_of, is_record_of, span_is_true, sum_at_edge_is_true,
@@ -56,13 +53,14 @@ pub fn step_to_fit(span: Span, room: Int) -> Positive {
   step
 }
 
-// A boundary, and the minutes in which all of the servers had it.
+// A boundary, and the minutes with requests in which all of the servers had it.
 pub data Boundary { edge: Nanos, minutes: List<Int> }
 
 // The boundaries that a row could begin or end at, from the fastest to the slowest.
 pub fn boundaries_of(timeline: Timeline) -> List<Boundary> {
   var minutes_with = Map<Edge, List<Int>>()
   for minute in timeline.minutes {
+    if minute.merged.total() == 0 { continue }
     marks = minute.merged.marks
     for mark in marks[1..marks.size - 1] {
       minutes_with.get_or_insert(mark.edge, []).push(minute.number)
@@ -72,7 +70,7 @@ pub fn boundaries_of(timeline: Timeline) -> List<Boundary> {
   minutes_with.map((edge, minutes) => Boundary { edge, minutes }).sorted_by(it => it.edge)
 }
 
-// The rows are the buckets of an empty histogram. Merging a column with it keeps only the
+// The rows are the buckets of an empty histogram. Fitting a column to it keeps only the
 // boundaries that the column and the rows share, so a bucket is never cut to fit a row.
 pub type Rows { ruler: Histogram }
   claim @ruler.total() == 0
@@ -170,7 +168,7 @@ pub spec fn is_stacked(blocks: [Bucket]) -> Bool {
 }
 
 pub spec fn is_shared(edge: Int, reports: [Report], rows: Rows) -> Bool {
-  rows.ruler.has_edge(edge) and every report in reports { report.histogram.has_edge(edge) }
+  rows.ruler.has_mark(edge) and every report in reports { report.histogram.has_edge(edge) }
 }
 
 fn column_for(timeline: Timeline, span: Span, rows: Rows) -> Column {
@@ -178,16 +176,11 @@ fn column_for(timeline: Timeline, span: Span, rows: Rows) -> Column {
   claim result.shows(timeline.reports_in(span), rows)
 
   merged = merge_all(timeline.minutes_in(span)) else return Column { blocks: [] }
-  fitted = merged.merge(rows.ruler)
+  fitted = merged.fitted_to(rows.ruler)
   spec reports = timeline.reports_in(span)
-  proof merging_adds_at_shared_edges(merged, rows.ruler)
   prove reports.size > 0
-  prove every edge: Int { fitted.has_edge(edge) == is_shared(edge, reports, rows) }
-  prove every edge: Int { rows.ruler.count_at(edge) == 0 }
-  prove every mark in fitted.marks {
-    fitted.has_edge(mark.edge) and fitted.count_at(mark.edge) == mark.count
-  }
-
+  prove every edge: Int { fitted.has_mark(edge) == is_shared(edge, reports, rows) }
+  prove every mark in fitted.marks { fitted.has_mark(mark.edge) }
   prove every mark in fitted.marks {
     mark.count == reports.sum(report => report.histogram.count_at(mark.edge))
   }

@@ -38,9 +38,12 @@ pub spec fn Histogram.describes(self, durations: [Nanos]) -> Bool {
   }
 }
 
-pub spec fn Histogram.has_edge(self, edge: Int) -> Bool {
+pub spec fn Histogram.has_mark(self, edge: Int) -> Bool {
   any mark in @marks { mark.edge == edge }
 }
+
+// A histogram with no requests has none on either side of any boundary, so it has them all.
+pub spec fn Histogram.has_edge(self, edge: Int) -> Bool { @total() == 0 or @has_mark(edge) }
 
 // The running total at `edge`. It means nothing unless the histogram has that edge.
 pub spec fn Histogram.count_at(self, edge: Int) -> Int {
@@ -98,12 +101,49 @@ pub fn Histogram.total(self) -> Count { @marks[@marks.size - 1].count }
 // sees to it that the two totals fit in an Int together.
 pub fn Histogram.merge(self, other: Histogram) -> Histogram {
   claim result.total() == @total() + other.total()
+  claim every edge: Int {
+    result.has_edge(edge) == (@has_edge(edge) and other.has_edge(edge))
+  }
+
+  claim every edge: Int {
+    if result.has_edge(edge) {
+      result.count_at(edge) == @count_at(edge) + other.count_at(edge)
+    }
+  }
+
+  // A server that handled no requests changes nothing, whichever side it's on.
+  claim if other.total() == 0 { result == self }
+  claim if @total() == 0 and other.total() > 0 { result == other }
+
+  if other.total() == 0 { return self }
+  if @total() == 0 { return other }
+  proof adding_keeps_shared_marks(self, other)
+  @add_at_shared_marks(other)
+}
+
+// The same requests, parted at just those of `ruler`'s marks that are boundaries here too.
+pub fn Histogram.fitted_to(self, ruler: Histogram) -> Histogram {
+  proved require ruler.total() == 0
+  claim result.total() == @total()
+  claim every edge: Int {
+    result.has_mark(edge) == (@has_edge(edge) and ruler.has_mark(edge))
+  }
+
+  claim every mark in result.marks { mark.count == @count_at(mark.edge) }
+
+  if @total() == 0 { return ruler }
+  proof adding_keeps_shared_marks(self, ruler)
+  @add_at_shared_marks(ruler)
+}
+
+fn Histogram.add_at_shared_marks(self, other: Histogram) -> Histogram {
+  claim result.total() == @total() + other.total()
   claim every mark in result.marks { is_shared_sum(mark, @marks, other.marks) }
 
   // No shared boundary is given up.
   claim every ours in @marks {
     every theirs in other.marks {
-      if ours.edge == theirs.edge { result.has_edge(ours.edge) }
+      if ours.edge == theirs.edge { result.has_mark(ours.edge) }
     }
   }
 
@@ -143,16 +183,15 @@ spec fn is_shared_sum(mark: Mark, left: [Mark], right: [Mark]) -> Bool {
   }
 }
 
-// `merge`'s claims, put in a form that carries over to any number of histograms.
-pub proof fn merging_adds_at_shared_edges(a: Histogram, b: Histogram) {
+// `add_at_shared_marks`'s claims, put in a form that carries over to any number of histograms.
+proof fn adding_keeps_shared_marks(a: Histogram, b: Histogram) {
+  spec sum = a.add_at_shared_marks(b)
   claim every edge: Int {
-    a.merge(b).has_edge(edge) == (a.has_edge(edge) and b.has_edge(edge))
+    sum.has_mark(edge) == (a.has_mark(edge) and b.has_mark(edge))
   }
 
   claim every edge: Int {
-    if a.merge(b).has_edge(edge) {
-      a.merge(b).count_at(edge) == a.count_at(edge) + b.count_at(edge)
-    }
+    if sum.has_mark(edge) { sum.count_at(edge) == a.count_at(edge) + b.count_at(edge) }
   }
 }
 
@@ -217,6 +256,7 @@ pub fn Histogram.covering(self, band: Band) -> Bucket {
     }
   }
 
+  if @total() == 0 { return Bucket { band, count: 0 } }
   (low, high) = @marks_around(band)
   between(low, high)
 }
@@ -251,7 +291,7 @@ pub fn Histogram.percentile(self, band: Band, permille: Permille) -> Band? {
     every mark in @marks { not (found.above < mark.edge < found.up_to) }
   }
 
-  claim if result is some(found) { @has_edge(found.above) and @has_edge(found.up_to) }
+  claim if result is some(found) { @has_mark(found.above) and @has_mark(found.up_to) }
 
   (low, high) = @marks_around(band)
   if low.count == high.count { return none }

@@ -25,7 +25,17 @@ test "a merge is what one server with the shared bounds would have counted" (
   in_b: List<Millis>,
 ) {
   merged = recorded(bounds_a, in_a).merge(recorded(bounds_b, in_b))
-  expect merged == recorded(bounds_a.filter(bound => bounds_b.has(bound)), in_a + in_b)
+
+  // A server with no requests limits nothing.
+  shared = if in_b.is_empty() {
+    bounds_a
+  } else if in_a.is_empty() {
+    bounds_b
+  } else {
+    bounds_a.filter(bound => bounds_b.has(bound))
+  }
+
+  expect merged == recorded(shared, in_a + in_b)
 }
 
 test "a band grows to whole buckets" {

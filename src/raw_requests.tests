@@ -20,6 +20,8 @@ const known_bounds: List<(Int, Text, Text)> = [
   (2_500_000_000, "2500", "2.5s"),
 ]
 
+const all_edges: List<Int> = [bottom] + known_bounds.map(it => it.0) + [top]
+
 // There are more than the screen lists, and they aren't in order.
 const servers: List<Text> = ["web-2", "db", "web-10", "api", "web-1", "cache"]
 
@@ -50,7 +52,7 @@ pub fn made_up(seed: u64) -> List<Served> {
   for minute in first..first + length {
     if minute > first and rng.chance(0.2) { continue }
     for turn in 0..=rng.below(3) {
-      var edges: List<Int> = [bottom] + known_bounds.map(it => it.0) + [top]
+      var edges = all_edges
       edges.retain(edge => edge == bottom or edge == top or not rng.chance(odd_share))
       durations = if slow_from <= minute < slow_from + 6 {
         List.filled_by(40, at => if at % 2 == 0 { 4_000_000 } else { 200_000_000 })
@@ -96,8 +98,9 @@ pub fn durations_in(served: [Served], band: Band) -> List<Int> {
   served.flat_map(it => it.durations).filter(took => band.above < took <= band.up_to).sorted()
 }
 
+// A server with no requests limits nothing.
 pub fn shared_edges(served: [Served]) -> List<Int> {
-  served[0].edges.filter(edge => served.all(it => it.edges.has(edge)))
+  all_edges.filter(edge => served.all(it => it.durations.is_empty() or it.edges.has(edge)))
 }
 
 // Moves each end of `band` out to the nearest of `edges`.

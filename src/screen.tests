@@ -2,14 +2,17 @@
 // app only says what's framed and which cells are in view.
 import random
 import extra/term_ui as ui
-import ./app { App }
-import ./histogram { Band, any_duration, bottom, top }
+import ./app { App, Command }
+import ./grid
+import ./helpers { Millis, recorded }
+import ./histogram { Band, Bucket, any_duration, bottom, top }
 import ./labels
+import ./patch { Patch, Summary, summarize }
 import ./raw_requests {
   Served, band_text, durations_in, edge_text, loaded, made_up, served_in, shared_edges, span_text,
   stamp, widened,
 }
-import ./timeline { Span }
+import ./timeline { Report, Span, Timeline }
 import ./view
 
 const keys: List<Text> = [
@@ -283,4 +286,41 @@ test "the cursor and the outline are on what's counted, and the marks are over t
   seed: u64,
 ) {
   play(seed, check_overlays)
+}
+
+// A server that has nothing to report, somewhere in the made-up minutes.
+data Idle { at: u8, bounds: List<Millis> }
+
+test "idle servers change no count, range or period, whatever keys are typed" (
+  seed: u64,
+  idlers: [Idle; 20],
+) {
+  plain = loaded(made_up(seed))
+  whole = plain.span()
+  var reports = plain.minutes.flat_map(minute => minute.reports)
+  for idle in idlers {
+    reports.insert(Int(idle.at) % (reports.size + 1), Report {
+      minute: whole.start + Int(idle.at) % whole.size(),
+      server: plain.servers.size,
+      histogram: recorded(idle.bounds, []),
+    })
+  }
+
+  var ours = App.new(plain), theirs = App.new(Timeline.new(plain.servers + ["idle"], reports))
+  var rng = random.new(~seed)
+  expect ours.splits == theirs.splits
+  for _ in 0..25 {
+    expect figures_of(ours) == figures_of(theirs)
+    command = rng.choice(Command.all) else panic("there's a choice")
+    ours.apply(command)
+    theirs.apply(command)
+  }
+}
+
+// The map's blocks and the patch's details, without those that have no requests.
+fn figures_of(app: App) -> (Patch, List<List<Bucket>>, Summary?) {
+  cells = grid.cells(app.timeline, app.columns, app.rows)
+  blocks = cells.map(column => column.blocks.filter(block => block.count > 0))
+  summary = summarize(app.timeline, app.patch)
+  (app.patch, blocks, if summary?.merged.total() == 0 { none } else { summary })
 }

@@ -1,5 +1,5 @@
 // All of the loaded histograms, in order of time.
-import ./histogram { Count, Histogram, merging_adds_at_shared_edges }
+import ./histogram { Count, Histogram }
 
 // The minutes from `start` up to but not including `end`. Minutes are numbered from 1970, in UTC.
 pub data Span { start: Int, end: Int } where start < end
@@ -37,7 +37,6 @@ fn Minute.add(edit self, take report: Report) {
   require report.minute == @number
   claim @number == old @number and @reports == old @reports + [old report]
 
-  proof merging_adds_at_shared_edges(@merged, report.histogram)
   @merged = @merged.merge(report.histogram)
   @reports.push(report)
 }
@@ -133,10 +132,7 @@ pub fn merge_all(minutes: [Minute]) -> Histogram? {
   claim if result is some(sum) { is_merge_of(sum, reports_of(minutes)) }
 
   var sum = (try minutes.first()).merged
-  for at in 1..minutes.size {
-    proof merging_adds_at_shared_edges(sum, minutes[at].merged)
-    sum = sum.merge(minutes[at].merged)
-  }
+  for at in 1..minutes.size { sum = sum.merge(minutes[at].merged) }
 
   proof sum_of_minutes_is_merge(sum, minutes)
   sum

@@ -87,6 +87,42 @@ test "a minute with no report isn't shown as one with no requests" {
   expect screen_after(four_minutes(), "lll").contains("0 requests (0%) in cell")
 }
 
+// A line of a file, from this many minutes past 09:00.
+fn line_of(server: Str, bounds: Str, counts: Str, minute: Int = 0) -> Text {
+  stamp = Moment.from_seconds(60 * (nine_oclock + minute))
+  "\{\"time\":\"{stamp}\",\"server\":\"{server}\",\"bounds_ms\":[{bounds}],\"counts\":[{counts}]}"
+}
+
+fn loaded(lines: [Text]) -> Timeline {
+  var loader = input.Loader.new()
+  for line in lines { loader.add_line(line) }
+  loader.finish() else panic("it's empty")
+}
+
+// The count, and then p50, p90 and p99, after Home, a, End.
+fn everything_in(timeline: Timeline) -> List<Text> {
+  lines = screen_after(timeline, "\x1b[Ha\x1b[F").lines()
+  [Text(lines[17].cut(' ').0)] + lines[19..22].map(line => Text(line[7..].cut_text("  ").0))
+}
+
+fn busy_line() -> Text { line_of("web-1", "10,100", "70,25,5") }
+
+test "an idle server limits no boundaries, and is still a report" {
+  timeline =
+    loaded([busy_line(), line_of("idle", "1000", "0,0"), line_of("idle", "1000", "0,0", 1)])
+  expect everything_in(timeline) == ["100", "≤10ms", "10ms–100ms", ">100ms"]
+
+  screen = screen_after(timeline, "l")
+  expect screen.contains("0 requests (0%) in cell: ≤10ms, 2027-01-06 09:01–09:02")
+  expect screen.lines()[2..15].all(line => not line.contains("/") and not line.contains("1s"))
+  expect screen.contains("two bands: none")
+}
+
+test "a server with even one request limits the boundaries" {
+  timeline = loaded([busy_line(), line_of("idle", "1000", "1,0")])
+  expect everything_in(timeline) == ["101", "any duration", "any duration", "any duration"]
+}
+
 test "a and End frame everything, and Esc drops the frame" {
   expect screen_after(four_minutes(), "a\x1b[F")
     .contains("2,121 requests (100%) in frame: any duration")
