@@ -4,6 +4,7 @@ import ./app { App, Room }
 import ./grid { Columns }
 import ./heat { HeatMap, Palette }
 import ./labels
+import ./splits
 import ./timeline { Span }
 
 const lines_above = 2  // the heading, and the marks for two bands
@@ -89,13 +90,20 @@ fn draw_heading(edit frame: Frame, app: App, layout: Layout, requests: Int) {
   ])
 }
 
-// A column is marked if any of its minutes is, so zooming out never hides a split.
+// A column is marked if any of its minutes is, so zooming out never hides a split. That comes
+// before the mark for a minute that can't be judged.
 fn draw_split_marks(edit frame: Frame, app: App, layout: Layout) {
   for column in 0..layout.columns.count {
     span = layout.columns.span_of(column)
-    if app.splits.any(period => period.span.overlaps(span)) {
-      frame.put(layout.left_of(column), lines_above - 1, "━".repeat(layout.cell_width), split_style)
+    (mark, style) = if app.splits.any(period => period.span.overlaps(span)) {
+      ("━", split_style)
+    } else if app.timeline.minutes_in(span).any(minute => splits.is_too_coarse(minute)) {
+      ("?", muted)
+    } else {
+      continue
     }
+
+    frame.put(layout.left_of(column), lines_above - 1, mark.repeat(layout.cell_width), style)
   }
 }
 
@@ -208,7 +216,14 @@ fn draw_legend(edit frame: Frame, app: App, layout: Layout, peak: Int, palette: 
 
 // The period that the patch is in, or else how many there are.
 fn describe_splits(app: App) -> Text {
-  if app.splits.is_empty() { return "none" }
+  if app.splits.is_empty() {
+    return if app.timeline.minutes.any(minute => splits.is_too_coarse(minute)) {
+      "can't tell"
+    } else {
+      "none"
+    }
+  }
+
   at = app.splits.find_where(period => period.span.overlaps(app.patch.span))
     else return app.splits.size.with_noun("period", "periods")
   "{labels.times(app.splits[at].span)} ({at + 1} of {app.splits.size})"

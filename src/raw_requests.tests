@@ -48,7 +48,7 @@ pub fn made_up(seed: u64) -> List<Served> {
   first = rng.between(-70, 10)
   length = 1 + rng.below(if rng.chance(0.3) { 120 } else { 12 })
   slow_from = first + rng.below(length)
-  odd_share = rng.choice([0.0, 0.02, 0.2]) else panic("there's a choice")
+  odd_share = rng.choice([0.0, 0.02, 0.2, 0.6]) else panic("there's a choice")
   for minute in first..first + length {
     if minute > first and rng.chance(0.2) { continue }
     for turn in 0..=rng.below(3) {

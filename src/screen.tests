@@ -277,8 +277,22 @@ fn check_overlays(all_served: [Served], app: App, screen: [Text], width: Int) {
   }
 
   marks = screen[1].pad_end(width).char_list()[width - app.room.columns..]
+  too_coarse = all_served
+    .group_by(it => it.minute)
+    .filter(
+      (_, own) => own.any(it => it.durations.size > 0)
+        and shared_edges(own).count(edge => edge != bottom and edge != top) < 2
+    )
+    .keys()
   for x, span in drawn.spans {
     expect (marks[x] == '━') == app.splits.any(period => overlap(period.span, span))
+    expect (marks[x] == '?') == (marks[x] != '━' and too_coarse.any(minute => span.holds(minute)))
+  }
+
+  if width == full_width and app.splits.is_empty() {
+    expect screen[screen.size - 8].ends_with(
+      if too_coarse.is_empty() { ": none" } else { ": can't tell" }
+    )
   }
 }
 

@@ -27,6 +27,12 @@ const max_lapse_minutes = 2
 // The slow band is the requests that took longer than `divide`.
 pub data Period { span: Span, divide: Edge }
 
+// A valley needs a bucket on each side, so it takes two shared boundaries to see one. Two of the
+// marks are only the histogram's ends.
+pub fn is_too_coarse(minute: Minute) -> Bool {
+  minute.merged.total() > 0 and minute.merged.marks.size - 2 < 2
+}
+
 // A minute with two bands or more. The highest is above `divide`.
 data SplitMinute { number: Int, merged: Histogram, divide: Edge, has_third_band: Bool }
 

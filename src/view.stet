@@ -55,6 +55,9 @@ fn show_help(edit app: App) {
   ui.dialog("help", "Keys", width: :fixed(62), () => {
     for (keys, action) in key_guide { ui.label(keys.pad_end(17) + action) }
     ui.separator()
+    ui.text(
+      "Above the map, ━ marks two bands, and ? marks a minute whose servers share too few boundaries to tell."
+    )
     ui.text("A range such as 5ms–10ms means over 5ms and at most 10ms. Esc closes this.")
     if ui.is_pressed(:escape) or ui.is_pressed(:char('?')) { app.is_help_open = false }
     if ui.is_pressed(:char('q')) { ui.quit() }

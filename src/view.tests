@@ -115,12 +115,26 @@ test "an idle server limits no boundaries, and is still a report" {
   screen = screen_after(timeline, "l")
   expect screen.contains("0 requests (0%) in cell: ≤10ms, 2027-01-06 09:01–09:02")
   expect screen.lines()[2..15].all(line => not line.contains("/") and not line.contains("1s"))
-  expect screen.contains("two bands: none")
+  expect screen.lines()[1].is_empty() and screen.contains("two bands: none")
 }
 
 test "a server with even one request limits the boundaries" {
   timeline = loaded([busy_line(), line_of("idle", "1000", "1,0")])
   expect everything_in(timeline) == ["101", "any duration", "any duration", "any duration"]
+
+  screen = screen_after(timeline, "")
+  expect screen.lines()[1].trim() == "?".repeat(76) and screen.contains("two bands: can't tell")
+}
+
+test "? is above a minute with under two shared boundaries, unless it's in a period" {
+  split = counted([5, 10, 20, 40], [0, 500, 0, 70, 0])
+  (one, two) = (counted([10], [500, 70]), counted([10, 20], [570, 0, 0]))
+  minutes = [split, one, split, split, one, two, counted([], [0]), counted([], [1])]
+  timeline = timeline_of(List.filled_by(8, at => (at, Size(0), minutes[at])))
+  (keys, marks) = each(("", "━━━━?  ?"), ("-", "━━━━????"), ("----", "━━━━━━━━"))
+  screen = screen_after(timeline, keys, (78, 24))
+  expect screen.lines()[1].trim() == marks.char_list().map(mark => "{mark}".repeat(9)).join("")
+  expect not screen.contains("can't tell")
 }
 
 test "a and End frame everything, and Esc drops the frame" {
@@ -315,7 +329,10 @@ test "each listed name fits only its own server, wherever the names differ" (
 }
 
 test "? lists the keys, and closing it leaves the frame alone" {
-  expect screen_after(four_minutes(), "?").contains("show everything")
+  help = screen_after(four_minutes(), "?")
+  expect ["show everything", "? marks a minute", "Esc closes this."].all(
+    part => help.contains(part)
+  )
   expect screen_after(four_minutes(), " l?l\x1b") == screen_after(four_minutes(), " l")
 }
 
