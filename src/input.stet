@@ -2,13 +2,11 @@
 import json { Json }
 import splitmix
 import time
+import ./bound { Bound }
 import ./histogram { Count, Histogram, Nanos }
 import ./timeline { Report, Timeline, reports_of }
 
-// A bound with more places is refused, since rounding it could invent a shared boundary.
-type Milliseconds = Decimal(6)
-
-data Line is Json { time: Moment, server: Text, bounds_ms: List<Milliseconds>, counts: List<Count> }
+data Line is Json { time: Moment, server: Text, bounds_ms: List<Bound>, counts: List<Count> }
 
 pub data BadLine { reason: Text }
 
@@ -74,7 +72,7 @@ spec fn is_histogram_of(counted: Histogram, line: Line) -> Bool {
   marks = counted.marks
   marks.size == line.counts.size + 1
     and marks.size == line.bounds_ms.size + 2
-    and every at, bound in line.bounds_ms { marks[at + 1].edge == bound.units }
+    and every at, bound in line.bounds_ms { marks[at + 1].edge == bound.nanos }
     and every at, count in line.counts { marks[at + 1].count - marks[at].count == count }
 }
 
@@ -196,7 +194,7 @@ fn histogram_of(line: Line) -> Histogram {
 
   var bounds = List<Nanos>()
   for bound in line.bounds_ms {
-    bounds.push(Nanos.of(bound.units) else fail BadLine { reason: "a bound is negative" })
+    bounds.push(Nanos.of(bound.nanos) else fail BadLine { reason: "a bound is negative" })
   }
 
   Histogram.of(bounds, line.counts) catch flaw { fail BadLine { reason: flaw.message } }

@@ -42,7 +42,13 @@ test "a time goes in the UTC minute that it falls in" {
 }
 
 test "a bound is the same however it's written" {
-  lines = [line(bounds: "5"), line(server: "b", bounds: each("5.000", "5e0", "0.5e1"))]
+  lines = [
+    line(bounds: "5"),
+    line(
+      server: "b",
+      bounds: each("5.000", "5e0", "0.5e1", `"5"`, "5." + "0".repeat(6) + "9".repeat(5000)),
+    ),
+  ]
   timeline = load(lines) else panic("it's empty")
   expect timeline.minutes[0].merged == counted([5], [2, 4])
 }
@@ -94,6 +100,11 @@ test "a line is refused just if it repeats one that was counted" (
   expect loader.finish()?.total() == kept.sum(sent => sent.slow)
 }
 
+test "a copy is a repeat even if its bounds differ past the sixth place" {
+  lines = [line(bounds: "0.3"), line("2027-01-06T09:00:01Z", bounds: "0.30000000000000004")]
+  expect refusal(lines).contains("already has the same histogram")
+}
+
 test "a later copy, a short last report and an idle server's lines all count" {
   (at, counts) = each(("09:00:31", "70,25,5"), ("09:00:01", "7,2,1"))
   lines = [
@@ -108,12 +119,13 @@ test "a later copy, a short last report and an idle server's lines all count" {
 
 test "damaged lines are refused" {
   expect refusal([line(counts: "1")]) == "there must be one more count than there are bounds"
-  expect refusal([line(bounds: "5,5", counts: "1,1,1")])
+  expect refusal([line(bounds: each("5,5", "1.0000001,1.0000002"), counts: "1,1,1")])
     == "each bound must be larger than the one before"
-  expect refusal([line(bounds: "-0.000001")]) == "a bound is negative"
+  expect refusal([line(bounds: each("-0.000001,10", "-0.0000001,10"), counts: "70,25,5")])
+    == "a bound is negative"
   expect refusal([line(server: " ")]) == "the server has no name"
   expect refusal([line(counts: each("1,-1", "1,0.5"))]).contains("counts[1]")
-  expect refusal([line(bounds: each("0.0000001", "1e30"))]).contains("bounds_ms[0]")
+  expect refusal([line(bounds: each("1e30", "true", `"ten"`))]).contains("bounds_ms[0]")
   expect refusal([line(at: "09:00")]).contains("time")
   expect refusal([line().first_bytes(50)]) != "accepted"
 }

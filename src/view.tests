@@ -137,6 +137,15 @@ test "? is above a minute with under two shared boundaries, unless it's in a per
   expect not screen.contains("can't tell")
 }
 
+test "computed bounds are shared if they agree to the sixth place" {
+  timeline = loaded([
+    line_of("web-1", "0.30000000000000004,1.0905077326652577", "6,3,1"),
+    line_of("web-2", "0.3,1.090507", "6,3,1"),
+  ])
+
+  expect everything_in(timeline) == ["20", "≤0.3ms", "0.3ms–1.090507ms", ">1.090507ms"]
+}
+
 test "a and End frame everything, and Esc drops the frame" {
   expect screen_after(four_minutes(), "a\x1b[F")
     .contains("2,121 requests (100%) in frame: any duration")
