@@ -174,16 +174,25 @@ fn valleys_of(bins: [Bin], minute: Minute) -> List<Int> {
 
 // The valleys that close off the highest band that lies between two, or none if no band does.
 fn above_middle_band(valleys: [Int], bins: [Bin], minute: Minute) -> List<Int>? {
-  for at, low in reverse valleys {
+  var highest: (Int, List<Int>)? = none, too_few_below = 0
+  for at, low in valleys {
     closing = valleys[at + 1..].filter(high => {
       middle = bins[low + 1..high]
-      has_peak(middle, bins[low]) and has_peak(middle, bins[high]) and is_slow_band(middle, minute)
+      has_peak(middle, bins[low]) and has_peak(middle, bins[high])
     })
 
-    if not closing.is_empty() { return closing }
+    // Asking may take a look at every server, so skip the bins within any that had too few.
+    widest = closing.last() else continue
+    if widest <= too_few_below { continue }
+    if is_slow_band(bins[low + 1..widest], minute) {
+      highest = (low, closing)
+    } else {
+      too_few_below = widest
+    }
   }
 
-  none
+  (low, closing) = try highest
+  closing.filter(high => is_slow_band(bins[low + 1..high], minute))
 }
 
 fn has_share(bins: [Bin], minute: Minute) -> Bool {
