@@ -8,6 +8,22 @@ import ./timeline { Report, Timeline, reports_of }
 
 data Line is Json { time: Moment, server: Text, bounds_ms: List<Bound>, counts: List<Count> }
 
+// A line whose bounds have no digits to drop. Most are like that, and it's quicker to read.
+data ExactLine is Json {
+  time: Moment,
+  server: Text,
+  bounds_ms: List<Milliseconds>,
+  counts: List<Count>,
+}
+
+type Milliseconds = Decimal(6)
+
+fn decode(bytes: [u8]) -> Line {
+  exact = json.decode<ExactLine>(bytes) catch _ { return json.decode<Line>(bytes) }
+  bounds_ms = exact.bounds_ms.map(bound => Bound { nanos: bound.units })
+  Line { time: exact.time, server: exact.server, bounds_ms, counts: exact.counts }
+}
+
 pub data BadLine { reason: Text }
 
 // A server's histogram that comes again this soon is a copy, from a second collector.
@@ -91,13 +107,13 @@ pub fn Loader.new() -> Loader {
 pub fn Loader.add_line(edit self, bytes: [u8]) {
   // Only a blank line is skipped.
   claim if succeeds and not bytes.trim().is_empty() {
-    json.decode<Line>(bytes) returns line and @accepted == old @accepted + [line]
+    decode(bytes) returns line and @accepted == old @accepted + [line]
   }
 
   claim if fails or bytes.trim().is_empty() { identical(self, old self) }
 
   if bytes.trim().is_empty() { return }
-  line = json.decode<Line>(bytes) catch e { fail BadLine { reason: "{e}" } }
+  line = decode(bytes) catch e { fail BadLine { reason: "{e}" } }
   if line.server.is_blank() { fail BadLine { reason: "the server has no name" } }
   if not time.min_millis <= line.time.ms() <= time.max_millis {
     fail BadLine { reason: "in UTC, the time is outside the years 0 to 9999" }
