@@ -117,7 +117,6 @@ pub fn Histogram.merge(self, other: Histogram) -> Histogram {
 
   if other.total() == 0 { return self }
   if @total() == 0 { return other }
-  proof adding_keeps_shared_marks(self, other)
   @add_at_shared_marks(other)
 }
 
@@ -132,7 +131,6 @@ pub fn Histogram.fitted_to(self, ruler: Histogram) -> Histogram {
   claim every mark in result.marks { mark.count == @count_at(mark.edge) }
 
   if @total() == 0 { return ruler }
-  proof adding_keeps_shared_marks(self, ruler)
   @add_at_shared_marks(ruler)
 }
 
@@ -180,18 +178,6 @@ spec fn is_shared_sum(mark: Mark, left: [Mark], right: [Mark]) -> Bool {
     any b in right {
       a.edge == mark.edge and b.edge == mark.edge and mark.count == a.count + b.count
     }
-  }
-}
-
-// `add_at_shared_marks`'s claims, put in a form that carries over to any number of histograms.
-proof fn adding_keeps_shared_marks(a: Histogram, b: Histogram) {
-  spec sum = a.add_at_shared_marks(b)
-  claim every edge: Int {
-    sum.has_mark(edge) == (a.has_mark(edge) and b.has_mark(edge))
-  }
-
-  claim every edge: Int {
-    if sum.has_mark(edge) { sum.count_at(edge) == a.count_at(edge) + b.count_at(edge) }
   }
 }
 
