@@ -41,6 +41,10 @@ test "a time goes in the UTC minute that it falls in" {
   expect timeline.minutes[1].merged == counted([5], [2, 4])
 }
 
+test "a leap second is read as the midnight after it" {
+  expect load([line("1969-12-31T23:59:60Z")])?.span().start == 0
+}
+
 test "a bound is the same however it's written" {
   lines = [
     line(bounds: "5"),
