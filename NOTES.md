@@ -40,7 +40,7 @@ Two bands
 - A minute has two bands if at least 1% of its requests are on each side of a valley. The valley has to be at most half as dense as a peak on each side, on a logarithmic scale of duration, and three standard deviations below it. So a band needs about ten requests a minute.
 - A slow band with under 1% also counts if it holds at least ten of one server's requests, and at least half of all that the server reported in that minute. The valley is still that of the merged traffic.
 - A minute that has requests, but fewer than two shared boundaries, can't be judged. Its column has `?` above it, unless it has `━`. If there's such a minute, in view or not, and no period at all, the legend says `can't tell`.
-- A period has at least three such minutes, and runs on through a lapse of up to two.
-- A minute has three bands or more if a band lies between two such valleys, with a peak above each. That band needs 1% of the requests, or ten and half of one server's, as a slow band does. The minute's slow band is its highest.
+- A period has at least three minutes with two bands or more, and runs on through a lapse of up to two.
+- A minute has three bands or more if a band lies between two valleys, and has a peak that stands out from each. That band needs 1% of the requests, or ten and half of one server's, as a slow band does. The minute's slow band is its highest.
 - Minutes with three bands or more form periods of their own, by the same rules for length and lapses. What's left of the period around them is a period on each side, however short, lapses and all.
 - A period's slow band begins at the boundary, of those that all of its minutes share, that puts the fewest requests in the wrong band while keeping at least half of the slow ones. If none lies between the bands, `n` frames some fast requests or misses some slow ones.
