@@ -11,6 +11,9 @@ None.
 5. Input that's damaged or loaded twice is refused, and never quietly skipped or counted again. The same histogram stamped twice within 30 seconds is never counted twice.
 6. A period is marked when its traffic has two bands, and not when one band merely moves or spreads.
 7. A server that handled no requests never changes a count, a percentile's range or a marked period.
+8. With servers hidden, every count, range and period is what I'd get by loading only the shown ones.
+9. Hiding servers and showing them again leaves a frame's figures exactly as they were.
+10. The list's requests add up to the frame's count, and each server's true p99 is inside its range.
 
 ## Other rules
 Input
@@ -33,10 +36,24 @@ Frames
 - Alt and a key count as Esc and then that key. Esc followed at once by `[` is taken for the start of a key such as an arrow.
 - In a narrow window, a figure that's cut short ends in an ellipsis.
 - A percentile is the least duration that at least that share of the requests don't exceed. Past the last shared boundary it has no upper limit, as in `>2.5s`.
-- The top four servers are listed, by their requests in the frame and then by name. A name that doesn't fit keeps its start, and the places where it differs from the other servers' names.
+- The top four servers are listed, by their requests in the frame and then by name. A name that doesn't fit keeps its start, and the places where it differs from the other shown servers' names.
+
+The list of servers
+- It opens in order of Requests each time, with the first row selected and no search.
+- The greatest comes first, by exact value, with `none` below zero. Ties, and the hidden servers at the end, go by name, byte by byte, so `web-10` is before `web-2`.
+- The selection stays with its server, even as that's hidden and moves to the end. If a search leaves it out, the first row is selected.
+- A search matches case, and each `/` starts with no text. Enter with no text lists every server, and Esc keeps the search that was there before.
+- Lacks counts only bounds from the data. A histogram with no requests has every boundary, so it adds nothing to its server's Lacks.
+- A name that doesn't fit is shortened as in the top four, but against all of the loaded names.
+
+Hidden servers
+- The zoom in time, the cursor and the frame stay as they were. With no frame, the cell is the row that now holds the cursor's duration.
+- The rows are fitted to the window again whenever the shown servers change, which undoes `[` and `]`.
+- If the new rows' labels are wider and leave too little room for the columns, the map scrolls and keeps its zoom. `0` fits it again.
+- The heading begins with how many servers are shown, so a narrow window cuts the rest first.
 
 Two bands
-- Each minute is judged alone, on all servers together, so the marks don't depend on the zoom. A column is marked if any of its minutes is.
+- Each minute is judged alone, on all shown servers together, so the marks don't depend on the zoom. A column is marked if any of its minutes is.
 - A minute has two bands if at least 1% of its requests are on each side of a valley. The valley has to be at most half as dense as a peak on each side, on a logarithmic scale of duration, and three standard deviations below it. So a band needs about ten requests a minute.
 - A slow band with under 1% also counts if it holds at least ten of one server's requests, and at least half of all that the server reported in that minute. The valley is still that of the merged traffic.
 - A minute that has requests, but fewer than two shared boundaries, can't be judged. Its column has `?` above it, unless it has `━`. If there's such a minute, in view or not, and no period at all, the legend says `can't tell`.
