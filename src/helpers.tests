@@ -24,7 +24,12 @@ pub fn band_ms(above: Int, up_to: Int) -> Band { Band { above: ms(above), up_to:
 
 // Each entry is a minute, a server from 0 to 2, and its histogram. The servers are a, b and c.
 pub fn timeline_of(entries: [(Int, Size, Histogram)]) -> Timeline {
-  reports = entries.map(((minute, server, histogram)) => Report { minute, server, histogram })
+  reports = entries.map(((minute, server, histogram)) => Report {
+    minute,
+    server,
+    histogram: Frozen.of(histogram),
+  })
+
   Timeline.new(["a", "b", "c"], reports)
 }
 

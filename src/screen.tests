@@ -316,7 +316,7 @@ test "idle servers change no count, range or period, whatever keys are typed" (
     reports.insert(Int(idle.at) % (reports.size + 1), Report {
       minute: whole.start + Int(idle.at) % whole.size(),
       server: plain.servers.size,
-      histogram: recorded(idle.bounds, []),
+      histogram: Frozen.of(recorded(idle.bounds, [])),
     })
   }
 

@@ -8,8 +8,9 @@ pub fn Span.size(self) -> Int { @end - @start }
 pub fn Span.overlaps(self, other: Span) -> Bool { @start < other.end and other.start < @end }
 pub fn Span.holds(self, minute: Int) -> Bool { @start <= minute < @end }
 
-// What one server counted in one minute. `server` is a position in the timeline's `servers`.
-pub data Report { minute: Int, server: Size, histogram: Histogram }
+// What one server counted in one minute. `server` is a position in the timeline's `servers`. The
+// histogram is shared, so that a timeline of just some of the servers copies no counts.
+pub data Report { minute: Int, server: Size, histogram: Frozen<Histogram> }
 
 pub type Minute {
   pub readonly number: Int,
@@ -30,7 +31,7 @@ pub type Minute {
   }
 
 fn Minute.new(take first: Report) -> Minute {
-  Minute { number: first.minute, merged: first.histogram, reports: [first] }
+  Minute { number: first.minute, merged: first.histogram.value, reports: [first] }
 }
 
 fn Minute.add(edit self, take report: Report) {
@@ -85,6 +86,22 @@ pub fn Timeline.new(take servers: List<Text>, take reports: List<Report>) -> Tim
   }
 
   Timeline { servers, minutes }
+}
+
+// The timeline that just the shown servers' reports would make, or none if they have no reports.
+// Every server keeps its position, which is also its place in `is_shown`.
+pub fn Timeline.only(self, is_shown: [Bool]) -> Timeline? {
+  proved require is_shown.size == @servers.size
+
+  spec shown = reports_of(@minutes).filter(report => is_shown[report.server])
+  claim (result is none) == shown.is_empty()
+  claim if result is some(part) {
+    is_permutation(reports_of(part.minutes), shown) and part.servers == @servers
+  }
+
+  reports = @minutes.flat_map(minute => minute.reports.filter(report => is_shown[report.server]))
+  if reports.is_empty() { return none }
+  Timeline.new(@servers, reports)
 }
 
 pub fn Timeline.total(self) -> Count { @minutes.sum(minute => minute.merged.total()) }

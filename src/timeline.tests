@@ -1,4 +1,4 @@
-import ./helpers { counted, timeline_of }
+import ./helpers { Samples, counted, sampled, timeline_of }
 
 fn out_of_order() -> Timeline {
   timeline_of([
@@ -20,4 +20,20 @@ test "a server with other boundaries coarsens only the spans that it's in" {
   expect merge_all(timeline.minutes_in(Span { start: -3, end: 7 })) == counted([5, 10], [8, 16, 32])
   expect merge_all(timeline.minutes_in(Span { start: -3, end: 8 })) == counted([10], [91, 420])
   expect merge_all(timeline.minutes_in(Span { start: -2, end: 7 })) is none
+}
+
+test "leaving a server out gives back the boundaries that it lacked, and drops its own minutes" {
+  timeline = out_of_order()
+  expect timeline.only([true, false, true])?.minutes.map(minute => minute.merged)
+    == [counted([5, 10], [8, 16, 32]), counted([5, 10], [1, 2, 4])]
+  expect timeline.only([false, true, true])?.span() == Span { start: 7, end: 8 }
+  expect timeline.only([false, false, true]) is none
+}
+
+test "some servers' part of a timeline is what loading only those would give" (
+  samples: Samples,
+  is_shown: [Bool; 3],
+) {
+  kept = Samples.of(samples.filter(sample => is_shown[sample.server]))
+  expect sampled(samples).only(is_shown) == kept.map(it => sampled(it))
 }
