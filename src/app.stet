@@ -6,8 +6,12 @@ import ./patch { Patch, Summary, summarize }
 import ./splits { Period }
 import ./timeline { Span, Timeline }
 
-// How many columns and rows the screen has room for.
-pub data Room { columns: Int, rows: Int } where columns >= 2 and rows >= 2
+// How many columns and rows the screen has room for, beside a duration axis that's `gutter` wide.
+pub data Room { columns: Int, rows: Int, gutter: Int = 0 } where columns >= 2 and rows >= 2
+
+fn Room.is_same_window(self, other: Room) -> Bool {
+  @rows == other.rows and @gutter + @columns == other.gutter + other.columns
+}
 
 // The cursor is a time and a duration, and not a cell, so that it stays put through a zoom.
 pub data Point { minute: Int, duration: Nanos }
@@ -32,14 +36,19 @@ pub type Command =
   | frame_all_durations
   | next_split
   | previous_split
+  | show_every_server
 
 // The state is copied for each key, so its large parts are shared between the copies.
 pub type App {
+  // The time axis covers all that was loaded. Everything else comes from `timeline`, which has just
+  // the shown servers' reports.
+  pub readonly loaded: Frozen<Timeline>,
+  pub readonly is_shown: List<Bool>,
   pub readonly timeline: Frozen<Timeline>,
   pub readonly boundaries: Frozen<List<Boundary>>,
   pub readonly splits: Frozen<List<Period>>,
   pub readonly room: Room = Room { columns: 2, rows: 2 },
-  // These cover the whole timeline, including any part that's scrolled out of view.
+  // These cover the whole map, including any part that's scrolled out of view.
   pub readonly columns: Columns,
   pub readonly rows: Rows,
   pub readonly first_column: Int = 0,
@@ -57,6 +66,10 @@ pub type App {
   // Until the user zooms, the map is fitted again whenever the window changes.
   is_zoomed: Bool = false,
 }
+  claim @is_shown.size == @loaded.servers.size
+    and shown_part(@loaded, @is_shown) is some(fresh)
+    and @timeline == fresh
+
   // The details and the marks are never out of date.
   claim match @summary {
     some(summary) => summarize(@timeline, @patch) is some(fresh) and summary == fresh
@@ -65,14 +78,23 @@ pub type App {
   claim @splits == splits.periods(@timeline)
 
   // At any zoom, the columns are those that `zooming_keeps_every_request` is about.
-  claim @columns == Columns.covering(@timeline.span(), @columns.step)
+  claim @columns == Columns.covering(@loaded.span(), @columns.step)
 
   // No key changes what was loaded.
-  claim every method { identical(@timeline, old @timeline) }
+  claim every method { identical(@loaded, old @loaded) }
 
-pub fn App.new(take timeline: Timeline) -> App {
-  claim identical(result.timeline, old timeline)
+// With every server shown, there's no second timeline to make or keep.
+fn shown_part(loaded: Frozen<Timeline>, is_shown: [Bool]) -> Frozen<Timeline>? {
+  proved require is_shown.size == loaded.servers.size
 
+  if is_shown.has(false) { loaded.only(is_shown).map(part => Frozen.of(part)) } else { loaded }
+}
+
+pub fn App.new(take loaded: Timeline) -> App {
+  claim identical(result.loaded, old loaded) and identical(result.timeline, old loaded)
+  claim not result.is_shown.has(false)
+
+  timeline = Frozen.of(loaded)
   boundaries = grid.boundaries_of(timeline)
   median = timeline.minutes[0].merged.percentile(any_duration, 500)
   whole = Patch { span: timeline.span(), band: any_duration }
@@ -84,7 +106,9 @@ pub fn App.new(take timeline: Timeline) -> App {
     rows: Rows.new(boundaries, 1),
     boundaries: Frozen.of(boundaries),
     splits: Frozen.of(splits.periods(timeline)),
-    timeline: Frozen.of(timeline),
+    is_shown: List.filled(timeline.servers.size, true),
+    loaded: timeline,
+    timeline,
   }
 
   app.apply(:show_all)
@@ -95,8 +119,11 @@ pub fn App.resize(edit self, room: Room) {
   claim if (old self).is_framing() { @is_framing() and @patch == old @patch }
 
   if room == @room { return }
+
+  // Hiding a server can change the gutter, and that mustn't change the zoom.
+  should_fit = not @is_zoomed and not room.is_same_window(@room)
   @room = room
-  if not @is_zoomed { @show_all() }
+  if should_fit { @show_all() }
   @follow_cursor()
 }
 
@@ -118,9 +145,12 @@ pub fn App.apply(edit self, command: Command) {
     @is_framing() and @patch.band == old @patch.band
   }
 
+  // Only one key brings hidden servers back.
+  claim if command is not :show_every_server { @is_shown == old @is_shown }
+
   // Home and End reach the two ends of the timeline, at any zoom.
-  claim if command is :first { @cursor.minute == @timeline.span().start }
-  claim if command is :last { @cursor.minute == @timeline.span().end - 1 }
+  claim if command is :first { @cursor.minute == @loaded.span().start }
+  claim if command is :last { @cursor.minute == @loaded.span().end - 1 }
 
   leap = @shown_columns().count.ceil_div(6)
   match command {
@@ -130,14 +160,14 @@ pub fn App.apply(edit self, command: Command) {
     :down => @move_up(-1)
     :leap_left => @move_across(-leap)
     :leap_right => @move_across(leap)
-    :first => @move_to(@timeline.span().start)
-    :last => @move_to(@timeline.span().end - 1)
+    :first => @move_to(@loaded.span().start)
+    :last => @move_to(@loaded.span().end - 1)
     :zoom_in => @set_step(grid.shorter_step(@columns.step))
-    :zoom_out => if @columns.step < @timeline.span().size() {
+    :zoom_out => if @columns.step < @loaded.span().size() {
       @set_step(grid.longer_step(@columns.step))
     }
-    :finer_rows => @set_row_limit(@row_limit * 2)
-    :coarser_rows => @set_row_limit(@row_limit.ceil_div(2))
+    :finer_rows => @zoom_rows(@row_limit * 2)
+    :coarser_rows => @zoom_rows(@row_limit.ceil_div(2))
     :show_all => @show_all()
     :zoom_to_patch => @zoom_to(@patch.span)
     :toggle_frame => @anchor = if @is_framing() { none } else { @patch }
@@ -154,9 +184,39 @@ pub fn App.apply(edit self, command: Command) {
       behind = @splits.last_where(it => it.span.start <= @cursor.minute and not @has_framed(it))
       if behind is some(period) { @frame_slow_band(period) }
     }
+    :show_every_server => _ = @show_only(List.filled(@is_shown.size, true))
   }
 
   @follow_cursor()
+}
+
+// Returns false, and changes nothing, if that would leave nothing to show.
+pub fn App.show_only(edit self, take is_shown: List<Bool>) -> Bool {
+  proved require is_shown.size == @is_shown.size
+  claim if result { @is_shown == old is_shown } else { identical(self, old self) }
+
+  // The zoom in time, the cursor and the frame stay as they were.
+  claim @columns == old @columns and @cursor == old @cursor
+  claim if (old self).is_framing() { @is_framing() and @patch == old @patch }
+
+  if is_shown == @is_shown { return true }
+  @timeline = shown_part(@loaded, is_shown) else return false
+  @is_shown = is_shown
+  @boundaries = Frozen.of(grid.boundaries_of(@timeline))
+  @splits = Frozen.of(splits.periods(@timeline))
+  @summary = summarize(@timeline, @patch).map(summary => Frozen.of(summary))
+  @set_row_limit(@room.rows - 1)
+  @follow_cursor()
+  true
+}
+
+pub fn App.shown_servers(self) -> List<Text> {
+  var names = List<Text>()
+  for server, name in @loaded.servers {
+    if @is_shown[server] { names.push(name) }
+  }
+
+  names
 }
 
 pub fn App.is_framing(self) -> Bool { @anchor is not none }
@@ -174,9 +234,9 @@ pub fn App.shown_columns(self) -> Columns {
 
 pub fn App.shown_row_count(self) -> Int { min(@rows.count(), @room.rows) }
 
-// The part of `span` that's within the timeline, which it has to overlap.
+// The part of `span` that's on the time axis, which it has to overlap.
 pub fn App.trimmed(self, span: Span) -> Span {
-  whole = @timeline.span()
+  whole = @loaded.span()
   Span { start: max(span.start, whole.start), end: min(span.end, whole.end) }
 }
 
@@ -184,7 +244,7 @@ fn App.move_across(edit self, by: Int) { @move_to(@columns.span_of(@cursor_colum
 
 // A move past either end of the timeline stops at that end.
 fn App.move_to(edit self, minute: Int) {
-  whole = @timeline.span()
+  whole = @loaded.span()
   @cursor.minute = minute.clamp(whole.start, whole.end - 1)
   if @anchor is some(anchor) {
     @select(Patch { span: anchor.joined(@cursor_cell()).span, band: @patch.band })
@@ -226,17 +286,21 @@ fn App.select(edit self, patch: Patch) {
 
 // Zooms in time, around the cursor.
 fn App.set_step(edit self, step: Positive) {
-  @columns = Columns.covering(@timeline.span(), step)
+  @columns = Columns.covering(@loaded.span(), step)
   @first_column = @cursor_column() - @room.columns / 2
   @is_zoomed = true
 }
 
-// Zooms in duration, around the cursor.
+fn App.zoom_rows(edit self, limit: Positive) {
+  @set_row_limit(limit)
+  @is_zoomed = true
+}
+
+// Chooses the rows, and scrolls to those around the cursor.
 fn App.set_row_limit(edit self, limit: Positive) {
   @row_limit = min(limit, max(@boundaries.size, 1))
   @rows = Rows.new(@boundaries, @row_limit)
   @first_row = @cursor_row() - @room.rows / 2
-  @is_zoomed = true
 }
 
 fn App.zoom_to(edit self, span: Span) {
@@ -250,7 +314,7 @@ fn App.center_on(edit self, span: Span) {
 }
 
 fn App.show_all(edit self) {
-  @set_step(grid.step_to_fit(@timeline.span(), @room.columns))
+  @set_step(grid.step_to_fit(@loaded.span(), @room.columns))
   @set_row_limit(@room.rows - 1)
   @is_zoomed = false
 }

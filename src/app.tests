@@ -77,12 +77,12 @@ test "Esc, Home, a, End frames everything, whatever came before" (
     app.apply(command)
   }
 
-  expect app.patch == Patch { span: app.timeline.span(), band: any_duration }
+  expect app.patch == Patch { span: app.loaded.span(), band: any_duration }
   expect app.summary?.framed.count == samples.sum(sample => sample.durations.size)
 }
 
 type Side = Int where 2 <= it <= 9
-type Event = command(Command) | resize(Side, Side)
+type Event = command(Command) | resize(Side, Side) | show_only([Bool; 3])
 
 test "the cursor is always in view, and the details are up to date" (
   samples: Samples,
@@ -93,12 +93,33 @@ test "the cursor is always in view, and the details are up to date" (
     match event {
       :command(command) => app.apply(command)
       :resize(columns, rows) => app.resize(Room { columns, rows })
+      :show_only(is_shown) => _ = app.show_only(copy is_shown[..])
     }
 
     expect app.summary.map(it => it.framed) == summarize(app.timeline, app.patch)?.framed
     expect app.patch.span.holds(app.cursor.minute)
-    expect app.timeline.span().holds(app.cursor.minute)
+    expect app.loaded.span().holds(app.cursor.minute)
     expect 0 <= app.shown_columns().column_of(app.cursor.minute) < app.shown_columns().count
     expect 0 <= app.cursor_row() - app.first_row < app.shown_row_count()
   }
+}
+
+test "hiding servers and showing them again leaves a frame's figures as they were" (
+  samples: Samples,
+  commands: List<Command>,
+  choices: List<[Bool; 3]>,
+) {
+  var app = App.new(sampled(samples))
+  for command in commands { app.apply(command) }
+  if not app.is_framing() { app.apply(:toggle_frame) }
+
+  before = app
+  for is_shown in choices {
+    expect app.show_only(copy is_shown[..]) == samples.any(sample => is_shown[sample.server])
+    expect app.patch == before.patch and app.columns == before.columns
+    expect app.cursor == before.cursor
+  }
+
+  app.apply(:show_every_server)
+  expect app.patch == before.patch and app.summary == before.summary and app.splits == before.splits
 }

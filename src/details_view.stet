@@ -39,7 +39,7 @@ pub fn show(app: App, width: Int) {
     ui.row(gap: gap, () => {
       // In a narrow window, the servers give way to these.
       for column in ranges { column.show(:fixed(column.width())) }
-      show_servers(summary, app.timeline.servers, width - room_for(ranges))
+      show_servers(summary, app.shown_servers(), width - room_for(ranges))
     })
   })
 }

@@ -99,6 +99,11 @@ pub fn requests(count: Int) -> Text {
   if count == 1 { "1 request" } else { "{count.with_commas()} requests" }
 }
 
+pub fn shown_servers(is_shown: [Bool]) -> Text {
+  all = if is_shown.size == 1 { "1 server" } else { "{is_shown.size.with_commas()} servers" }
+  if is_shown.has(false) { "{is_shown.count(it => it).with_commas()} of {all}" } else { all }
+}
+
 // Only nothing is 0%, and only everything is 100%.
 pub fn share(part: Int, whole: Int) -> Text {
   if part == 0 { return "0%" }
@@ -120,3 +125,4 @@ expect span(Span { start: -61, end: 0 }) == "1969-12-31 22:59–24:00"
 expect span(Span { start: -1, end: 1 }) == "1969-12-31 23:59–1970-01-01 00:01"
 expect tick(1440) == "Jan 2" and tick(1505) == "01:05"
 expect step(20) == "20 min" and step(120) == "2 h" and step(2880) == "2 days"
+expect shown_servers([true]) == "1 server" and shown_servers([false, true]) == "1 of 2 servers"

@@ -21,9 +21,10 @@ fn gutter_width(app: App) -> Int {
 
 // The room for cells in an area of this size, or none if it's too small.
 pub fn room_in(app: App, width: Int, height: Int) -> Room? {
-  columns = width - gutter_width(app)
+  gutter = gutter_width(app)
+  columns = width - gutter
   rows = height - lines_above - lines_below
-  if columns >= 2 and rows >= 2 { Room { columns, rows } } else { none }
+  if columns >= 2 and rows >= 2 { Room { columns, rows, gutter } } else { none }
 }
 
 // Where the cells go. They're stretched when there are too few to fill the room.
@@ -83,7 +84,11 @@ fn put_line(edit frame: Frame, line: Int, runs: [Run]) {
 fn draw_heading(edit frame: Frame, app: App, layout: Layout, requests: Int) {
   columns = layout.columns
   shown = app.trimmed(Span { start: columns.start, end: columns.span_of(columns.count - 1).end })
+
+  // This comes first, so that a narrow window never passes off some servers as all of them.
+  servers = if app.is_shown.has(false) { "{labels.shown_servers(app.is_shown)}  " } else { "" }
   put_line(edit frame, 0, [
+    Run { text: servers, style: Style { color: :yellow, bold: true } },
     Run { text: "{labels.span(shown)} UTC", style: Style { bold: true } },
     Run { text: "  {labels.requests(requests)}" },
     Run { text: "  {labels.step(columns.step)}/column", style: muted },
@@ -189,7 +194,7 @@ fn draw_time_axis(edit frame: Frame, app: App, layout: Layout) {
 
   for column in 0..layout.columns.count {
     minute = layout.columns.span_of(column).start
-    if minute % interval != 0 or not app.timeline.span().holds(minute) { continue }
+    if minute % interval != 0 or not app.loaded.span().holds(minute) { continue }
     label = "└{labels.tick(minute)}"
     if layout.left_of(column) + label.char_count() > frame.columns { break }
     frame.put(layout.left_of(column), lines_above + layout.height, label, Style {})

@@ -2,7 +2,7 @@
 // app only says what's framed and which cells are in view.
 import random
 import extra/term_ui as ui
-import ./app { App, Command }
+import ./app { App, Command, Room }
 import ./grid
 import ./helpers { Millis, recorded }
 import ./histogram { Band, Bucket, any_duration, bottom, top }
@@ -17,16 +17,20 @@ import ./view
 
 const keys: List<Text> = [
   "h", "j", "k", "l", "H", "L", "+", "-", "[", "]", "0", " ", "a", "n", "p", "\r", "\x1b", "\x1b[H",
-  "\x1b[F",
+  "\x1b[F", "u",
 ]
 
 // At this width and above, nothing may be cut short.
 const full_width = 100
 
-// Calls `check` with the screen's lines after each of 25 keys or resizes.
+// Calls `check` with the screen's lines after each of 25 keys or resizes, before some of which
+// servers are hidden or shown. It's given the requests of just the shown servers.
 fn play(seed: u64, check: fn([Served], App, [Text], Int)) {
   served = made_up(seed)
   var rng = random.new(~seed), app = App.new(loaded(served)), width = full_width
+  minutes = served.map(it => it.minute)
+  expect app.loaded.span() == Span { start: minutes.min() else 0, end: (minutes.max() else 0) + 1 }
+
   var session = ui.Session.new((width, 24))
   for _ in 0..25 {
     frame = session.render((edit provider) => with ui.View = edit provider {
@@ -34,11 +38,12 @@ fn play(seed: u64, check: fn([Served], App, [Text], Int)) {
     })
 
     check(
-      served,
+      served.filter(it => app.shown_servers().has(it.server)),
       app,
       frame.runs().map(line => line.map(run => run.text).join("").trim_end()),
       width,
     )
+    if rng.chance(0.1) { _ = app.show_only(app.is_shown.map(_ => rng.chance(0.7))) }
     if rng.chance(0.15) {
       width = if rng.chance(0.4) { full_width } else { rng.between(10, full_width) }
       session.resize((width, rng.between(13, 30)))
@@ -172,8 +177,8 @@ fn read_map(app: App, screen: [Text], width: Int) -> Drawn {
 
   expect (lines[0][gutter - 1] == '▲') == (bands[0].up_to != top)
   expect (lines[lines.size - 1][gutter - 1] == '▼') == (bands[bands.size - 1].above != bottom)
-  expect axis.has('◀') == (spans[0].start > app.timeline.span().start)
-  expect axis.has('▶') == (spans[spans.size - 1].end < app.timeline.span().end)
+  expect axis.has('◀') == (spans[0].start > app.loaded.span().start)
+  expect axis.has('▶') == (spans[spans.size - 1].end < app.loaded.span().end)
 
   Drawn { lines: lines.map(line => copy line[gutter..]), bands, spans }
 }
@@ -226,15 +231,20 @@ fn check_cells(served: [Served], app: App, screen: [Text], width: Int) {
   expect legend.starts_with("{min(peak, 1)} .░▒▓█ {peak.with_commas()} per cell")
     or (width < 25 and legend.ends_with("…"))
 
-  minutes = served.map(it => it.minute)
   shown = Span {
-    start: max(drawn.spans[0].start, minutes.min() else 0),
-    end: min(drawn.spans[drawn.spans.size - 1].end, (minutes.max() else 0) + 1),
+    start: max(drawn.spans[0].start, app.loaded.span().start),
+    end: min(drawn.spans[drawn.spans.size - 1].end, app.loaded.span().end),
   }
 
   count = durations_in(served_in(served, shown), any_duration).size
   step = labels.step(drawn.spans[0].end - drawn.spans[0].start)
-  expect says(screen[0], "{span_text(shown)} UTC  {requests_text(count)}  {step}/column", width)
+  (chosen, all) = (served.group_by(it => it.server).size, app.loaded.servers.size)
+  servers = if chosen == all { "" } else { "{chosen} of {all} servers  " }
+  expect says(
+    screen[0],
+    "{servers}{span_text(shown)} UTC  {requests_text(count)}  {step}/column",
+    width,
+  )
 }
 
 test "the heading, the axes and each cell's shade are true to the requests" (seed: u64) {
@@ -300,6 +310,29 @@ test "the cursor and the outline are on what's counted, and the marks are over t
   seed: u64,
 ) {
   play(seed, check_overlays)
+}
+
+test "with servers hidden, the rows, periods and figures are those of loading only the others" (
+  seed: u64,
+) {
+  served = made_up(seed)
+  var rng = random.new(~seed), ours = App.new(loaded(served))
+  room = Room { columns: 70, rows: rng.between(2, 14) }
+  ours.resize(room)
+  for _ in 0..10 {
+    ours.apply(rng.choice(Command.all) else panic("there's a choice"))
+  }
+
+  is_shown = ours.is_shown.map(_ => rng.chance(0.7))
+  expect ours.show_only(is_shown) == is_shown.has(true)
+  if is_shown.has(false) and is_shown.has(true) {
+    var theirs = App.new(loaded(served.filter(it => ours.shown_servers().has(it.server))))
+    theirs.resize(room)
+    expect ours.rows == theirs.rows and ours.splits == theirs.splits
+    expect ours.summary.map(it => it.value) == summarize(theirs.timeline, ours.patch)
+    expect grid.cells(ours.timeline, ours.columns, ours.rows)
+      == grid.cells(theirs.timeline, ours.columns, theirs.rows)
+  }
 }
 
 // A server that has nothing to report, somewhere in the made-up minutes.

@@ -84,5 +84,6 @@ table command_for(key: tui.Key) -> Command? {
   :char('a')               => :frame_all_durations
   :char('n')               => :next_split
   :char('p')               => :previous_split
+  :char('u')               => :show_every_server
   _                        => none
 }

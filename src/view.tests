@@ -401,3 +401,35 @@ test "the extremes of time, duration and count can be drawn" {
   expect screen.contains("9,223,372,036,854,775,807 requests (100%)")
     and not screen.contains("\x1b")
 }
+
+// A day from two servers, whose only boundaries have long labels and aren't shared.
+fn unshared_day() -> Timeline {
+  layouts = [counted([123_456_789], [1, 1]), counted([5], [1, 1])]
+  timeline_of(List.filled_by(2880, at => (at / 2, Size(at % 2), layouts[at % 2])))
+}
+
+fn heading_of(edit app: App, edit session: ui.Session) -> Text {
+  frame =
+    session.render((edit provider) => with ui.View = edit provider { show(edit app, :shades) })
+  frame.text().cut('\n').0
+}
+
+test "hiding a server keeps the zoom in time, even if the duration axis gets wider" {
+  var app = App.new(unshared_day()), session = ui.Session.new((80, 24))
+  whole = heading_of(edit app, edit session)
+  expect whole == "1970-01-01 00:00–24:00 UTC  5,760 requests  20 min/column"
+
+  expect app.show_only([true, false, true])
+  expect heading_of(edit app, edit session)
+    == "2 of 3 servers  1970-01-01 00:00–22:20 UTC  2,680 requests  20 min/column"
+
+  (keys, width, heading) = each(
+    ("u", 80, whole[..]),
+    ("0\x1b", 80, "2 of 3 servers  1970-01-01 00:00–24:00 UTC  2,880 requests  30 min/column"),
+    ("", 160, "2 of 3 servers  1970-01-01 00:00–24:00 UTC  2,880 requests  10 min/column"),
+  )
+
+  session.resize((width, 24))
+  session.send_keys(keys, uses_alt: false)
+  expect heading_of(edit app, edit session) == heading
+}
