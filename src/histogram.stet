@@ -80,6 +80,12 @@ pub fn Histogram.of(bounds: [Nanos], counts: [Count]) -> Histogram {
   Histogram { marks }
 }
 
+pub fn Histogram.empty() -> Histogram {
+  claim result.total() == 0
+
+  Histogram { marks: [Mark { edge: bottom, count: 0 }, Mark { edge: top, count: 0 }] }
+}
+
 // Files give a count for each bucket. If those are right, so are the running totals.
 pub proof fn true_buckets_give_true_totals(histogram: Histogram, durations: [Nanos]) {
   spec marks = histogram.marks
