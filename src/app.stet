@@ -3,6 +3,7 @@
 import ./grid { Boundary, Columns, Positive, Rows }
 import ./histogram { Band, Nanos, any_duration, top }
 import ./patch { Patch, Summary, summarize }
+import ./server_list { ServerList, entries_of }
 import ./splits { Period }
 import ./timeline { Span, Timeline }
 
@@ -36,7 +37,10 @@ pub type Command =
   | frame_all_durations
   | next_split
   | previous_split
+  | list_servers
   | show_every_server
+
+pub type ListCommand = select_row(Int) | next_order | close
 
 // The state is copied for each key, so its large parts are shared between the copies.
 pub type App {
@@ -58,6 +62,8 @@ pub type App {
   // as minutes and durations, so a zoom doesn't change it.
   pub readonly patch: Patch,
   pub readonly summary: Frozen<Summary>? = none,
+  // This is none unless the list of servers is open.
+  pub readonly list: ServerList? = none,
   pub is_help_open: Bool = false,
   // The corner of the frame that stays where it is as the cursor moves.
   anchor: Patch? = none,
@@ -70,11 +76,12 @@ pub type App {
     and shown_part(@loaded, @is_shown) is some(fresh)
     and @timeline == fresh
 
-  // The details and the marks are never out of date.
+  // The details, the list and the marks are never out of date.
   claim match @summary {
     some(summary) => summarize(@timeline, @patch) is some(fresh) and summary == fresh
     none => summarize(@timeline, @patch) is none
   }
+  claim if @list is some(list) { list.entries == entries_of(@timeline, @is_shown, @patch) }
   claim @splits == splits.periods(@timeline)
 
   // At any zoom, the columns are those that `zooming_keeps_every_request` is about.
@@ -184,10 +191,24 @@ pub fn App.apply(edit self, command: Command) {
       behind = @splits.last_where(it => it.span.start <= @cursor.minute and not @has_framed(it))
       if behind is some(period) { @frame_slow_band(period) }
     }
+    :list_servers => @list = ServerList.new(entries_of(@timeline, @is_shown, @patch))
     :show_every_server => _ = @show_only(List.filled(@is_shown.size, true))
   }
 
   @follow_cursor()
+}
+
+// This does nothing if the list is closed.
+pub fn App.apply_to_list(edit self, command: ListCommand) {
+  claim @columns == old @columns and @cursor == old @cursor
+  claim if (old self).is_framing() { @is_framing() and @patch == old @patch }
+
+  edit list = @list else return
+  match command {
+    :select_row(row) => list.select_row(row)
+    :next_order => list.order = list.order.next()
+    :close => @list = none
+  }
 }
 
 // Returns false, and changes nothing, if that would leave nothing to show.
@@ -204,7 +225,7 @@ pub fn App.show_only(edit self, take is_shown: List<Bool>) -> Bool {
   @is_shown = is_shown
   @boundaries = Frozen.of(grid.boundaries_of(@timeline))
   @splits = Frozen.of(splits.periods(@timeline))
-  @summary = summarize(@timeline, @patch).map(summary => Frozen.of(summary))
+  @recount()
   @set_row_limit(@room.rows - 1)
   @follow_cursor()
   true
@@ -281,7 +302,14 @@ fn App.frame_slow_band(edit self, period: Period) {
 fn App.select(edit self, patch: Patch) {
   if patch == @patch { return }
   @patch = patch
-  @summary = summarize(@timeline, patch).map(summary => Frozen.of(summary))
+  @recount()
+}
+
+fn App.recount(edit self) {
+  @summary = summarize(@timeline, @patch).map(summary => Frozen.of(summary))
+  if edit @list is some(list) {
+    list.entries = Frozen.of(entries_of(@timeline, @is_shown, @patch))
+  }
 }
 
 // Zooms in time, around the cursor.

@@ -25,14 +25,11 @@ const gap = 2
 // `width` is the window's.
 pub fn show(app: App, width: Int) {
   ui.column(height: :fixed(height), () => {
-    subject = if app.is_framing() { "frame" } else { "cell" }
-    summary = app.summary
-      else return ui.label("No server reported in this {subject}: {labels.span(app.patch.span)}")
-
-    show_count(app, summary, subject)
+    show_count(app, wraps: false)
+    summary = app.summary else return
     ranges = [
       Column { title: "", cells: percentiles.map(((name, _)) => name) },
-      range_column("In {subject}", permille => summary.framed_percentile(permille)),
+      range_column("In {subject_of(app)}", permille => summary.framed_percentile(permille)),
       range_column("All durations", permille => summary.overall_percentile(permille)),
     ]
 
@@ -44,18 +41,24 @@ pub fn show(app: App, width: Int) {
   })
 }
 
-fn show_count(app: App, summary: Summary, subject: Str) {
+fn subject_of(app: App) -> Str {
+  if app.is_framing() { "frame" } else { "cell" }
+}
+
+// Names the patch, and gives its count.
+pub fn show_count(app: App, wraps: Bool) { ui.styled_text(runs: count_runs(app), wraps: wraps) }
+
+fn count_runs(app: App) -> List<Run> {
+  (subject, span) = (subject_of(app), labels.span(app.patch.span))
+  summary = app.summary else return [Run { text: "No server reported in this {subject}: {span}" }]
   framed = summary.framed
   share = labels.share(framed.count, summary.merged.total())
-  ui.styled_text(
-    runs: [
-      Run { text: labels.requests(framed.count), style: bold },
-      Run { text: " ({share}) in {subject}: {labels.band(framed.band)}" },
-      Run { text: if framed.band == app.patch.band { "" } else { " (widened)" }, style: heading },
-      Run { text: ", {labels.span(app.patch.span)}" },
-    ],
-    wraps: false,
-  )
+  [
+    Run { text: labels.requests(framed.count), style: bold },
+    Run { text: " ({share}) in {subject}: {labels.band(framed.band)}" },
+    Run { text: if framed.band == app.patch.band { "" } else { " (widened)" }, style: heading },
+    Run { text: ", {span}" },
+  ]
 }
 
 fn range_column(title: Str, range_of: fn(Permille) -> Band?) -> Column {

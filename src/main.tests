@@ -118,7 +118,7 @@ test "two keys do the same whether they arrive together or apart" {
   run_as_written()
   keys: List<Text> = [
     "h", "j", "k", "l", "H", "L", "+", "-", "[", "]", "0", " ", "a", "n", "p", "?", "\r", "\x1b",
-    "\x1b[A", "\x1b[D", "\x1b[H", "\x1b[F", "\x1b[5~",
+    "\x1b[A", "\x1b[D", "\x1b[H", "\x1b[F", "\x1b[5~", "s", "u",
   ]
 
   (first, second) = (each(keys), each(keys))

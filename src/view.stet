@@ -4,14 +4,22 @@ import extra/tui
 import ./app { App, Command }
 import ./details_view
 import ./heat { Palette }
+import ./list_view
 import ./map_view
 
-const moving_hint = "arrows move  space frame  +/- zoom  0 all  n next split  ? keys  q quit"
+const moving_hint = "arrows move  space frame  +/- zoom  0 all  n split  s servers  ? keys  q quit"
 
 const framing_hint =
-  "arrows stretch  a all durations  enter zoom to it  esc drop it  ? keys  q quit"
+  "arrows stretch  a all durations  enter zoom  esc drop  s servers  ? keys  q quit"
 
 pub fn show(edit app: App, palette: Palette) {
+  if app.list is some(list) { list_view.show(edit app, list) } else { show_map(edit app, palette) }
+  if ui.is_pressed(:char('q')) { ui.quit() }
+  if ui.is_pressed(:char('?')) { app.is_help_open = true }
+  if app.is_help_open { show_help(edit app) }
+}
+
+fn show_map(edit app: App, palette: Palette) {
   ui.with_size((width, height) => {
     map_height = height - details_view.height - 1
     room = map_view.room_in(app, width, map_height) else return ui.text("The window is too small.")
@@ -25,15 +33,11 @@ pub fn show(edit app: App, palette: Palette) {
     })
   })
 
-  if ui.is_pressed(:char('q')) { ui.quit() }
-  if ui.is_pressed(:char('?')) { app.is_help_open = true }
   ui.on_event(event => {
     :key(key, :plain) = event else return false
     app.apply(command_for(key) else return false)
     true
   })
-
-  if app.is_help_open { show_help(edit app) }
 }
 
 const key_guide: List<(Text, Text)> = [
@@ -84,6 +88,7 @@ table command_for(key: tui.Key) -> Command? {
   :char('a')               => :frame_all_durations
   :char('n')               => :next_split
   :char('p')               => :previous_split
+  :char('s')               => :list_servers
   :char('u')               => :show_every_server
   _                        => none
 }

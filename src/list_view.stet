@@ -1,0 +1,92 @@
+// Shows the list of servers in place of the map, and takes its keys.
+import extra/term_ui as ui
+import extra/tui { Run, Style }
+import ./app { App, ListCommand }
+import ./details_view
+import ./labels
+import ./server_list { Entry, ServerList }
+
+const hint = "arrows move  tab order  esc close  ? keys  q quit"
+
+const muted = Style { dim: true }
+
+pub fn show(edit app: App, list: ServerList) {
+  ui.styled_text(
+    runs: [
+      Run { text: labels.shown_servers(app.is_shown), style: Style { bold: true } },
+      Run { text: "  by {list.order.title}" },
+    ],
+    wraps: false,
+  )
+
+  details_view.show_count(app, wraps: true)
+  rows = list.listed()
+  selected = rows.find_where(entry => entry.server == list.selected) else 0
+  ui.with_size((width, _) => {
+    moved_to = show_table(app, rows, selected, width)
+    if moved_to != selected { app.apply_to_list(:select_row(moved_to)) }
+  })
+
+  ui.label(hint, style: muted)
+  ui.on_event(event => {
+    :key(key, :plain) = event else return false
+    app.apply_to_list(command_for(key, selected) else return false)
+    true
+  })
+}
+
+// The table takes the other keys that move the selection.
+table command_for(key: tui.Key, row: Int) -> ListCommand? {
+  :char('k')            | _ => :select_row(row - 1)
+  :char('j')            | _ => :select_row(row + 1)
+  :tab                  | _ => :next_order
+  :escape or :char('s') | _ => :close
+  _                     | _ => none
+}
+
+const figure_titles: List<Text> = ["Requests", "Share", "Own", "p99", "Lacks"]
+const marker_width = 2
+const scroll_bar_width = 1
+
+// `framed` is all of the patch's requests.
+fn figure_cells(entry: Entry, framed: Int) -> List<Text> {
+  own = entry.figures else return ["hidden", "", "", "", ""]
+  [
+    own.requests.with_commas(),
+    labels.share(own.requests, framed),
+    if own.total == 0 { "none" } else { labels.share(own.requests, own.total) },
+    own.p99.map(range => labels.band(range)) else "none",
+    own.lacks.with_commas(),
+  ]
+}
+
+// Returns the row that's selected after any key. The names get the room that the figures leave.
+fn show_table(app: App, rows: [Entry], selected: Size, width: Int) -> Size {
+  cells = rows.map(entry => figure_cells(entry, app.summary?.framed.count else 0))
+
+  // The table leaves a gap of only one, so each figure has a space of its own too.
+  widths = List.filled_by(figure_titles.size, at => {
+    1 + max(cells.map(row => tui.display_width(row[at])).max() else 0, figure_titles[at].size)
+  })
+
+  longest = rows.map(entry => tui.display_width(entry.name)).max() else 0
+  room = width - widths.sum(it => it + 1) - marker_width - scroll_bar_width
+  name_width = max(min(longest, room), "Server".size)
+
+  var columns: List<ui.TableColumn> = [
+    ui.TableColumn { title: "  Server", width: :fixed(marker_width + name_width) },
+  ]
+  for at, heading in figure_titles {
+    columns.push(ui.TableColumn { title: heading, width: :fixed(widths[at]), align: :right })
+  }
+
+  ui.table_list("servers", columns, rows.size, selected, cell: (row, column) => {
+    style = if rows[row].figures is none { muted } else { Style {} }
+    if column == 0 {
+      name = labels.server(rows[row].name, app.loaded.servers, name_width)
+      ui.label("{if row == selected { ">" } else { " " }} {name}", style: style)
+    } else {
+      ui.label(cells[row][column - 1], style: style, align: :right)
+    }
+  })
+}

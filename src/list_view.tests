@@ -1,0 +1,178 @@
+// The list of servers, as someone at the keyboard sees it. Times are from 09:00 on 2027-01-06.
+import time
+import ./helpers { counted }
+import ./histogram { Count, Histogram }
+import ./timeline { Report, Timeline }
+import ./view
+
+const nine_oclock = time.Date { year: 2027, month: 1, day: 6 }.day_number() * 1440 + 9 * 60
+const esc = "\x1b"
+const home = "\x1b[H"
+const end = "\x1b[F"
+const everything = "{home}a{end}"
+
+// One server's histogram, this many minutes after 09:00.
+data Line { server: Text, minute: Int = 0, histogram: Histogram }
+
+fn usual(counts: [Count]) -> Histogram { counted([10, 25, 50, 100, 250, 500, 1000, 2500], counts) }
+
+fn ten_minutes(server: Str, histogram_at: fn(Int) -> Histogram) -> List<Line> {
+  List.filled_by(10, minute => Line { server, minute, histogram: histogram_at(minute) })
+}
+
+fn canary(name: Str) -> List<Line> { ten_minutes(name, _ => counted([16, 64, 256], [1, 1, 0, 0])) }
+
+// Two servers have a slow band from 09:03 to 09:06, and a canary shares no boundary with the rest.
+fn four_servers() -> List<Line> {
+  first = ten_minutes("web-1", minute => if 3 <= minute <= 6 {
+    usual([300, 550, 100, 0, 0, 0, 50, 0, 0])
+  } else {
+    usual([300, 600, 100, 0, 0, 0, 0, 0, 0])
+  })
+
+  second = ten_minutes("web-2", minute => if 3 <= minute <= 6 {
+    usual([15, 35, 10, 0, 0, 0, 40, 0, 0])
+  } else {
+    usual([30, 60, 10, 0, 0, 0, 0, 0, 0])
+  })
+
+  third = ten_minutes("web-3", _ => usual([60, 120, 20, 0, 0, 0, 0, 0, 0]))
+  first + second + third + canary("canary")
+}
+
+type Viewer { app: App, session: ui.Session }
+
+fn Viewer.new(lines: [Line]) -> Viewer {
+  names = lines.group_by(line => line.server).keys()
+  reports = lines.map(line => Report {
+    minute: nine_oclock + line.minute,
+    server: names.find(line.server) else panic("every server is named"),
+    histogram: Frozen.of(line.histogram),
+  })
+
+  Viewer { app: App.new(Timeline.new(names, reports)), session: ui.Session.new((80, 24)) }
+}
+
+// Types these keys, and returns the screen.
+fn Viewer.press(edit self, keys: Str) -> Text {
+  @session.send_keys(keys, uses_alt: false)
+  @session
+    .render((edit provider) => with ui.View = edit provider { view.show(edit @app, :shades) })
+    .text()
+}
+
+// The list's rows, with one space between their cells. The selected one begins with `>`.
+fn rows_of(screen: Str) -> List<Text> {
+  lines = screen.lines()
+  titles = lines.find_where(line => line.starts_with("  Server")) else panic("no list: {screen}")
+  lines[titles + 1..lines.size - 1]
+    .map(line => line.trim_suffix("┃").words().list().join(" "))
+    .filter(row => not row.is_empty())
+}
+
+fn names_of(screen: Str) -> List<Text> {
+  rows_of(screen).map(row => Text(row.trim_prefix("> ").cut(' ').0))
+}
+
+fn selected_in(screen: Str) -> Text {
+  names_of(screen)[rows_of(screen).find_where(row => row.starts_with("> ")) else panic("{screen}")]
+}
+
+test "s lists each server's figures, and names the one that blanks the map" {
+  var viewer = Viewer(four_servers())
+  map = viewer.press(everything)
+  expect map.contains("13,020 requests (100%) in frame") and map.contains("two bands: can't tell")
+  expect map.lines()[19..23].all(line => line.count("any duration") == 2)
+
+  expect viewer.press("s").lines().first_items(7) == [
+    "4 servers  by Requests",
+    "13,020 requests (100%) in frame: any duration, 2027-01-06 09:00–09:10",
+    "  Server  Requests  Share   Own        p99  Lacks",
+    "> web-1     10,000  76.8%  100%   500ms–1s      0",
+    "  web-3      2,000  15.4%  100%  25ms–50ms      0",
+    "  web-2      1,000   7.7%  100%   500ms–1s      0",
+    "  canary        20   0.2%  100%  16ms–64ms      8",
+  ]
+
+  by_lacks = viewer.press("\t\t")
+  expect by_lacks.contains("by Lacks") and selected_in(by_lacks) == "web-1"
+  expect names_of(by_lacks) == ["canary", "web-1", "web-2", "web-3"]
+  expect viewer.press("\t").contains("by Requests")
+  expect viewer.press(each(esc, "s")) == map
+}
+
+test "the list opens afresh each time, and q quits from it" {
+  var viewer = Viewer(four_servers())
+  expect viewer.press("s") == viewer.press("\tjjss") and not viewer.session.has_quit()
+  _ = viewer.press("q")
+  expect viewer.session.has_quit()
+}
+
+test "Own is ordered by its exact value, with none last" {
+  var viewer = Viewer([
+    Line { server: "a", histogram: counted([10], [667, 333]) },
+    Line { server: "b", histogram: counted([10], [2, 1]) },
+    Line { server: "idle", histogram: counted([1000], [0, 0]) },
+  ])
+
+  by_requests = viewer.press("ks")
+  expect by_requests.contains("in cell: >10ms")
+  expect rows_of(by_requests)
+    == ["> a 333 99.7% 33.3% >10ms 0", "b 1 0.3% 33.3% >10ms 0", "idle 0 0% none none 0"]
+
+  by_own = viewer.press("\t")
+  expect by_own.contains("by Own") and names_of(by_own) == ["b", "a", "idle"]
+}
+
+test "none is below zero, and shares that a float can't tell apart are still in order" {
+  big = 1_000_000_000_000_000_000
+  var viewer = Viewer([
+    Line { server: "a", histogram: counted([10], [0, 0]) },
+    Line { server: "b", histogram: counted([10], [1, 0]) },
+    Line { server: "c", histogram: counted([10], [big, big]) },
+    Line { server: "d", histogram: counted([10], [big, big + 1]) },
+  ])
+
+  expect names_of(viewer.press("ks\t")) == ["d", "c", "b", "a"]
+}
+
+test "a long list scrolls, and keeps the selection in view" {
+  var viewer = Viewer(List.filled_by(100, at => Line {
+    server: "web-{at}",
+    histogram: counted([10], [1000 - at, 0]),
+  }))
+
+  (keys, name) = each(
+    ("k", "web-0"),
+    ("jj\x1b[A", "web-1"),
+    ("\x1b[B\x1b[Bk", "web-1"),
+    ("\x1b[6~\x1b[6~", "web-38"),
+    ("{end}j", "web-99"),
+    ("{end}\x1b[5~", "web-80"),
+    ("{end}{home}", "web-0"),
+    ("jjjjjjjjj\t", "web-9"),
+  )
+
+  expect selected_in(viewer.press("s" + keys)) == name
+}
+
+test "long names, ranges and patches fit in 80 columns" {
+  histogram = counted([123_456, 1_234_567], [0, 1_000_000_000, 0])
+  name = "checkout-service.production.example.com-7d9f8b6c5d-"
+  var viewer = Viewer(List.filled_by(30, at => Line {
+    server: "{name}{at + 10}",
+    minute: 1440 * at,
+    histogram,
+  }))
+
+  screen = viewer.press(" {end}s")
+  expect screen.contains("123.456s–1234.567s, 2027-01-06") and screen.contains("2027-02-04 09:01")
+  for at, row in rows_of(screen) {
+    expect row.ends_with("{at + 10} 1,000,000,000 3.3% 100% 123.456s–1234.567s 0")
+  }
+}
+
+test "both hint lines name s, and are whole" {
+  var viewer = Viewer(four_servers())
+  expect viewer.press(each("", " ")).lines()[23].ends_with("s servers  ? keys  q quit")
+}

@@ -1,0 +1,80 @@
+// The list of servers: its order, and which one is selected. This module knows nothing about the
+// terminal.
+import ./figures { Figures }
+import ./patch { Patch }
+import ./timeline { Timeline }
+
+// `server` is a position in the timeline's `servers`. A hidden one has no figures.
+pub data Entry { server: Size, name: Text, figures: Figures? }
+
+// `timeline` has just the shown servers' reports.
+pub fn entries_of(timeline: Timeline, is_shown: [Bool], patch: Patch) -> List<Entry> {
+  proved require is_shown.size == timeline.servers.size
+
+  var entries = List<Entry>()
+  for server, own in figures.by_server(timeline, patch) {
+    name = timeline.servers[server]
+    entries.push(Entry { server, name, figures: if is_shown[server] { own } else { none } })
+  }
+
+  entries
+}
+
+pub table Order | title: Str {
+  requests      | "Requests"
+  own           | "Own"
+  lacks         | "Lacks"
+}
+
+pub table Order.next(self) -> Order {
+  :requests => :own
+  :own      => :lacks
+  :lacks    => :requests
+}
+
+// What a server is ordered by, as a numerator and a denominator, so that shares compare exactly.
+fn Order.value_of(self, own: Figures) -> (Int, Int) {
+  match self {
+    :requests => (own.requests, 1)
+    :own => if own.total == 0 { (-1, 1) } else { (own.requests, own.total) }
+    :lacks => (own.lacks, 1)
+  }
+}
+
+// The greatest comes first and the hidden come last, and ties go by name.
+fn Order.is_before(self, a: Entry, b: Entry) -> Bool {
+  (ours, theirs) = match (a.figures, b.figures) {
+    (some(first), some(second)) => (@value_of(first), @value_of(second))
+    (some(_), none) => return true
+    (none, some(_)) => return false
+    (none, none) => return a.name < b.name
+  }
+
+  (left, right) = (i128(ours.0) * theirs.1, i128(theirs.0) * ours.1)
+  left > right or (left == right and a.name < b.name)
+}
+
+pub data ServerList {
+  entries: Frozen<List<Entry>>,
+  order: Order = :requests,
+  // This is a server and not a row, so that it stays with that server when the order changes.
+  selected: Size = 0,
+}
+
+pub fn ServerList.new(take entries: List<Entry>) -> ServerList {
+  var list = ServerList { entries: Frozen.of(entries) }
+  list.select_row(0)
+  list
+}
+
+// The rows, from the top.
+pub fn ServerList.listed(self) -> List<Entry> {
+  var rows = @entries.value
+  rows.sort_with((a, b) => @order.is_before(a, b))
+  rows
+}
+
+// The selection stays where it is if there's no such row.
+pub fn ServerList.select_row(edit self, row: Int) {
+  if @listed().get(row) is some(entry) { @selected = entry.server }
+}
