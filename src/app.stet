@@ -3,7 +3,7 @@
 import ./grid { Boundary, Columns, Positive, Rows }
 import ./histogram { Band, Nanos, any_duration, top }
 import ./patch { Patch, Summary, summarize }
-import ./server_list { ServerList, entries_of }
+import ./server_list { Choice, ServerList, entries_of }
 import ./splits { Period }
 import ./timeline { Span, Timeline }
 
@@ -65,6 +65,8 @@ pub type App {
   // This is none unless the list of servers is open.
   pub readonly list: ServerList? = none,
   pub is_help_open: Bool = false,
+  // Whether the last key would have left no server shown.
+  pub was_refused: Bool = false,
   // The corner of the frame that stays where it is as the cursor moves.
   anchor: Patch? = none,
   // The most boundaries that the rows may use.
@@ -209,6 +211,16 @@ pub fn App.apply_to_list(edit self, command: ListCommand) {
     :next_order => list.order = list.order.next()
     :close => @list = none
   }
+}
+
+// Hides or shows servers from the list, if it's open. Returns false if that would leave none shown.
+pub fn App.choose(edit self, choice: Choice) -> Bool {
+  claim result or identical(self, old self)
+  claim @columns == old @columns and @cursor == old @cursor
+  claim if (old self).is_framing() { @is_framing() and @patch == old @patch }
+
+  list = @list else return true
+  @show_only(list.shown_after(choice))
 }
 
 // Returns false, and changes nothing, if that would leave nothing to show.

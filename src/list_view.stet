@@ -4,11 +4,13 @@ import extra/tui { Run, Style }
 import ./app { App, ListCommand }
 import ./details_view
 import ./labels
-import ./server_list { Entry, ServerList }
+import ./server_list { Choice, Entry, ServerList }
 
-const hint = "arrows move  tab order  esc close  ? keys  q quit"
+const hint = "x hide or show  o only  u all  tab order  esc close  ? keys  q quit"
+const refusal = "That would leave no server shown, so nothing has changed."
 
 const muted = Style { dim: true }
+const warning = Style { color: :yellow, bold: true }
 
 pub fn show(edit app: App, list: ServerList) {
   ui.styled_text(
@@ -27,12 +29,34 @@ pub fn show(edit app: App, list: ServerList) {
     if moved_to != selected { app.apply_to_list(:select_row(moved_to)) }
   })
 
-  ui.label(hint, style: muted)
+  if app.was_refused { ui.label(refusal, style: warning) } else { ui.label(hint, style: muted) }
+  take_keys(edit app, selected)
+}
+
+fn take_keys(edit app: App, selected_row: Int) {
+  // A refusal lasts until the next key, even one that the table takes.
+  ui.intercept_keys(_ => {
+    app.was_refused = false
+    false
+  })
+
   ui.on_event(event => {
     :key(key, :plain) = event else return false
-    app.apply_to_list(command_for(key, selected) else return false)
+    if choice_for(key) is some(choice) {
+      app.was_refused = not app.choose(choice)
+    } else {
+      app.apply_to_list(command_for(key, selected_row) else return false)
+    }
+
     true
   })
+}
+
+table choice_for(key: tui.Key) -> Choice? {
+  :char('x') => :toggle_selected
+  :char('o') => :only_selected
+  :char('u') => :every_server
+  _          => none
 }
 
 // The table takes the other keys that move the selection.

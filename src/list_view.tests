@@ -176,3 +176,111 @@ test "both hint lines name s, and are whole" {
   var viewer = Viewer(four_servers())
   expect viewer.press(each("", " ")).lines()[23].ends_with("s servers  ? keys  q quit")
 }
+
+// Frames everything, hides the canary and closes the list.
+fn without_canary() -> Viewer {
+  var viewer = Viewer(four_servers())
+  _ = viewer.press("{everything}s\t\t{home}x{esc}")
+  viewer
+}
+
+const frame_slow_band = "{esc}{home}n"
+
+test "hiding the canary brings back the boundaries and the period" {
+  var viewer = without_canary()
+  map = viewer.press("")
+  expect map.lines()[0]
+    == "3 of 4 servers  2027-01-06 09:00–09:10 UTC  13,000 requests  1 min/column"
+  expect map.contains("13,000 requests (100%) in frame: any duration, 2027-01-06 09:00–09:10")
+  expect map.contains("p50    10ms–25ms ") and map.contains("p99    500ms–1s ")
+  expect not map.lines()[1].contains("?") and map.contains("two bands: 09:03–09:07 (1 of 1)")
+
+  expect viewer.press(frame_slow_band).contains("360 requests (6.9%) in frame: >100ms, ")
+  list = viewer.press("s")
+  expect list.starts_with("3 of 4 servers")
+    and rows_of(list) == [
+      "> web-1 200 55.6% 5.0% 500ms–1s 0",
+      "web-2 160 44.4% 40.0% 500ms–1s 0",
+      "web-3 0 0% 0% 25ms–50ms 0",
+      "canary hidden",
+    ]
+
+  expect names_of(viewer.press("\t")) == ["web-2", "web-1", "web-3", "canary"]
+}
+
+test "a frame is widened only while a shown server needs that" {
+  var viewer = without_canary()
+  before = viewer.press(frame_slow_band)
+  widened = viewer.press(each("u", "su{esc}", "s{end}x{esc}"))
+  expect widened.contains(
+    "5,208 requests (100%) in frame: any duration (widened), 2027-01-06 09:03–09:07"
+  )
+  expect not widened.contains("of 4 servers")
+  expect viewer.press("s{end}x{esc}") == before
+}
+
+test "o shows only the selected server, even a hidden one, and the last can't be hidden" {
+  var viewer = without_canary()
+  one = viewer.press("{frame_slow_band}sjo{esc}")
+  expect one.starts_with("1 of 4 servers") and one.contains("160 requests (40.0%) in frame")
+
+  list = viewer.press("s{end}o")
+  expect rows_of(list)
+    == ["> web-3 0 0% 0% 25ms–50ms 0", "canary hidden", "web-1 hidden", "web-2 hidden"]
+
+  refused = viewer.press("x")
+  expect refused.lines()[..23] == list.lines()[..23]
+  expect refused.lines()[23] == "That would leave no server shown, so nothing has changed."
+  expect viewer.press(each(home, "k", "z")) == list
+
+  map = viewer.press(esc)
+  expect map.contains("0 requests (0%) in frame") and map.contains("two bands: none")
+}
+
+test "the selection follows a server that's hidden, so x again undoes it" {
+  var viewer = Viewer(four_servers())
+  before = viewer.press("s")
+  expect rows_of(viewer.press("x")).last() == "> web-1 hidden"
+  expect viewer.press("x") == before
+}
+
+test "zooming, 0 and Esc bring no server back" {
+  var viewer = without_canary()
+  expect viewer.press("+-[]\r0{esc}{esc}").starts_with("3 of 4 servers")
+}
+
+test "the time axis still covers the minutes in which only hidden servers reported" {
+  late = Line { server: "late", minute: 5, histogram: usual([5, 0, 0, 0, 0, 0, 0, 0, 0]) }
+  var viewer = Viewer(four_servers() + [late])
+  map = viewer.press("s{end}o{esc}")
+  expect map.lines()[0] == "1 of 5 servers  2027-01-06 09:00–09:10 UTC  5 requests  1 min/column"
+  expect map.lines()[14].ends_with("│" + "/".repeat(35) + "█".repeat(7) + "/".repeat(28))
+
+  list = viewer.press("s")
+  expect list.contains("No server reported in this cell: 2027-01-06 09:00–09:01")
+  expect rows_of(list)
+    == ["> late 0 0% none none 0", "canary hidden", "web-1 hidden", "web-2 hidden", "web-3 hidden"]
+}
+
+test "hiding a batch worker clears the period that it marks" {
+  web = ten_minutes("web-1", _ => usual([3000, 6000, 1000, 0, 0, 0, 0, 0, 0]))
+  var viewer = Viewer(web + ten_minutes("batch", _ => usual([0, 0, 0, 0, 0, 0, 0, 20, 0])))
+  before = viewer.press("")
+  expect before.contains("two bands: 09:00–09:10 (1 of 1)")
+
+  hidden = viewer.press("sjx{esc}")
+  expect hidden.contains("two bands: none") and viewer.press("n") == hidden
+  expect viewer.press("u") == before
+}
+
+test "the heading and the list say how many of 1,000 servers are shown, over several days" {
+  var viewer = Viewer(List.filled_by(1000, at => Line {
+    server: "web-{at}",
+    minute: 3 * at,
+    histogram: counted([10], [1_000_000, 0]),
+  }))
+
+  expect viewer.press("sx").starts_with("999 of 1,000 servers  by Requests")
+  expect viewer.press(esc)
+    .starts_with("999 of 1,000 servers  2027-01-06 09:00–2027-01-08 10:58 UTC")
+}

@@ -78,3 +78,20 @@ pub fn ServerList.listed(self) -> List<Entry> {
 pub fn ServerList.select_row(edit self, row: Int) {
   if @listed().get(row) is some(entry) { @selected = entry.server }
 }
+
+pub type Choice = toggle_selected | only_selected | every_server
+
+// Whether each server would be shown, by position.
+pub fn ServerList.shown_after(self, choice: Choice) -> List<Bool> {
+  claim result.size == @entries.size
+
+  @entries.map(entry => {
+    is_shown = entry.figures is not none
+    is_selected = entry.server == @selected
+    match choice {
+      :toggle_selected => is_shown != is_selected
+      :only_selected => is_selected
+      :every_server => true
+    }
+  })
+}
