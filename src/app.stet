@@ -40,7 +40,7 @@ pub type Command =
   | list_servers
   | show_every_server
 
-pub type ListCommand = select_row(Int) | next_order | close
+pub type ListCommand = select_row(Int) | next_order | search(Text) | close
 
 // The state is copied for each key, so its large parts are shared between the copies.
 pub type App {
@@ -65,6 +65,8 @@ pub type App {
   // This is none unless the list of servers is open.
   pub readonly list: ServerList? = none,
   pub is_help_open: Bool = false,
+  // A search that's being typed, and isn't used until Enter.
+  pub typed: Text? = none,
   // Whether the last key would have left no server shown.
   pub was_refused: Bool = false,
   // The corner of the frame that stays where it is as the cursor moves.
@@ -209,6 +211,7 @@ pub fn App.apply_to_list(edit self, command: ListCommand) {
   match command {
     :select_row(row) => list.select_row(row)
     :next_order => list.order = list.order.next()
+    :search(text) => list.search_for(text)
     :close => @list = none
   }
 }

@@ -6,31 +6,58 @@ import ./details_view
 import ./labels
 import ./server_list { Choice, Entry, ServerList }
 
-const hint = "x hide or show  o only  u all  tab order  esc close  ? keys  q quit"
+const hint = "x hide or show  o only  u all  / search  tab order  esc close  ? keys  q quit"
+const search_hint = "X hide these  O only these  u all  / search  esc close  ? keys  q quit"
 const refusal = "That would leave no server shown, so nothing has changed."
 
 const muted = Style { dim: true }
 const warning = Style { color: :yellow, bold: true }
 
 pub fn show(edit app: App, list: ServerList) {
+  rows = list.listed()
+  found = if list.search.is_empty() {
+    ""
+  } else {
+    "  {rows.size.with_commas()} with \"{list.search}\""
+  }
+
   ui.styled_text(
     runs: [
       Run { text: labels.shown_servers(app.is_shown), style: Style { bold: true } },
-      Run { text: "  by {list.order.title}" },
+      Run { text: "  by {list.order.title}{found}" },
     ],
     wraps: false,
   )
 
   details_view.show_count(app, wraps: true)
-  rows = list.listed()
   selected = rows.find_where(entry => entry.server == list.selected) else 0
   ui.with_size((width, _) => {
     moved_to = show_table(app, rows, selected, width)
     if moved_to != selected { app.apply_to_list(:select_row(moved_to)) }
   })
 
-  if app.was_refused { ui.label(refusal, style: warning) } else { ui.label(hint, style: muted) }
+  if app.typed is not none { return show_search_field(edit app) }
+  if app.was_refused {
+    ui.label(refusal, style: warning)
+  } else {
+    ui.label(if list.search.is_empty() { hint } else { search_hint }, style: muted)
+  }
+
   take_keys(edit app, selected)
+}
+
+// The field takes every letter, so q doesn't quit.
+fn show_search_field(edit app: App) {
+  var text = app.typed else return
+  ui.row(() => {
+    ui.label("/")
+    is_entered = ui.text_input("search", edit text, placeholder: "part of a name, then Enter")
+    if is_entered { app.apply_to_list(:search(text)) }
+    app.typed = if is_entered { none } else { text }
+  })
+
+  ui.focus("search")  // This is in every pass, so that Tab can't leave the field.
+  if ui.is_pressed(:escape) { app.typed = none }
 }
 
 fn take_keys(edit app: App, selected_row: Int) {
@@ -40,6 +67,7 @@ fn take_keys(edit app: App, selected_row: Int) {
     false
   })
 
+  if ui.is_pressed(:char('/')) { app.typed = "" }
   ui.on_event(event => {
     :key(key, :plain) = event else return false
     if choice_for(key) is some(choice) {
@@ -55,6 +83,8 @@ fn take_keys(edit app: App, selected_row: Int) {
 table choice_for(key: tui.Key) -> Choice? {
   :char('x') => :toggle_selected
   :char('o') => :only_selected
+  :char('X') => :hide_listed
+  :char('O') => :only_listed
   :char('u') => :every_server
   _          => none
 }

@@ -284,3 +284,69 @@ test "the heading and the list say how many of 1,000 servers are shown, over sev
   expect viewer.press(esc)
     .starts_with("999 of 1,000 servers  2027-01-06 09:00–2027-01-08 10:58 UTC")
 }
+
+test "a search lists just the names that contain it, for X and O to act on" {
+  var viewer = Viewer(four_servers() + canary("canary-2"))
+  expect rows_of(viewer.press("{everything}s")).map(row => Text(row.cut_last(' ').1 else ""))
+    == ["0", "0", "0", "8", "8"]
+
+  found = viewer.press("/can\r")
+  expect found.starts_with(`5 servers  by Requests  2 with "can"`)
+  expect found.contains("13,040 requests (100%) in frame")
+  expect rows_of(found)
+    == ["> canary 20 0.2% 100% 16ms–64ms 8", "canary-2 20 0.2% 100% 16ms–64ms 8"]
+
+  hidden = viewer.press("X")
+  expect hidden.starts_with("3 of 5 servers") and hidden.contains("13,000 requests")
+  expect rows_of(hidden) == ["> canary hidden", "canary-2 hidden"]
+
+  map = viewer.press("O{esc}")
+  expect map.starts_with("2 of 5 servers") and map.contains("40 requests (100%) in frame")
+  expect map.contains("p50    ≤16ms ")
+  expect rows_of(viewer.press("s")).size == 5
+}
+
+test "q doesn't quit a search, and with nobody listed the keys change nothing" {
+  var viewer = without_canary()
+  map = viewer.press("")
+  nobody = viewer.press("s/qx\r")
+  expect rows_of(nobody).is_empty() and not viewer.session.has_quit()
+  expect viewer.press(each("x", "o", "X", "O", "j", end)).lines()[..23] == nobody.lines()[..23]
+  expect viewer.press(esc) == map
+}
+
+test "X on every shown server changes nothing, and says why" {
+  var viewer = without_canary()
+  before = viewer.press(each("s", "s/web\r"))
+  refused = viewer.press("X")
+  expect refused.lines()[..23] == before.lines()[..23] and refused.contains("no server shown")
+}
+
+test "a search is exact, can be corrected, and isn't used until Enter" {
+  var viewer = Viewer(four_servers())
+  all = names_of(viewer.press("s"))
+  (keys, names): (Text, List<Text>) = each(
+    ("/b-", all),
+    ("/b-2\r", ["web-2"]),
+    ("/WEB\r", []),
+    ("/web \r", []),
+    ("/b-2\x7f3\r", ["web-3"]),
+    ("/\x7fsu?xoXOjk/é\x7f\x7f\x7f\x7f\x7f\x7f\x7f\x7f\x7f\x7f\x7fry\r", ["canary"]),
+    ("/b\t-1\r", ["web-1"]),
+    ("/\x1b[200~web-2\x1b[201~\r", ["web-2"]),
+    ("/can{esc}", all),
+    ("/can\r/web{esc}", ["canary"]),
+    ("/can\r/\r", all),
+  )
+
+  screen = viewer.press(keys)
+  expect names_of(screen) == names and screen.starts_with("4 servers  by Requests")
+}
+
+test "the selection stays through a search that lists it, and the keys move it afterward" {
+  var viewer = Viewer(four_servers())
+  expect selected_in(viewer.press("sj/web\r")) == "web-3"
+  expect selected_in(viewer.press("\x1b[B")) == "web-2"
+  expect selected_in(viewer.press("/nobody\r/can\r")) == "canary"
+  expect selected_in(viewer.press("/\r/{esc}{home}")) == "web-1"
+}

@@ -1,5 +1,5 @@
-// The list of servers: its order, and which one is selected. This module knows nothing about the
-// terminal.
+// The list of servers: its order, its search, and which one is selected. This module knows nothing
+// about the terminal.
 import ./figures { Figures }
 import ./patch { Patch }
 import ./timeline { Timeline }
@@ -57,7 +57,9 @@ fn Order.is_before(self, a: Entry, b: Entry) -> Bool {
 pub data ServerList {
   entries: Frozen<List<Entry>>,
   order: Order = :requests,
-  // This is a server and not a row, so that it stays with that server when the order changes.
+  search: Text = "",
+  // This is a server and not a row, so that it stays with that server when the order changes. It's
+  // one of those that are listed, unless none is.
   selected: Size = 0,
 }
 
@@ -67,9 +69,11 @@ pub fn ServerList.new(take entries: List<Entry>) -> ServerList {
   list
 }
 
+fn ServerList.lists(self, entry: Entry) -> Bool { entry.name.contains(@search) }
+
 // The rows, from the top.
 pub fn ServerList.listed(self) -> List<Entry> {
-  var rows = @entries.value
+  var rows = @entries.filter(entry => @lists(entry))
   rows.sort_with((a, b) => @order.is_before(a, b))
   rows
 }
@@ -79,7 +83,12 @@ pub fn ServerList.select_row(edit self, row: Int) {
   if @listed().get(row) is some(entry) { @selected = entry.server }
 }
 
-pub type Choice = toggle_selected | only_selected | every_server
+pub fn ServerList.search_for(edit self, text: Str) {
+  @search = text
+  if not @lists(@entries[@selected]) { @select_row(0) }
+}
+
+pub type Choice = toggle_selected | only_selected | hide_listed | only_listed | every_server
 
 // Whether each server would be shown, by position.
 pub fn ServerList.shown_after(self, choice: Choice) -> List<Bool> {
@@ -87,10 +96,13 @@ pub fn ServerList.shown_after(self, choice: Choice) -> List<Bool> {
 
   @entries.map(entry => {
     is_shown = entry.figures is not none
-    is_selected = entry.server == @selected
+    is_listed = @lists(entry)
+    is_selected = is_listed and entry.server == @selected
     match choice {
       :toggle_selected => is_shown != is_selected
       :only_selected => is_selected
+      :hide_listed => is_shown and not is_listed
+      :only_listed => is_listed
       :every_server => true
     }
   })

@@ -364,7 +364,7 @@ test "each key does what its other spelling does" {
 
 type Width = Int where 1 <= it <= 90
 type Height = Int where 1 <= it <= 30
-type KeyChoice = Int where 0 <= it < 22
+type KeyChoice = Int where 0 <= it < 25
 
 test "any keys can be drawn at any size" (
   samples: Samples,
@@ -372,7 +372,7 @@ test "any keys can be drawn at any size" (
   width: Width,
   height: Height,
 ) {
-  keys = choices.first_items(20).map(at => "{Char("hjklHL+-[]0 anp?\r\tsuxo"[at])}").join("")
+  keys = choices.first_items(20).map(at => "{Char("hjklHL+-[]0 anp?\r\tsuxoXO/"[at])}").join("")
   expect screen_after(sampled(samples), keys, (width, height)).lines().size <= height
 }
 
