@@ -49,7 +49,7 @@ pub fn day() -> Timeline {
 
     for at, server in servers {
       if not server.running.holds(minute) or no_reports.holds(minute) { continue }
-      histogram = Frozen.of(serve(server, minute, edit rng))
+      histogram = serve(server, minute, edit rng)
       reports.push(Report { minute: date.day_number() * 1440 + minute, server: at, histogram })
     }
   }

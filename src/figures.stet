@@ -37,7 +37,8 @@ pub fn by_server(timeline: Timeline, patch: Patch) -> List<Figures> {
 fn merge_by_server(minutes: [Minute], server_count: Size) -> List<Histogram> {
   var merges = List.filled(server_count, Histogram.empty())
   for minute in minutes {
-    for report in minute.reports {
+    for at in 0..minute.report_count() {
+      report = minute.report(at)
       merges[report.server] = merges[report.server].merge(report.histogram)
     }
   }

@@ -24,13 +24,14 @@ pub fn band_ms(above: Int, up_to: Int) -> Band { Band { above: ms(above), up_to:
 
 // Each entry is a minute, a server from 0 to 2, and its histogram. The servers are a, b and c.
 pub fn timeline_of(entries: [(Int, Size, Histogram)]) -> Timeline {
-  reports = entries.map(((minute, server, histogram)) => Report {
-    minute,
-    server,
-    histogram: Frozen.of(histogram),
-  })
-
+  reports = entries.map(((minute, server, histogram)) => Report { minute, server, histogram })
   Timeline.new(["a", "b", "c"], reports)
+}
+
+pub fn reports_from(timeline: Timeline) -> List<Report> {
+  timeline.minutes.flat_map(
+    minute => List.filled_by(minute.report_count(), at => minute.report(at))
+  )
 }
 
 pub type SmallMinute = Int where -8 <= it <= 8

@@ -149,7 +149,7 @@ pub fn Loader.add_line(edit self, bytes: [u8]) {
     alike.push(Stamp { report: @reports.size, time: line.time })
   }
 
-  @reports.push(Report { minute, server, histogram: Frozen.of(counted) })
+  @reports.push(Report { minute, server, histogram: counted })
   @accepted = proof_only(@accepted + [line])
 }
 
@@ -167,7 +167,7 @@ fn Loader.time_of_copy(
   claim if result is none and counted.total() > 0 {
     every at, report in @reports {
       not (report.server == server
-        and report.histogram.value == counted
+        and report.histogram == counted
         and is_near(@accepted[at].time, moment))
     }
   }
@@ -176,7 +176,7 @@ fn Loader.time_of_copy(
   for minute in minute_of(from)..minute_of(to) + 1 {
     invariant every at, report in @reports {
       if report.server == server
-          and report.histogram.value == counted
+          and report.histogram == counted
           and counted.total() > 0
           and report.minute < minute {
         not is_near(@accepted[at].time, moment)
@@ -185,7 +185,7 @@ fn Loader.time_of_copy(
 
     alike = @stamps.get(minute)?.get((server, digest)) else continue
     for stamp in alike {
-      if from <= stamp.time <= to and @reports[stamp.report].histogram.value == counted {
+      if from <= stamp.time <= to and @reports[stamp.report].histogram == counted {
         return stamp.time
       }
     }

@@ -47,7 +47,7 @@ fn Viewer.new(lines: [Line]) -> Viewer {
   reports = lines.map(line => Report {
     minute: nine_oclock + line.minute,
     server: names.find(line.server) else panic("every server is named"),
-    histogram: Frozen.of(line.histogram),
+    histogram: line.histogram,
   })
 
   Viewer { app: App.new(Timeline.new(names, reports)), session: ui.Session.new((80, 24)) }

@@ -216,7 +216,7 @@ fn add_by_server(edit counts: List<Count>, minute: Minute, band: Band) {
   claim counts.sum() - (old counts).sum()
     == minute.merged.count_at(band.up_to) - minute.merged.count_at(band.above)
 
-  for at, report in minute.reports {
+  for at in 0..minute.report_count() {
     invariant every server, count in counts {
       count == (old counts)[server] + requests_from(minute.reports[..at], server, band)
     }
@@ -225,6 +225,7 @@ fn add_by_server(edit counts: List<Count>, minute: Minute, band: Band) {
       == minute.reports[..at].sum(done => done.histogram.count_at(band.up_to))
         - minute.reports[..at].sum(done => done.histogram.count_at(band.above))
 
+    report = minute.report(at)
     counts[report.server] += report.histogram.covering(band).count
   }
 }

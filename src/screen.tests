@@ -4,7 +4,7 @@ import random
 import extra/term_ui as ui
 import ./app { App, Command, Room }
 import ./grid
-import ./helpers { Millis, recorded }
+import ./helpers { Millis, recorded, reports_from }
 import ./histogram { Band, Bucket, any_duration, bottom, top }
 import ./labels
 import ./patch { Patch, Summary, summarize }
@@ -344,12 +344,12 @@ test "idle servers change no count, range or period, whatever keys are typed" (
 ) {
   plain = loaded(made_up(seed))
   whole = plain.span()
-  var reports = plain.minutes.flat_map(minute => minute.reports)
+  var reports = reports_from(plain)
   for idle in idlers {
     reports.insert(Int(idle.at) % (reports.size + 1), Report {
       minute: whole.start + Int(idle.at) % whole.size(),
       server: plain.servers.size,
-      histogram: Frozen.of(recorded(idle.bounds, [])),
+      histogram: recorded(idle.bounds, []),
     })
   }
 

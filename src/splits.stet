@@ -3,7 +3,7 @@
 // Each minute is judged alone. Merging minutes first would make one band that moves look like two,
 // and would make the answer depend on the zoom.
 import ./histogram { Band, Bucket, Count, Edge, Histogram, top }
-import ./timeline { Minute, Report, Span, Timeline, merge_all }
+import ./timeline { Minute, Span, Timeline, merge_all }
 
 // Each band holds at least this share of the minute's requests.
 const min_band_share = 0.01
@@ -202,13 +202,14 @@ fn has_share(bins: [Bin], minute: Minute) -> Bool {
 // Whether these bins have enough requests for a band that's above another.
 fn is_slow_band(bins: [Bin], minute: Minute) -> Bool {
   band = Band { above: bins[0].band.above, up_to: bins[bins.size - 1].band.up_to }
-  has_share(bins, minute) or holds_half_a_server(band, minute.reports)
+  has_share(bins, minute) or holds_half_a_server(band, minute)
 }
 
 // A server may report more than once in a minute, so its reports are added up first.
-fn holds_half_a_server(band: Band, reports: [Report]) -> Bool {
+fn holds_half_a_server(band: Band, minute: Minute) -> Bool {
   var by_server = Map<Size, (Count, Count)>()
-  for report in reports {
+  for at in 0..minute.report_count() {
+    report = minute.report(at)
     edit counts = by_server.get_or_insert(report.server, (0, 0))
     counts.0 += report.histogram.covering(band).count
     counts.1 += report.histogram.total()

@@ -8,15 +8,20 @@ pub fn Span.size(self) -> Int { @end - @start }
 pub fn Span.overlaps(self, other: Span) -> Bool { @start < other.end and other.start < @end }
 pub fn Span.holds(self, minute: Int) -> Bool { @start <= minute < @end }
 
-// What one server counted in one minute. `server` is a position in the timeline's `servers`. The
-// histogram is shared, so that a timeline of just some of the servers copies no counts.
-pub data Report { minute: Int, server: Size, histogram: Frozen<Histogram> }
+// What one server counted in one minute. `server` is a position in the timeline's `servers`.
+pub data Report { minute: Int, server: Size, histogram: Histogram }
 
 pub type Minute {
   pub readonly number: Int,
-  pub readonly reports: List<Report>,
+  pub readonly reports: ProofOnly<List<Report>>,
   pub readonly merged: Histogram,
+  // The reports are those at `places` in `stored`. That's shared with the same minute of a timeline
+  // of fewer servers, so hiding one copies no counts.
+  stored: Frozen<List<Report>>,
+  places: List<Size>,
 }
+  claim @places.size == @reports.size
+    and every at, place in @places { place < @stored.size and @stored[place] == @reports[at] }
   claim @reports.size > 0 and every report in @reports { report.minute == @number }
   claim @merged.total() == @reports.sum(report => report.histogram.total())
 
@@ -31,7 +36,13 @@ pub type Minute {
   }
 
 fn Minute.new(take first: Report) -> Minute {
-  Minute { number: first.minute, merged: first.histogram.value, reports: [first] }
+  Minute {
+    number: first.minute,
+    reports: proof_only([first]),
+    merged: first.histogram,
+    stored: Frozen.of([first]),
+    places: [0],
+  }
 }
 
 fn Minute.add(edit self, take report: Report) {
@@ -39,7 +50,32 @@ fn Minute.add(edit self, take report: Report) {
   claim @number == old @number and @reports == old @reports + [old report]
 
   @merged = @merged.merge(report.histogram)
-  @reports.push(report)
+  @reports = proof_only(@reports + [report])
+  @places.push(@stored.size)
+  @stored.edit_value(stored => stored.push(report))
+}
+
+pub fn Minute.report_count(self) -> Size {
+  claim result == @reports.size
+
+  @places.size
+}
+
+pub fn Minute.report(self, at: Size) -> read Report {
+  require at < @report_count()
+  claim result == @reports[at]
+
+  @stored[@places[at]]
+}
+
+// Returns none if no shown server reported.
+fn Minute.only(self, is_shown: [Bool]) -> Minute? {
+  places = @places.filter(place => is_shown[@stored[place].server])
+  var merged = @stored[try places.first()].histogram
+  for place in places[1..] { merged = merged.merge(@stored[place].histogram) }
+
+  spec shown = @reports.filter(report => is_shown[report.server])
+  Minute { number: @number, reports: proof_only(shown), merged, stored: @stored, places }
 }
 
 // A minute in which no server reported is left out, so a stray date costs nothing.
@@ -99,9 +135,8 @@ pub fn Timeline.only(self, is_shown: [Bool]) -> Timeline? {
     is_permutation(reports_of(part.minutes), shown) and part.servers == @servers
   }
 
-  reports = @minutes.flat_map(minute => minute.reports.filter(report => is_shown[report.server]))
-  if reports.is_empty() { return none }
-  Timeline.new(@servers, reports)
+  minutes = @minutes.filter_map(minute => minute.only(is_shown))
+  if minutes.is_empty() { none } else { Timeline { servers: @servers, minutes } }
 }
 
 pub fn Timeline.total(self) -> Count { @minutes.sum(minute => minute.merged.total()) }

@@ -1,4 +1,4 @@
-import ./helpers { Samples, counted, sampled, timeline_of }
+import ./helpers { Samples, counted, reports_from, sampled, timeline_of }
 
 fn out_of_order() -> Timeline {
   timeline_of([
@@ -35,5 +35,11 @@ test "some servers' part of a timeline is what loading only those would give" (
   is_shown: [Bool; 3],
 ) {
   kept = Samples.of(samples.filter(sample => is_shown[sample.server]))
-  expect sampled(samples).only(is_shown) == kept.map(it => sampled(it))
+  expect sampled(samples).only(is_shown).map(it => contents_of(it))
+    == kept.map(it => contents_of(sampled(it)))
+}
+
+fn contents_of(timeline: Timeline) -> (List<Text>, List<Report>, List<(Int, Histogram)>) {
+  merges = timeline.minutes.map(minute => (minute.number, minute.merged))
+  (timeline.servers, reports_from(timeline), merges)
 }

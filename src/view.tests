@@ -210,7 +210,7 @@ fn morning(servers: Size, minutes: Int, counts_of: fn(Int, Int) -> List<Count>) 
   var reports = List<Report>()
   for minute in 0..minutes {
     for server in 0..servers {
-      histogram = Frozen.of(counted(usual_bounds, counts_of(server + 1, minute)))
+      histogram = counted(usual_bounds, counts_of(server + 1, minute))
       reports.push(Report { minute: nine_oclock + minute, server, histogram })
     }
   }
@@ -290,7 +290,7 @@ fn fleet(names: [Text]) -> Timeline {
   reports = List.filled_by(names.size, server => Report {
     minute: 0,
     server,
-    histogram: Frozen.of(counted([5], [1_000_000 * (names.size - server), 0])),
+    histogram: counted([5], [1_000_000 * (names.size - server), 0]),
   })
 
   Timeline.new(copy names, reports)
