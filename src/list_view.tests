@@ -350,3 +350,14 @@ test "the selection stays through a search that lists it, and the keys move it a
   expect selected_in(viewer.press("/nobody\r/can\r")) == "canary"
   expect selected_in(viewer.press("/\r/{esc}{home}")) == "web-1"
 }
+
+test "the help explains the list, fits 80 by 24, and closes to where it was opened" {
+  var viewer = Viewer(four_servers())
+  before = viewer.press(each("", "sj"))
+  help = viewer.press("?x")
+  expect help.lines()[0].contains("Keys") and help.lines()[22].contains("requests have.")
+  expect ["s, u ", "x, o ", "X, O ", "/, Tab ", "Share is", "Own is", "p99 is", "Lacks is"].all(
+    part => help.contains(part)
+  )
+  expect viewer.press(esc) == before
+}

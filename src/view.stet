@@ -44,25 +44,38 @@ const key_guide: List<(Text, Text)> = [
   ("arrows, h j k l", "move the cursor, or stretch the frame"),
   ("PgUp PgDn, H L", "move further in time"),
   ("Home End", "go to the first or the last minute"),
-  ("space", "start a frame at the cursor, or drop it"),
+  ("space, Esc", "start a frame at the cursor, or drop it"),
   ("a", "frame all durations"),
-  ("Esc", "drop the frame"),
   ("n p", "frame the next or previous slow band"),
-  ("+ -", "zoom in or out in time"),
-  ("] [", "show finer or coarser durations"),
-  ("Enter", "zoom in time to the frame"),
-  ("0", "show everything"),
+  ("+ -, ] [", "zoom in or out in time, or in duration"),
+  ("Enter, 0", "zoom in time to the frame, or out to show everything"),
+  ("s, u", "open or close the list of servers, or show every server"),
   ("q", "quit"),
 ]
 
+const list_key_guide: List<(Text, Text)> = [
+  ("x, o", "hide or show the selected server, or show only that one"),
+  ("X, O", "hide all the listed servers, or show only those"),
+  ("/, Tab", "search the names, or order by Requests, Own or Lacks"),
+]
+
+fn show_keys(guide: [(Text, Text)]) {
+  for (keys, action) in guide { ui.label(keys.pad_end(17) + action) }
+}
+
+// This has to fit 80 by 24.
 fn show_help(edit app: App) {
-  ui.dialog("help", "Keys", width: :fixed(62), () => {
-    for (keys, action) in key_guide { ui.label(keys.pad_end(17) + action) }
-    ui.separator()
+  ui.dialog("help", "Keys", width: :fixed(80), () => {
+    show_keys(key_guide)
     ui.text(
-      "Above the map, ━ marks two bands, and ? marks a minute whose servers share too few boundaries to tell."
+      "Above the map, ━ marks two bands, and ? marks a minute whose servers share too few boundaries to tell. A range such as 5ms–10ms means over 5ms and at most 10ms. Esc closes this."
     )
-    ui.text("A range such as 5ms–10ms means over 5ms and at most 10ms. Esc closes this.")
+    ui.separator()
+    ui.label("In the list, Up, Down, j, k, PgUp, PgDn, Home and End select a server.")
+    show_keys(list_key_guide)
+    ui.text(
+      "Requests are a server's in the frame or cell, and Share is their part of its count. Own is their part of all the server's requests in those minutes, and p99 is of all those. Lacks is how many boundaries it's missing that at least half of the shown servers with requests have."
+    )
     if ui.is_pressed(:escape) or ui.is_pressed(:char('?')) { app.is_help_open = false }
     if ui.is_pressed(:char('q')) { ui.quit() }
   })
