@@ -51,6 +51,13 @@ fn main() {
     ("p", "300,000 requests (4.8%) in frame: >100ms, 2027-01-05 09:00–10:00"),
     ("", "p50    250ms–500ms    5ms–10ms       web-7        300,000   100%"),
     ("", "p90    250ms–500ms    10ms–50ms"),
+    ("s", "> web-7     300,000   100%  98.0%  250ms–500ms      1"),
+    ("x", "999 of 1,000 servers  by Requests"),
+    ("\x1b", "two bands: none"),
+    ("\x1b[Ha\x1b[F", "999 of 1,000 servers  2027-01-05 00:00–24:00 UTC  143,856,000 requests"),
+    ("s/web-99\r", "11 with \"web-99\""),
+    ("O", "11 of 1,000 servers"),
+    ("us", "two bands: 09:00–10:00 (1 of 1)"),
   ] {
     terminal.add(keys.bytes)
     wait_for(terminal, edit screen, text)
