@@ -76,16 +76,17 @@ pub type App {
   // Until the user zooms, the map is fitted again whenever the window changes.
   is_zoomed: Bool = false,
 }
-  claim @is_shown.size == @loaded.servers.size
-    and shown_part(@loaded, @is_shown) is some(fresh)
-    and @timeline == fresh
+  claim @is_shown.size == @loaded.servers.size and @timeline.servers == @loaded.servers
+  claim shown_part(@loaded, @is_shown) is some(fresh) and @timeline == fresh
 
   // The details, the list and the marks are never out of date.
   claim match @summary {
     some(summary) => summarize(@timeline, @patch) is some(fresh) and summary == fresh
     none => summarize(@timeline, @patch) is none
   }
-  claim if @list is some(list) { list.entries == entries_of(@timeline, @is_shown, @patch) }
+  claim if @list is some(list) {
+    list.entries.size == @is_shown.size and list.entries == entries_of(@timeline, @is_shown, @patch)
+  }
   claim @splits == splits.periods(@timeline)
 
   // At any zoom, the columns are those that `zooming_keeps_every_request` is about.
@@ -97,6 +98,8 @@ pub type App {
 // With every server shown, there's no second timeline to make or keep.
 fn shown_part(loaded: Frozen<Timeline>, is_shown: [Bool]) -> Frozen<Timeline>? {
   proved require is_shown.size == loaded.servers.size
+  claim (result is none) == loaded.reports_from(is_shown).is_empty()
+  claim if result is some(part) { part.is_part_of(loaded, is_shown) }
 
   if is_shown.has(false) { loaded.only(is_shown).map(part => Frozen.of(part)) } else { loaded }
 }
@@ -229,6 +232,7 @@ pub fn App.choose(edit self, choice: Choice) -> Bool {
 // Returns false, and changes nothing, if that would leave nothing to show.
 pub fn App.show_only(edit self, take is_shown: List<Bool>) -> Bool {
   proved require is_shown.size == @is_shown.size
+  claim result == not @loaded.reports_from(old is_shown).is_empty()
   claim if result { @is_shown == old is_shown } else { identical(self, old self) }
 
   // The zoom in time, the cursor and the frame stay as they were.
@@ -240,7 +244,11 @@ pub fn App.show_only(edit self, take is_shown: List<Bool>) -> Bool {
   @is_shown = is_shown
   @boundaries = Frozen.of(grid.boundaries_of(@timeline))
   @splits = Frozen.of(splits.periods(@timeline))
-  @recount()
+  @summary = summarize(@timeline, @patch).map(summary => Frozen.of(summary))
+  if edit @list is some(list) {
+    list.entries = Frozen.of(entries_of(@timeline, @is_shown, @patch))
+  }
+
   @set_row_limit(@room.rows - 1)
   @follow_cursor()
   true
@@ -317,13 +325,9 @@ fn App.frame_slow_band(edit self, period: Period) {
 fn App.select(edit self, patch: Patch) {
   if patch == @patch { return }
   @patch = patch
-  @recount()
-}
-
-fn App.recount(edit self) {
-  @summary = summarize(@timeline, @patch).map(summary => Frozen.of(summary))
+  @summary = summarize(@timeline, patch).map(summary => Frozen.of(summary))
   if edit @list is some(list) {
-    list.entries = Frozen.of(entries_of(@timeline, @is_shown, @patch))
+    list.entries = Frozen.of(entries_of(@timeline, @is_shown, patch))
   }
 }
 

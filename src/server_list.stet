@@ -10,6 +10,7 @@ pub data Entry { server: Size, name: Text, figures: Figures? }
 // `timeline` has just the shown servers' reports.
 pub fn entries_of(timeline: Timeline, is_shown: [Bool], patch: Patch) -> List<Entry> {
   proved require is_shown.size == timeline.servers.size
+  claim result.size == is_shown.size
 
   var entries = List<Entry>()
   for server, own in figures.by_server(timeline, patch) {

@@ -36,23 +36,41 @@ pub type Minute {
   }
 
 fn Minute.new(take first: Report) -> Minute {
+  claim result.number == (old first).minute and result.reports == [old first]
+  claim result.merged.total() == (old first).histogram.total()
+
+  Minute.of(Frozen.of([first]), 0)
+}
+
+// A minute with just one of these reports.
+fn Minute.of(take stored: Frozen<List<Report>>, place: Size) -> Minute {
+  first = stored[place]
   Minute {
     number: first.minute,
     reports: proof_only([first]),
     merged: first.histogram,
-    stored: Frozen.of([first]),
-    places: [0],
+    stored,
+    places: [place],
   }
 }
 
 fn Minute.add(edit self, take report: Report) {
   require report.minute == @number
   claim @number == old @number and @reports == old @reports + [old report]
+  claim @merged.total() == (old @merged).total() + (old report).histogram.total()
 
-  @merged = @merged.merge(report.histogram)
-  @reports = proof_only(@reports + [report])
-  @places.push(@stored.size)
   @stored.edit_value(stored => stored.push(report))
+  @include(@stored.size - 1)
+}
+
+fn Minute.include(edit self, place: Size) {
+  proved require place < @stored.size and @stored[place].minute == @number
+  claim @number == old @number and @stored == old @stored
+  claim @reports == old @reports + [@stored[place]]
+
+  @merged = @merged.merge(@stored[place].histogram)
+  @reports = proof_only(@reports + [@stored[place]])
+  @places.push(place)
 }
 
 pub fn Minute.report_count(self) -> Size {
@@ -70,12 +88,30 @@ pub fn Minute.report(self, at: Size) -> read Report {
 
 // Returns none if no shown server reported.
 fn Minute.only(self, is_shown: [Bool]) -> Minute? {
-  places = @places.filter(place => is_shown[@stored[place].server])
-  var merged = @stored[try places.first()].histogram
-  for place in places[1..] { merged = merged.merge(@stored[place].histogram) }
+  proved require every report in @reports { report.server < is_shown.size }
 
-  spec shown = @reports.filter(report => is_shown[report.server])
-  Minute { number: @number, reports: proof_only(shown), merged, stored: @stored, places }
+  spec shown = shown_of(@reports, is_shown)
+  claim (result is none) == shown.is_empty()
+  claim if result is some(part) { part.number == @number and part.reports == shown }
+
+  var part: Minute? = none
+  for at, place in @places {
+    invariant (part is none) == shown_of(@reports[..at], is_shown).is_empty()
+    invariant if part is some(so_far) {
+      so_far.number == @number
+        and so_far.stored == @stored
+        and so_far.reports == shown_of(@reports[..at], is_shown)
+    }
+
+    if not is_shown[@stored[place].server] { continue }
+    if edit part is some(so_far) { so_far.include(place) } else { part = Minute.of(@stored, place) }
+  }
+
+  part
+}
+
+spec fn shown_of(reports: [Report], is_shown: [Bool]) -> [Report] {
+  reports.filter(report => is_shown.get(report.server) == true)
 }
 
 // A minute in which no server reported is left out, so a stray date costs nothing.
@@ -128,15 +164,34 @@ pub fn Timeline.new(take servers: List<Text>, take reports: List<Report>) -> Tim
 // Every server keeps its position, which is also its place in `is_shown`.
 pub fn Timeline.only(self, is_shown: [Bool]) -> Timeline? {
   proved require is_shown.size == @servers.size
+  claim (result is none) == @reports_from(is_shown).is_empty()
+  claim if result is some(part) { part.is_part_of(self, is_shown) }
 
-  spec shown = reports_of(@minutes).filter(report => is_shown[report.server])
-  claim (result is none) == shown.is_empty()
-  claim if result is some(part) {
-    is_permutation(reports_of(part.minutes), shown) and part.servers == @servers
+  var minutes = List<Minute>()
+  for at, minute in @minutes {
+    invariant reports_of(minutes) == shown_of(reports_of(@minutes[..at]), is_shown)
+    invariant is_in_order(minutes)
+    invariant every kept in minutes {
+      at > 0 and @minutes[0].number <= kept.number <= @minutes[at - 1].number
+    }
+
+    if minute.only(is_shown) is some(part) { minutes.push(part) }
   }
 
-  minutes = @minutes.filter_map(minute => minute.only(is_shown))
   if minutes.is_empty() { none } else { Timeline { servers: @servers, minutes } }
+}
+
+pub spec fn Timeline.reports_from(self, is_shown: [Bool]) -> [Report] {
+  shown_of(reports_of(@minutes), is_shown)
+}
+
+// Whether this has just those of `whole`'s reports that are from the shown servers.
+pub spec fn Timeline.is_part_of(self, whole: Timeline, is_shown: [Bool]) -> Bool {
+  @servers == whole.servers
+    and reports_of(@minutes) == whole.reports_from(is_shown)
+    and every minute in @minutes {
+      whole.minutes[0].number <= minute.number <= whole.minutes[whole.minutes.size - 1].number
+    }
 }
 
 pub fn Timeline.total(self) -> Count { @minutes.sum(minute => minute.merged.total()) }
