@@ -1,11 +1,13 @@
 // What the user is looking at, and how each command changes that. This module knows nothing about
 // the terminal.
+import ./figures { all_have_ends, requests_within }
 import ./grid { Boundary, Columns, Positive, Rows }
 import ./histogram { Band, Nanos, any_duration, top }
 import ./patch { Patch, Summary, summarize }
-import ./server_list { Choice, ServerList, entries_of }
+import ./server_list { Choice, ServerList, are_entries_of, entries_of }
 import ./splits { Period }
 import ./timeline { Span, Timeline }
+import ./traffic { Batch, batches_shown, hiding_stays_true, is_record_of }
 
 // How many columns and rows the screen has room for, beside a duration axis that's `gutter` wide.
 pub data Room { columns: Int, rows: Int, gutter: Int = 0 } where columns >= 2 and rows >= 2
@@ -76,7 +78,7 @@ pub type App {
   // Until the user zooms, the map is fitted again whenever the window changes.
   is_zoomed: Bool = false,
 }
-  claim @is_shown.size == @loaded.servers.size and @timeline.servers == @loaded.servers
+  claim @is_shown.size == @loaded.servers.size and @timeline.is_part_of(@loaded, @is_shown)
   claim shown_part(@loaded, @is_shown) is some(fresh) and @timeline == fresh
 
   // The details, the list and the marks are never out of date.
@@ -85,9 +87,17 @@ pub type App {
     none => summarize(@timeline, @patch) is none
   }
   claim if @list is some(list) {
-    list.entries.size == @is_shown.size and list.entries == entries_of(@timeline, @is_shown, @patch)
+    are_entries_of(list.entries, @timeline, @is_shown, widened(@patch, @summary))
   }
   claim @splits == splits.periods(@timeline)
+
+  // The patch has been widened enough for the list, whose requests add up to the patch's count.
+  claim all_have_ends(@timeline.reports_in(@patch.span), widened(@patch, @summary).band)
+  claim requests_within(@timeline.reports_in(@patch.span), widened(@patch, @summary).band)
+    == (@summary?.framed.count else 0)
+  claim if @list is some(list) {
+    list.entries.sum(entry => entry.requests()) == (@summary?.framed.count else 0)
+  }
 
   // At any zoom, the columns are those that `zooming_keeps_every_request` is about.
   claim @columns == Columns.covering(@loaded.span(), @columns.step)
@@ -102,6 +112,10 @@ fn shown_part(loaded: Frozen<Timeline>, is_shown: [Bool]) -> Frozen<Timeline>? {
   claim if result is some(part) { part.is_part_of(loaded, is_shown) }
 
   if is_shown.has(false) { loaded.only(is_shown).map(part => Frozen.of(part)) } else { loaded }
+}
+
+fn widened(patch: Patch, summary: Frozen<Summary>?) -> Patch {
+  Patch { span: patch.span, band: summary?.framed.band else patch.band }
 }
 
 pub fn App.new(take loaded: Timeline) -> App {
@@ -149,6 +163,11 @@ pub fn App.apply(edit self, command: Command) {
     @is_framing() and @patch == old @patch
   }
 
+  // Nor does listing the servers, or showing them again.
+  claim if (old self).is_framing() and command is :list_servers | :show_every_server {
+    @is_framing() and @patch == old @patch
+  }
+
   // Moving up or down keeps a frame's minutes, and moving in time keeps its durations.
   claim if (old self).is_framing() and command is :up | :down {
     @is_framing() and @patch.span == old @patch.span
@@ -159,7 +178,8 @@ pub fn App.apply(edit self, command: Command) {
     @is_framing() and @patch.band == old @patch.band
   }
 
-  // Only one key brings hidden servers back.
+  // Only one key brings hidden servers back, and it brings them all.
+  claim if command is :show_every_server { not @is_shown.has(false) }
   claim if command is not :show_every_server { @is_shown == old @is_shown }
 
   // Home and End reach the two ends of the timeline, at any zoom.
@@ -198,11 +218,17 @@ pub fn App.apply(edit self, command: Command) {
       behind = @splits.last_where(it => it.span.start <= @cursor.minute and not @has_framed(it))
       if behind is some(period) { @frame_slow_band(period) }
     }
-    :list_servers => @list = ServerList.new(entries_of(@timeline, @is_shown, @patch))
+    :list_servers => @open_list()
     :show_every_server => _ = @show_only(List.filled(@is_shown.size, true))
   }
 
   @follow_cursor()
+}
+
+fn App.open_list(edit self) {
+  claim identical(self, App { ..old self, list: @list }) and @list is not none
+
+  @list = ServerList.new(entries_of(@timeline, @is_shown, widened(@patch, @summary)))
 }
 
 // This does nothing if the list is closed.
@@ -246,12 +272,29 @@ pub fn App.show_only(edit self, take is_shown: List<Bool>) -> Bool {
   @splits = Frozen.of(splits.periods(@timeline))
   @summary = summarize(@timeline, @patch).map(summary => Frozen.of(summary))
   if edit @list is some(list) {
-    list.entries = Frozen.of(entries_of(@timeline, @is_shown, @patch))
+    list.entries = entries_of(@timeline, @is_shown, widened(@patch, @summary))
   }
 
   @set_row_limit(@room.rows - 1)
   @follow_cursor()
   true
+}
+
+// So all that's proved of a timeline's counts and ranges is true of the shown servers' requests.
+pub proof fn map_is_of_shown_servers(app: App, traffic: [Batch]) {
+  require is_record_of(app.loaded, traffic)
+  claim is_record_of(app.timeline, batches_shown(traffic, app.is_shown))
+  claim every minute in app.timeline.minutes { app.loaded.span().holds(minute.number) }
+
+  hiding_stays_true(app.loaded, app.timeline, app.is_shown, traffic)
+}
+
+// Whatever was hidden in between, the same servers and the same patch give the same figures.
+pub proof fn hiding_leaves_no_trace(before: App, after: App) {
+  require before.loaded == after.loaded,
+    before.is_shown == after.is_shown,
+    before.patch == after.patch
+  claim before.summary == after.summary and before.splits == after.splits
 }
 
 pub fn App.shown_servers(self) -> List<Text> {
@@ -327,7 +370,7 @@ fn App.select(edit self, patch: Patch) {
   @patch = patch
   @summary = summarize(@timeline, patch).map(summary => Frozen.of(summary))
   if edit @list is some(list) {
-    list.entries = Frozen.of(entries_of(@timeline, @is_shown, patch))
+    list.entries = entries_of(@timeline, @is_shown, widened(patch, @summary))
   }
 }
 

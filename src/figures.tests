@@ -3,9 +3,12 @@ import ./helpers {
 }
 import ./histogram { bottom, top }
 import ./patch { summarize }
-import ./timeline { Span }
 
-const two_minutes = Patch { span: Span { start: 0, end: 2 }, band: band_ms(5, 10) }
+// The figures for 5ms to 10ms in the first two minutes.
+fn in_two_minutes(timeline: Timeline) -> List<Figures> {
+  patch = Patch { span: Span { start: 0, end: 2 }, band: band_ms(5, 10) }
+  by_server(timeline, patch.span, summarize(timeline, patch)?.framed.band else patch.band)
+}
 
 test "a server's requests are in the widened band, but its p99 is from its own boundaries" {
   timeline = timeline_of([
@@ -14,11 +17,12 @@ test "a server's requests are in the widened band, but its p99 is from its own b
     (2, 2, counted([5], [1, 1])),
   ])
 
-  expect by_server(timeline, two_minutes) == [
-    Figures { requests: 100, total: 100, p99: band_ms(5, 10), lacks: 0 },
-    Figures { requests: 3, total: 4, p99: Band { above: ms(20), up_to: top }, lacks: 2 },
-    Figures { requests: 0, total: 0, p99: none, lacks: 0 },
-  ]
+  expect in_two_minutes(timeline).map(it => (it.requests, it.merged.total(), it.p99(), it.lacks))
+    == [
+      (100, 100, band_ms(5, 10), 0),
+      (3, 4, Band { above: ms(20), up_to: top }, 2),
+      (0, 0, none, 0),
+    ]
 }
 
 test "a server lacks a boundary that one of its histograms does, unless that has no requests" {
@@ -29,7 +33,7 @@ test "a server lacks a boundary that one of its histograms does, unless that has
     (0, 1, counted([5, 10], [1, 1, 1])),
   ])
 
-  expect by_server(timeline, two_minutes).map(it => it.lacks) == [lacks, 0, 0]
+  expect in_two_minutes(timeline).map(it => it.lacks) == [lacks, 0, 0]
 }
 
 test "a boundary that under half of the servers have isn't common" {
@@ -39,7 +43,7 @@ test "a boundary that under half of the servers have isn't common" {
     (0, 2, counted([10, 20], [1, 1, 1])),
   ])
 
-  expect by_server(timeline, two_minutes).map(it => it.lacks) == [1, 0, 1]
+  expect in_two_minutes(timeline).map(it => it.lacks) == [1, 0, 1]
 }
 
 fn all_have(samples: [Sample], bound: Int) -> Bool {
@@ -56,7 +60,7 @@ test "the figures agree with the raw requests" (
   span = Span { start, end: start + length + 1 }
   patch = Patch { span, band: band_ms(above, above + height + 1) }
   framed = summarize(sampled(samples), patch)?.framed
-  found = by_server(sampled(samples), patch)
+  found = by_server(sampled(samples), span, framed?.band else patch.band)
   expect found.sum(it => it.requests) == (framed?.count else 0)
 
   owns = List.filled_by(3, at => samples.filter(it => it.server == at and span.holds(it.minute)))
@@ -66,11 +70,11 @@ test "the figures agree with the raw requests" (
   for at, own in owns {
     durations = requests_in(own, span, any_duration)
     expect found[at].requests == requests_in(own, span, framed?.band else patch.band).size
-    expect found[at].total == durations.size
+    expect found[at].merged.total() == durations.size
     expect found[at].lacks == common.count(bound => not all_have(own, bound))
-    expect (found[at].p99 is none) == durations.is_empty()
+    expect (found[at].p99() is none) == durations.is_empty()
 
-    range = found[at].p99 else continue
+    range = found[at].p99() else continue
     took = durations[(durations.size * 99).ceil_div(100) - 1]
     edges = bounds.filter(bound => all_have(own, bound)).map(bound => ms(bound))
     expect range.above == (edges.last_where(edge => edge < took) else bottom)

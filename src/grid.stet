@@ -214,10 +214,16 @@ pub fn cells(timeline: Timeline, columns: Columns, rows: Rows) -> List<Column> {
   drawn
 }
 
-// At every zoom, the whole map holds each request once.
-pub proof fn zooming_keeps_every_request(timeline: Timeline, step: Positive, rows: Rows) {
-  claim cells(timeline, Columns.covering(timeline.span(), step), rows)
-      .sum(column => column.requests())
+// At every zoom, the whole map holds each request once. With servers hidden, the time axis may be
+// longer than the timeline.
+pub proof fn zooming_keeps_every_request(
+  timeline: Timeline,
+  axis: Span,
+  step: Positive,
+  rows: Rows,
+) {
+  require every minute in timeline.minutes { axis.holds(minute.number) }
+  claim cells(timeline, Columns.covering(axis, step), rows).sum(column => column.requests())
     == timeline.total()
 }
 

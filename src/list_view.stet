@@ -108,8 +108,8 @@ fn figure_cells(entry: Entry, framed: Int) -> List<Text> {
   [
     own.requests.with_commas(),
     labels.share(own.requests, framed),
-    if own.total == 0 { "none" } else { labels.share(own.requests, own.total) },
-    own.p99.map(range => labels.band(range)) else "none",
+    if own.merged.total() == 0 { "none" } else { labels.share(own.requests, own.merged.total()) },
+    own.p99().map(range => labels.band(range)) else "none",
     own.lacks.with_commas(),
   ]
 }

@@ -175,7 +175,7 @@ pub proof fn credit_is_true(timeline: Timeline, traffic: [Batch], patch: Patch, 
   }
 }
 
-proof fn own_reports_add_up(reports: [Report], server: Int, band: Band) {
+pub proof fn own_reports_add_up(reports: [Report], server: Int, band: Band) {
   spec own = reports.filter(report => report.server == server)
   claim requests_from(reports, server, band)
     == own.sum(report => report.histogram.count_at(band.up_to))

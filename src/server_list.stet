@@ -1,24 +1,51 @@
 // The list of servers: its order, its search, and which one is selected. This module knows nothing
 // about the terminal.
-import ./figures { Figures }
+import ./figures { Figures, all_have_ends, requests_within }
 import ./patch { Patch }
 import ./timeline { Timeline }
 
 // `server` is a position in the timeline's `servers`. A hidden one has no figures.
 pub data Entry { server: Size, name: Text, figures: Figures? }
 
-// `timeline` has just the shown servers' reports.
-pub fn entries_of(timeline: Timeline, is_shown: [Bool], patch: Patch) -> List<Entry> {
-  proved require is_shown.size == timeline.servers.size
-  claim result.size == is_shown.size
+pub spec fn Entry.requests(self) -> Int {
+  if @figures is some(own) { own.requests } else { 0 }
+}
 
+// Whether there's an entry for each server in turn, with its figures unless it's hidden.
+pub spec fn are_entries_of(
+  entries: [Entry],
+  timeline: Timeline,
+  is_shown: [Bool],
+  patch: Patch,
+) -> Bool {
+  entries.size == timeline.servers.size and every server, entry in entries {
+    entry.server == server
+      and entry.name == timeline.servers[server]
+      and is_shown.get(server) == (entry.figures is not none)
+      and if entry.figures is some(own) {
+        own.are_of(server, timeline.reports_in(patch.span), patch.band)
+      }
+  }
+}
+
+// `timeline` has just the shown servers' reports, and `patch` has already been widened.
+pub fn entries_of(timeline: Timeline, is_shown: [Bool], patch: Patch) -> Frozen<List<Entry>> {
+  spec reports = timeline.reports_in(patch.span)
+  proved require is_shown.size == timeline.servers.size and all_have_ends(reports, patch.band)
+  proved require every report in reports { is_shown[report.server] }
+  claim are_entries_of(result, timeline, is_shown, patch)
+  claim result.sum(entry => entry.requests()) == requests_within(reports, patch.band)
+
+  all = figures.by_server(timeline, patch.span, patch.band)
   var entries = List<Entry>()
-  for server, own in figures.by_server(timeline, patch) {
+  for server, own in all {
+    invariant entries.sum(entry => entry.requests()) == all[..server].sum(done => done.requests)
+
     name = timeline.servers[server]
     entries.push(Entry { server, name, figures: if is_shown[server] { own } else { none } })
   }
 
-  entries
+  Frozen.of(entries)
 }
 
 pub table Order | title: Str {
@@ -37,7 +64,7 @@ pub table Order.next(self) -> Order {
 fn Order.value_of(self, own: Figures) -> (Int, Int) {
   match self {
     :requests => (own.requests, 1)
-    :own => if own.total == 0 { (-1, 1) } else { (own.requests, own.total) }
+    :own => if own.merged.total() == 0 { (-1, 1) } else { (own.requests, own.merged.total()) }
     :lacks => (own.lacks, 1)
   }
 }
@@ -64,8 +91,10 @@ pub data ServerList {
   selected: Size = 0,
 }
 
-pub fn ServerList.new(take entries: List<Entry>) -> ServerList {
-  var list = ServerList { entries: Frozen.of(entries) }
+pub fn ServerList.new(take entries: Frozen<List<Entry>>) -> ServerList {
+  claim result.entries == old entries
+
+  var list = ServerList { entries }
   list.select_row(0)
   list
 }
@@ -74,6 +103,9 @@ fn ServerList.lists(self, entry: Entry) -> Bool { entry.name.contains(@search) }
 
 // The rows, from the top.
 pub fn ServerList.listed(self) -> List<Entry> {
+  claim is_permutation(result, @entries.filter(entry => entry.name.contains(@search)))
+  claim if @search.is_empty() { is_permutation(result, @entries) }
+
   var rows = @entries.filter(entry => @lists(entry))
   rows.sort_with((a, b) => @order.is_before(a, b))
   rows

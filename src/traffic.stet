@@ -34,6 +34,24 @@ pub proof fn gathering_stays_true(servers: List<Text>, reports: List<Report>, tr
   claim is_record_of(Timeline.new(servers, reports), traffic)
 }
 
+pub spec fn batches_shown(traffic: [Batch], is_shown: [Bool]) -> [Batch] {
+  traffic.filter(batch => is_shown.get(batch.report.server) == true)
+}
+
+// With servers hidden, a timeline is a true record of just the shown servers' requests.
+pub proof fn hiding_stays_true(
+  whole: Timeline,
+  part: Timeline,
+  is_shown: [Bool],
+  traffic: [Batch],
+) {
+  require is_record_of(whole, traffic), part.is_part_of(whole, is_shown)
+  claim is_record_of(part, batches_shown(traffic, is_shown))
+
+  prove traffic.map(batch => batch.report).filter(report => is_shown.get(report.server) == true)
+    == batches_shown(traffic, is_shown).map(batch => batch.report)
+}
+
 // A span's reports are those of the requests in its minutes.
 pub proof fn span_is_true(timeline: Timeline, traffic: [Batch], span: Span) {
   require is_record_of(timeline, traffic)
