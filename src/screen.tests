@@ -335,6 +335,100 @@ test "with servers hidden, the rows, periods and figures are those of loading on
   }
 }
 
+// What the list's keys have chosen, by name. `order` counts the presses of Tab.
+data Choices { hidden: List<Text> = [], search: Text = "", order: Int = 0, selected: Text = "" }
+
+// The cells of each of the list's rows.
+fn expected_rows(all_served: [Served], patch: Patch, choices: Choices) -> List<List<Text>> {
+  served = served_in(all_served, patch.span).filter(it => not choices.hidden.has(it.server))
+  band = if served.is_empty() { patch.band } else { widened(patch.band, shared_edges(served)) }
+  busy = served.filter(it => it.durations.size > 0).group_by(it => it.server).values()
+  common =
+    shared_edges([]).filter(edge => 2 * busy.count(own => shared_edges(own).has(edge)) >= busy.size)
+
+  var rows = List<(F64, Text, List<Text>)>()
+  for name in all_served.group_by(it => it.server).keys() {
+    if not name.contains(choices.search) { continue }
+    if choices.hidden.has(name) {
+      rows.push((-2.0, name, [name, "hidden"]))
+      continue
+    }
+
+    own = served.filter(it => it.server == name)
+    (count, total) = (durations_in(own, band).size, durations_in(own, any_duration).size)
+    lacks = common.count(edge => not shared_edges(own).has(edge))
+    values = [F64(count), if total == 0 { -1.0 } else { F64(count) / F64(total) }, F64(lacks)]
+    cells: List<Text> = [
+      name,
+      count.with_commas(),
+      labels.share(count, durations_in(served, band).size),
+      if total == 0 { "none" } else { labels.share(count, total) },
+      percentile_text(own, any_duration, 990),
+      "{lacks}",
+    ]
+
+    rows.push((values[choices.order % 3], name, cells))
+  }
+
+  rows.sorted_by(row => (-row.0, row.1[..])).map(row => row.2)
+}
+
+// `listed` is the rows' names before the key, and `all` is every server's.
+fn Choices.press(edit self, key: Str, listed: [Text], all: [Text]) {
+  row = listed.find(@selected)
+  chosen = listed.filter(name => name == @selected)
+  var hidden = @hidden
+  match key {
+    "j" | "k" => if row is some(at) {
+      @selected = listed.get(if key == "j" { at + 1 } else { at - 1 }) else @selected
+    }
+    "\t" => @order += 1
+    "x" => hidden = all.filter(name => @hidden.has(name) != chosen.has(name))
+    "o" => hidden = all.filter(name => not chosen.has(name))
+    "X" => hidden = all.filter(name => @hidden.has(name) or listed.has(name))
+    "O" => hidden = all.filter(name => not listed.has(name))
+    "u" => hidden = []
+    else => @search = key.trim_prefix("/").trim_suffix("\r")
+  }
+
+  if hidden.size < all.size { @hidden = hidden }
+}
+
+const list_keys: List<Text> = [
+  "j", "j", "k", "\t", "\t", "x", "x", "o", "X", "O", "u", "/\r", "/web-1\r", "/a\r", "/z\r",
+]
+
+test "the list's rows, order and selection are the true ones, whatever keys are typed" (seed: u64) {
+  served = made_up(seed)
+  var rng = random.new(~seed), app = App.new(loaded(served)), choices = Choices {}
+  var session = ui.Session.new((full_width, 24))
+  for _ in 0..8 {
+    session.send_keys(keys[rng.below(keys.size)], uses_alt: false)
+  }
+
+  session.send_keys("s", uses_alt: false)
+  for _ in 0..15 {
+    frame = session.render((edit provider) => with ui.View = edit provider {
+      view.show(edit app, :shades)
+    })
+
+    rows = expected_rows(served, app.patch, choices)
+    listed = rows.map(cells => cells[0])
+    if not listed.has(choices.selected) { choices.selected = listed.first() else choices.selected }
+    screen = frame.text()
+    lines = screen.lines()[3..23].filter(line => not line.is_blank())
+    expect lines.size == rows.size
+    for at, line in lines {
+      expect has_cells(line[1..], rows[at], full_width)
+      expect line.starts_with(">") == (listed[at] == choices.selected)
+    }
+
+    key = list_keys[rng.below(list_keys.size)]
+    choices.press(key, listed, app.loaded.servers)
+    session.send_keys(key, uses_alt: false)
+  }
+}
+
 // A server that has nothing to report, somewhere in the made-up minutes.
 data Idle { at: u8, bounds: List<Millis> }
 
