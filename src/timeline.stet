@@ -170,7 +170,6 @@ pub fn Timeline.only(self, is_shown: [Bool]) -> Timeline? {
   var minutes = List<Minute>()
   for at, minute in @minutes {
     invariant reports_of(minutes) == shown_of(reports_of(@minutes[..at]), is_shown)
-    invariant is_in_order(minutes)
     invariant every kept in minutes {
       at > 0 and @minutes[0].number <= kept.number <= @minutes[at - 1].number
     }

@@ -65,9 +65,6 @@ pub proof fn server_is_true(reports: [Report], batches: [Batch], server: Int) {
     reports.filter(report => report.server == server),
     batches_from(batches, server),
   )
-
-  prove batches.map(batch => batch.report).filter(report => report.server == server)
-    == batches_from(batches, server).map(batch => batch.report)
 }
 
 // Merging any number of true reports gives a true record of all their requests.
