@@ -50,6 +50,7 @@ Hidden servers
 - The zoom in time, the cursor and the frame stay as they were. With no frame, the cell is the row that now holds the cursor's duration.
 - The rows are fitted to the window again whenever the shown servers change, which undoes `[` and `]`.
 - If the new rows' labels are wider and leave too little room for the columns, the map scrolls and keeps its zoom. `0` fits it again.
+- `u` with nothing hidden changes nothing, and nor does any other key that leaves the same servers shown.
 - The heading begins with how many servers are shown, so a narrow window cuts the rest first.
 
 Two bands

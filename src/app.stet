@@ -114,6 +114,7 @@ fn shown_part(loaded: Frozen<Timeline>, is_shown: [Bool]) -> Frozen<Timeline>? {
   if is_shown.has(false) { loaded.only(is_shown).map(part => Frozen.of(part)) } else { loaded }
 }
 
+// The patch that the details are really of.
 fn widened(patch: Patch, summary: Frozen<Summary>?) -> Patch {
   Patch { span: patch.span, band: summary?.framed.band else patch.band }
 }

@@ -63,6 +63,7 @@ fn Minute.add(edit self, take report: Report) {
   @include(@stored.size - 1)
 }
 
+// Counts one more of the stored reports.
 fn Minute.include(edit self, place: Size) {
   proved require place < @stored.size and @stored[place].minute == @number
   claim @number == old @number and @stored == old @stored
