@@ -1,7 +1,8 @@
 # Notes
 
 ## Open questions
-None.
+- What should the line say if the target is inside a bucket that has requests? The ticket's cases all have an exact answer, but here the histograms don't say how many were over, and rule 3 forbids a guess. So it gives the fewest and the most that there can be, as in `Over 750ms: 0–360 of 13,000 requests (0%–2.8%)`.
+- May that range use boundaries that the servers don't share? I read rule 3 as saying no, so one server with odd bounds widens it until it's hidden, as with the percentiles. Adding up a range for each histogram would be as honest, and often narrower.
 
 ## Rules that must always hold
 1. Zooming never loses or invents a request.
@@ -14,6 +15,9 @@ None.
 8. With servers hidden, every count, range and period is what I'd get by loading only the shown ones.
 9. Hiding servers and showing them again leaves a frame's figures exactly as they were.
 10. The list's requests add up to the frame's count, and each server's true p99 is inside its range.
+11. A target never changes a frame's count, its percentiles, its servers or a marked period.
+12. The same minutes and the same shown servers give the same line about the target, at any zoom.
+13. The true number of requests over the target is the one that I'm shown, or is inside the range. One that took exactly that long met it.
 
 ## Other rules
 Input
@@ -37,6 +41,12 @@ Frames
 - In a narrow window, a figure that's cut short ends in an ellipsis.
 - A percentile is the least duration that at least that share of the requests don't exceed. Past the last shared boundary it has no upper limit, as in `>2.5s`.
 - The top four servers are listed, by their requests in the frame and then by name. A name that doesn't fit keeps its start, and the places where it differs from the other shown servers' names.
+
+The target
+- It needs a digit on each side of any point, so `.5s` and `5.s` are refused. `0ms` is a target, and zeros past the nanosecond are allowed.
+- Like a bound, it has to fit in 64 bits of nanoseconds, which is about 292 years.
+- If both ends of a range have the same share as it's written, that's given once.
+- The map is the one that a window a line shorter would have. So it may merge one more row, and the arrows may then reach other cells.
 
 The list of servers
 - It opens in order of Requests each time, with the first row selected and no search.
