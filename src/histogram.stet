@@ -324,3 +324,14 @@ pub proof fn percentile_is_honest(
     if value > found.up_to { count_in_band(durations, found.up_to, value - 1) }
   }
 }
+
+// A count that's only known to lie between these two, either of which it may be.
+pub data CountRange { fewest: Count, most: Count }
+
+// How many requests took longer than `limit`. If that's inside a bucket, any of the bucket's
+// requests may have, so the two ends differ by all of them.
+pub fn Histogram.count_over(self, limit: Nanos) -> CountRange {
+  low = @marks[@marks.partition_point(mark => mark.edge <= limit) - 1]
+  high = @marks[@marks.partition_point(mark => mark.edge < limit)]
+  CountRange { fewest: @total() - high.count, most: @total() - low.count }
+}

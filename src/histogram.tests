@@ -75,3 +75,28 @@ test "the range holds the percentile that sorting finds" (
   value = ms(durations.sorted()[(durations.size * permille).ceil_div(1000) - 1])
   expect found is some(range) and range.above < value <= range.up_to
 }
+
+test "the count over a limit is exact, unless the limit is inside a bucket with requests" {
+  (limit, fewest, most): (Nanos, Count, Count) = each(
+    (0, 13, 14),
+    (ms(5), 13, 13),
+    (ms(7), 13, 13),
+    (ms(10) + 1, 9, 13),
+    (ms(25) - 1, 9, 13),
+    (ms(25), 9, 9),
+    (ms(25) + 1, 0, 9),
+    (top, 0, 0),
+  )
+
+  expect counted([5, 10, 25], [1, 0, 4, 9]).count_over(limit) == CountRange { fewest, most }
+}
+
+test "the range over a limit holds what counting finds" (
+  bounds: List<Millis>,
+  durations: List<Millis>,
+  limit: Millis,
+) {
+  found = recorded(bounds, durations).count_over(ms(limit))
+  expect found.fewest <= durations.count(duration => duration > limit) <= found.most
+  expect found.fewest == found.most or not bounds.has(limit)
+}
