@@ -2,7 +2,7 @@
 import extra/term_ui as ui
 import extra/tui { Run, Style }
 import ./app { App }
-import ./histogram { Band, Permille }
+import ./histogram { Band, Nanos, Permille }
 import ./labels
 import ./patch { Summary }
 
@@ -13,7 +13,9 @@ const percentiles: List<(Text, Permille)> = [
   ("p99.9", 999),
 ]
 
-pub const height = 2 + percentiles.size
+pub fn height(target: Nanos?) -> Int {
+  percentiles.size + if target is none { 2 } else { 3 }
+}
 
 const bold = Style { bold: true }
 const heading = Style { dim: true }
@@ -23,10 +25,11 @@ const range_width = 13
 const gap = 2
 
 // `width` is the window's.
-pub fn show(app: App, width: Int) {
-  ui.column(height: :fixed(height), () => {
+pub fn show(app: App, width: Int, target: Nanos?) {
+  ui.column(height: :fixed(height(target)), () => {
     show_count(app, wraps: false)
     summary = app.summary else return
+    if target is some(limit) { ui.label(over_target(summary, limit)) }
     ranges = [
       Column { title: "", cells: percentiles.map(((name, _)) => name) },
       range_column("In {subject_of(app)}", permille => summary.framed_percentile(permille)),
@@ -59,6 +62,13 @@ fn count_runs(app: App) -> List<Run> {
     Run { text: if framed.band == app.patch.band { "" } else { " (widened)" }, style: heading },
     Run { text: ", {span}" },
   ]
+}
+
+fn over_target(summary: Summary, target: Nanos) -> Text {
+  (over, all) = (summary.overall_count_over(target), summary.merged.total())
+  count = labels.range(over.fewest.with_commas(), over.most.with_commas())
+  share = labels.range(labels.share(over.fewest, all), labels.share(over.most, all))
+  "Over {labels.duration(target)}: {count} of {labels.requests(all)} ({share})"
 }
 
 fn range_column(title: Str, range_of: fn(Permille) -> Band?) -> Column {

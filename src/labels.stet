@@ -99,6 +99,11 @@ pub fn requests(count: Int) -> Text {
   if count == 1 { "1 request" } else { "{count.with_commas()} requests" }
 }
 
+// Two ends that read the same are written once.
+pub fn range(low: Str, high: Str) -> Text {
+  if low == high { low } else { "{low}–{high}" }
+}
+
 pub fn shown_servers(is_shown: [Bool]) -> Text {
   all = if is_shown.size == 1 { "1 server" } else { "{is_shown.size.with_commas()} servers" }
   if is_shown.has(false) { "{is_shown.count(it => it).with_commas()} of {all}" } else { all }

@@ -1,7 +1,7 @@
 // What's inside a framed patch of the map.
 import ./histogram {
-  Band, Bucket, Count, Histogram, Nanos, Permille, any_duration, count_in_band, covering_is_exact,
-  is_percentile, percentile_is_honest,
+  Band, Bucket, Count, CountRange, Histogram, Nanos, Permille, any_duration, count_in_band,
+  covering_is_exact, is_percentile, percentile_is_honest,
 }
 import ./timeline { Minute, Report, Span, Timeline, is_merge_of, merge_all, reports_of }
 import ./traffic {
@@ -43,6 +43,9 @@ pub fn Summary.framed_percentile(self, permille: Permille) -> Band? {
 pub fn Summary.overall_percentile(self, permille: Permille) -> Band? {
   @merged.percentile(any_duration, permille)
 }
+
+// How many of all the requests in the patch's minutes took longer than `target`.
+pub fn Summary.overall_count_over(self, target: Nanos) -> CountRange { @merged.count_over(target) }
 
 // Returns none if no server reported in the patch's minutes.
 pub fn summarize(timeline: Timeline, patch: Patch) -> Summary? {

@@ -4,6 +4,7 @@ import extra/tui
 import ./app { App, Command }
 import ./details_view
 import ./heat { Palette }
+import ./histogram { Nanos }
 import ./list_view
 import ./map_view
 
@@ -12,22 +13,28 @@ const moving_hint = "arrows move  space frame  +/- zoom  0 all  n split  s serve
 const framing_hint =
   "arrows stretch  a all durations  enter zoom  esc drop  s servers  ? keys  q quit"
 
-pub fn show(edit app: App, palette: Palette) {
-  if app.list is some(list) { list_view.show(edit app, list) } else { show_map(edit app, palette) }
+// The target isn't part of the app, so nothing that the app works out can depend on it.
+pub fn show(edit app: App, palette: Palette, target: Nanos? = none) {
+  if app.list is some(list) {
+    list_view.show(edit app, list)
+  } else {
+    show_map(edit app, palette, target)
+  }
+
   if ui.is_pressed(:char('q')) { ui.quit() }
   if ui.is_pressed(:char('?')) { app.is_help_open = true }
   if app.is_help_open { show_help(edit app) }
 }
 
-fn show_map(edit app: App, palette: Palette) {
+fn show_map(edit app: App, palette: Palette, target: Nanos?) {
   ui.with_size((width, height) => {
-    map_height = height - details_view.height - 1
+    map_height = height - details_view.height(target) - 1
     room = map_view.room_in(app, width, map_height) else return ui.text("The window is too small.")
 
     // This isn't in a handler, but it changes nothing after the first pass at each size.
     app.resize(room)
     ui.canvas((edit frame) => map_view.draw(edit frame, app, palette))
-    details_view.show(app, width)
+    details_view.show(app, width, target)
     ui.label(if app.is_framing() { framing_hint } else { moving_hint }, style: tui.Style {
       dim: true,
     })

@@ -3,7 +3,7 @@ import time
 import extra/term_ui as ui
 import ./app { App }
 import ./helpers { counted }
-import ./histogram { Count, Histogram }
+import ./histogram { Count, Histogram, Nanos }
 import ./timeline { Report, Timeline }
 import ./view
 
@@ -49,9 +49,9 @@ pub fn three_servers() -> List<Line> {
 // The canary shares no boundary with the rest.
 pub fn four_servers() -> List<Line> { three_servers() + canary("canary") }
 
-pub type Viewer { app: App, pub session: ui.Session }
+pub type Viewer { app: App, pub session: ui.Session, target: Nanos? }
 
-pub fn Viewer.new(lines: [Line]) -> Viewer {
+pub fn Viewer.new(lines: [Line], target: Nanos? = none) -> Viewer {
   names = lines.group_by(line => line.server).keys()
   reports = lines.map(line => Report {
     minute: nine_oclock + line.minute,
@@ -59,13 +59,15 @@ pub fn Viewer.new(lines: [Line]) -> Viewer {
     histogram: line.histogram,
   })
 
-  Viewer { app: App.new(Timeline.new(names, reports)), session: ui.Session.new((80, 24)) }
+  Viewer { app: App.new(Timeline.new(names, reports)), session: ui.Session.new((80, 24)), target }
 }
 
 // Types these keys, and returns the screen.
 pub fn Viewer.press(edit self, keys: Str) -> Text {
   @session.send_keys(keys, uses_alt: false)
   @session
-    .render((edit provider) => with ui.View = edit provider { view.show(edit @app, :shades) })
+    .render((edit provider) => with ui.View = edit provider {
+      view.show(edit @app, :shades, @target)
+    })
     .text()
 }
