@@ -45,6 +45,7 @@ Frames
 The target
 - It needs a digit on each side of any point, so `.5s` and `5.s` are refused. `0ms` is a target, and zeros past the nanosecond are allowed.
 - Like a bound, it has to fit in 64 bits of nanoseconds, which is about 292 years.
+- If `--target` is given twice, only the last is read.
 - If both ends of a range have the same share as it's written, that's given once.
 - The map is the one that a window a line shorter would have. So it may merge one more row, and the arrows may then reach other cells.
 

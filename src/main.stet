@@ -1,5 +1,5 @@
-// heatmap FILE...
-// heatmap --demo
+// heatmap [--target DURATION] FILE...
+// heatmap [--target DURATION] --demo
 //
 // Loads histograms of response times, and shows them as a heat map until the user quits.
 import cli
@@ -11,18 +11,24 @@ import extra/term_ui as ui
 import ./app { App }
 import ./demo
 import ./heat { Palette }
+import ./histogram { Nanos }
 import ./input
+import ./target { Target }
 import ./timeline { Timeline }
 import ./view
 
 // Shows a heat map of response times. Each line of a FILE is one server's histogram for a minute:
 // {"time":"2027-01-06T09:00:00Z","server":"web-1","bounds_ms":[10,100],"counts":[70,25,5]}
+// With a target, a line under the map says how many of the shown servers' requests took longer,
+// in the minutes of the frame or cell, as in "Over 250ms: 360 of 5,200 requests (6.9%)".
+// If the target isn't a boundary that the servers share, that may be a range, as in 0–360.
 data Options {
   files: List<cli.File>,
-  demo: Bool,  // show a made-up day
+  demo: Bool,       // show a made-up day
+  target: Target?,  // the promised response time, such as 250ms or 0.5s
 } where files.is_empty() == demo, "give either a FILE or --demo"
 
-Options is cli.Cli { files as "FILE" }
+Options is cli.Cli { files as "FILE", target as "--target DURATION" }
 
 data LoadFailure { message: Text }
 
@@ -53,7 +59,7 @@ fn load(files: [cli.File]) -> Timeline {
 const time_to_stop = 5s
 
 // Takes over the terminal, runs the view until it ends, and then puts the terminal back.
-fn run_on_screen(edit app: App) -> ui.Ending {
+fn run_on_screen(edit app: App, target: Nanos?) -> ui.Ending {
   palette: Palette = if terminal.palette(:output) is :ansi256 | :true_color {
     :colors
   } else {
@@ -66,7 +72,7 @@ fn run_on_screen(edit app: App) -> ui.Ending {
       // No key uses Alt, so an Esc that arrives with the next key is still an Esc.
       ui.Options { uses_mouse: false, uses_alt: false },
       (edit draft, edit provider) => with ui.View = edit provider {
-        view.show(edit draft, palette)
+        view.show(edit draft, palette, target)
       },
     )
   })
@@ -83,7 +89,7 @@ fn main() -> u8 {
   }
 
   var app = App.new(loaded)
-  ending = run_on_screen(edit app) catch e {
+  ending = run_on_screen(edit app, options.target?.nanos) catch e {
     return io.report(1, "heatmap: can't use the terminal: {e}")
   }
 

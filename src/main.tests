@@ -95,13 +95,13 @@ test "--demo needs no files" {
   expect run_with(["--demo"]) == 0 and Stdout.out.contains("2027-01-05")
 }
 
-// Runs the program on two minutes. Each burst of keys arrives all at once, a second after the last.
-// Returns the screen as it was before the program quit.
-fn screen_after(bursts: [Text]) -> Text {
+// Runs the program, on two minutes by default. Each burst of keys arrives all at once, a second
+// after the last. Returns the screen as it was before the program quit.
+fn screen_after(bursts: [Text], args: List<Text> = ["a.jsonl", "later.jsonl"]) -> Text {
   Fs.files["later.jsonl"] = good_line.replace("09:00", "09:01").into_bytes()
   Stdout.out = []
   for at, keys in bursts + ["q"] { Stdin.after(1s * (at + 1), keys) }
-  expect run_with(["a.jsonl", "later.jsonl"]) == 0
+  expect run_with(args) == 0
 
   leaves_screen = Stdout.out.find_bytes("\x1b[?1049l") else panic("it puts the screen back")
   var screen = tui.Pane.new(80, 24, 0)
@@ -137,4 +137,28 @@ test "the cells are colored where the terminal allows it, and are shaded otherwi
   Stdin.after(1s, "q")
   expect run_with(["a.jsonl"]) == 0
   expect Stdout.out.contains("█") == is_shaded and Stdout.out.contains("48;5;229") == not is_shaded
+}
+
+test "--target works with files, and is written as other durations are" {
+  run_as_written()
+  (target, line): (Text, Text) = each(
+    ("5ms", "Over 5ms: 34 of 1,234 requests (2.8%)"),
+    ("0.0050s", "Over 5ms: 34 of 1,234 requests (2.8%)"),
+    ("1000ms", "Over 1s: 0–34 of 1,234 requests (0%–2.8%)"),
+  )
+
+  expect screen_after([], ["a.jsonl", "--target", target]).lines()[17] == line
+}
+
+test "--target works with --demo, and leaves room for the percentiles and the hint" {
+  run_as_written()
+  lines = screen_after(["\x1b[Ha\x1b[F"], ["--demo", "--target", "250ms"]).lines()
+  expect lines[17] == "Over 250ms: 13,589 of 1,223,166 requests (1.1%)"
+  expect lines[19..].map(line => Text(line.cut(' ').0)) == ["p50", "p90", "p99", "p99.9", "arrows"]
+}
+
+test "a bad target is refused before any file is read" {
+  value: List<Text> = each(["250"], ["fast"], ["-5ms"], ["1e3ms"], ["0.0000001ms"], [""], [])
+  expect run_with(["lost.jsonl", "--target"] + value) == 2 and Stdout.out.is_empty()
+  expect Log.lines[0].starts_with("heatmap: --target ")
 }
