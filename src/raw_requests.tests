@@ -20,7 +20,7 @@ const known_bounds: List<(Int, Text, Text)> = [
   (2_500_000_000, "2500", "2.5s"),
 ]
 
-const all_edges: List<Int> = [bottom] + known_bounds.map(it => it.0) + [top]
+pub const all_edges: List<Int> = [bottom] + known_bounds.map(it => it.0) + [top]
 
 // There are more than the screen lists, and they aren't in order.
 const servers: List<Text> = ["web-2", "db", "web-10", "api", "web-1", "cache"]

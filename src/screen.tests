@@ -5,12 +5,12 @@ import extra/term_ui as ui
 import ./app { App, Command, Room }
 import ./grid
 import ./helpers { Millis, recorded, reports_from }
-import ./histogram { Band, Bucket, any_duration, bottom, top }
+import ./histogram { Band, Bucket, Nanos, any_duration, bottom, top }
 import ./labels
 import ./patch { Patch, Summary, summarize }
 import ./raw_requests {
-  Served, band_text, durations_in, edge_text, loaded, made_up, served_in, shared_edges, span_text,
-  stamp, widened,
+  Served, all_edges, band_text, durations_in, edge_text, loaded, made_up, served_in, shared_edges,
+  span_text, stamp, widened,
 }
 import ./timeline { Report, Span, Timeline }
 import ./view
@@ -23,6 +23,14 @@ const keys: List<Text> = [
 // At this width and above, nothing may be cut short.
 const full_width = 100
 
+fn lines_of(edit app: App, edit session: ui.Session, target: Nanos?) -> List<Text> {
+  frame = session.render((edit provider) => with ui.View = edit provider {
+    view.show(edit app, :shades, target)
+  })
+
+  frame.runs().map(line => line.map(run => run.text).join("").trim_end())
+}
+
 // Calls `check` with the screen's lines after each of 25 keys or resizes, before some of which
 // servers are hidden or shown. It's given the requests of just the shown servers.
 fn play(seed: u64, check: fn([Served], App, [Text], Int)) {
@@ -33,16 +41,8 @@ fn play(seed: u64, check: fn([Served], App, [Text], Int)) {
 
   var session = ui.Session.new((width, 24))
   for _ in 0..25 {
-    frame = session.render((edit provider) => with ui.View = edit provider {
-      view.show(edit app, :shades)
-    })
-
-    check(
-      served.filter(it => app.shown_servers().has(it.server)),
-      app,
-      frame.runs().map(line => line.map(run => run.text).join("").trim_end()),
-      width,
-    )
+    screen = lines_of(edit app, edit session, none)
+    check(served.filter(it => app.shown_servers().has(it.server)), app, screen, width)
     if rng.chance(0.1) { _ = app.show_only(app.is_shown.map(_ => rng.chance(0.7))) }
     if rng.chance(0.15) {
       width = if rng.chance(0.4) { full_width } else { rng.between(10, full_width) }
@@ -136,6 +136,54 @@ fn check_details(all_served: [Served], app: App, screen: [Text], width: Int) {
 
 test "the count, the ranges and the servers on the screen are the true ones" (seed: u64) {
   play(seed, check_details)
+}
+
+// The line about the target, from the requests of the shown servers in the patch's minutes.
+fn over_text(served: [Served], target: Nanos) -> Text {
+  if served.is_empty() { return "" }
+  durations = durations_in(served, any_duration)
+  over = durations.count(took => took > target)
+
+  // Unless the target is a shared boundary, the counts can't place the requests in its bucket.
+  edges = shared_edges(served)
+  bucket = widened(Band { above: target - 1, up_to: target }, edges)
+  unsure = if edges.has(target) { List<Int>() } else { durations_in(served, bucket) }
+  ends = [over - unsure.count(took => took > target), over + unsure.count(took => took <= target)]
+
+  var counts = ends.map(count => count.with_commas())
+  var shares = ends.map(count => labels.share(count, durations.size))
+  counts.dedup()
+  shares.dedup()
+  all = requests_text(durations.size)
+  "Over {labels.duration(target)}: {counts.join("–")} of {all} ({shares.join("–")})"
+}
+
+test "a target adds a true line, and changes nothing else, whatever keys are typed" (seed: u64) {
+  served = made_up(seed)
+  var rng = random.new(~seed), ours = App.new(loaded(served)), theirs = App.new(loaded(served))
+
+  // It's on a boundary, or a nanosecond to either side.
+  target = max(all_edges[rng.between(1, all_edges.size - 2)] + rng.between(-1, 1), 0)
+  (width, height) =
+    (if rng.chance(0.5) { full_width } else { rng.between(10, 80) }, rng.between(13, 30))
+  var with_target = ui.Session.new((width, height + 1)), without = ui.Session.new((width, height))
+  for _ in 0..25 {
+    var lines = lines_of(edit ours, edit with_target, target)
+    line = lines.remove(height - 6)
+    expect lines == lines_of(edit theirs, edit without, none)
+
+    shown = served_in(served, ours.patch.span).filter(it => ours.shown_servers().has(it.server))
+    expect says(line, over_text(shown, target), width)
+
+    if rng.chance(0.1) {
+      is_shown = ours.is_shown.map(_ => rng.chance(0.7))
+      expect ours.show_only(is_shown) == theirs.show_only(is_shown)
+    }
+
+    key = keys[rng.below(keys.size)]
+    with_target.send_keys(key, uses_alt: false)
+    without.send_keys(key, uses_alt: false)
+  }
 }
 
 // The map as it's drawn, from the top down and without the duration axis.
