@@ -298,6 +298,15 @@ pub proof fn hiding_leaves_no_trace(before: App, after: App) {
   claim before.summary == after.summary and before.splits == after.splits
 }
 
+// The same servers and minutes give the same line about a target, at any zoom and in any band.
+pub proof fn same_minutes_same_count_over(a: App, b: App, target: Nanos) {
+  require a.loaded == b.loaded, a.is_shown == b.is_shown, a.patch.span == b.patch.span
+  claim if summarize(a.timeline, a.patch) returns _ and summarize(b.timeline, b.patch) returns _ {
+    a.summary?.merged.total() == b.summary?.merged.total()
+      and a.summary?.overall_count_over(target) == b.summary?.overall_count_over(target)
+  }
+}
+
 pub fn App.shown_servers(self) -> List<Text> {
   var names = List<Text>()
   for server, name in @loaded.servers {

@@ -331,7 +331,23 @@ pub data CountRange { fewest: Count, most: Count }
 // How many requests took longer than `limit`. If that's inside a bucket, any of the bucket's
 // requests may have, so the two ends differ by all of them.
 pub fn Histogram.count_over(self, limit: Nanos) -> CountRange {
+  claim if @has_edge(limit) { result.fewest == result.most }
+
+  // The range is as narrow as the counts allow.
+  claim every mark in @marks {
+    (mark.edge > limit or result.most <= @total() - mark.count)
+      and (mark.edge < limit or result.fewest >= @total() - mark.count)
+  }
+
   low = @marks[@marks.partition_point(mark => mark.edge <= limit) - 1]
   high = @marks[@marks.partition_point(mark => mark.edge < limit)]
   CountRange { fewest: @total() - high.count, most: @total() - low.count }
+}
+
+// Whichever durations lie behind the counts, the number that are over the limit is in the range.
+pub proof fn count_over_is_honest(histogram: Histogram, limit: Nanos, durations: [Nanos]) {
+  require histogram.describes(durations)
+
+  spec range = histogram.count_over(limit)
+  claim range.fewest <= durations.count(duration => duration > limit) <= range.most
 }

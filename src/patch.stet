@@ -1,7 +1,7 @@
 // What's inside a framed patch of the map.
 import ./histogram {
   Band, Bucket, Count, CountRange, Histogram, Nanos, Permille, any_duration, count_in_band,
-  covering_is_exact, is_percentile, percentile_is_honest,
+  count_over_is_honest, covering_is_exact, is_percentile, percentile_is_honest,
 }
 import ./timeline { Minute, Report, Span, Timeline, is_merge_of, merge_all, reports_of }
 import ./traffic {
@@ -148,6 +148,27 @@ pub proof fn percentiles_are_true(
     if is_percentile(value, permille, any_duration, durations) {
       percentile_is_honest(summary.merged, any_duration, permille, durations, value)
     }
+  }
+}
+
+// The true number of them that missed a target is inside its range, whatever the patch's band. That
+// range is one number if every report has the target as a boundary.
+pub proof fn count_over_is_true(timeline: Timeline, traffic: [Batch], patch: Patch, target: Nanos) {
+  require is_record_of(timeline, traffic)
+
+  spec missed = durations_of(batches_in(traffic, patch.span)).count(duration => duration > target)
+  claim if summarize(timeline, patch) is some(summary) {
+    summary.overall_count_over(target).fewest <= missed <= summary.overall_count_over(target).most
+  }
+
+  claim if summarize(timeline, patch) is some(summary)
+      and every report in timeline.reports_in(patch.span) { report.histogram.has_edge(target) } {
+    summary.overall_count_over(target).fewest == summary.overall_count_over(target).most
+  }
+
+  counts_are_true(timeline, traffic, patch)
+  if summarize(timeline, patch) is some(summary) {
+    count_over_is_honest(summary.merged, target, durations_of(batches_in(traffic, patch.span)))
   }
 }
 
