@@ -2,7 +2,6 @@
 import exec
 import io
 import net
-import settings
 import tasks
 import extra/tui
 
@@ -32,7 +31,7 @@ fn wait_for(terminal: net.Conn, edit screen: tui.Pane, text: Str) {
 
 fn main() {
   write_day()
-  program = settings.program("PROGRAM") else panic("PROGRAM isn't set")
+  program = Env.get("PROGRAM") else panic("PROGRAM isn't set")
   options = exec.Start {
     input: :terminal,
     output: :terminal,
@@ -41,20 +40,24 @@ fn main() {
     input_permit: exec.any_input(),
   }
 
-  :started(child) = exec.start("{program} day.jsonl", options) else panic("it didn't start")
+  :started(child) =
+    exec.start("{program} --target 250ms day.jsonl", options) else panic("it didn't start")
   terminal = Exec.stream(child, :input) else panic("it has no terminal")
   var screen = tui.Pane.new(80, 24, 0)
   for (keys, text) in [
     ("", "144,300,000 requests  20 min/column"),
     ("--[", "144,300,000 requests  1 h/column"),
     ("a\x1b[F", "144,300,000 requests (100%) in frame"),
+    ("", "Over 250ms: 300,000 of 144,300,000 requests (0.2%)"),
     ("p", "300,000 requests (4.8%) in frame: >100ms, 2027-01-05 09:00–10:00"),
+    ("", "Over 250ms: 300,000 of 6,300,000 requests (4.8%)"),
     ("", "p50    250ms–500ms    5ms–10ms       web-7        300,000   100%"),
     ("", "p90    250ms–500ms    10ms–50ms"),
     ("s", "> web-7     300,000   100%  98.0%  250ms–500ms      1"),
     ("x", "999 of 1,000 servers  by Requests"),
     ("\x1b", "two bands: none"),
     ("\x1b[Ha\x1b[F", "999 of 1,000 servers  2027-01-05 00:00–24:00 UTC  143,856,000 requests"),
+    ("", "Over 250ms: 0 of 84,015,900 requests (0%)"),
     ("s/web-99\r", "11 with \"web-99\""),
     ("O", "11 of 1,000 servers"),
     ("us", "two bands: 09:00–10:00 (1 of 1)"),
