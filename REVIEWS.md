@@ -52,3 +52,67 @@ These aren't written down, and I don't count them as bugs:
 5. **After a zoom in, Right can shrink a frame from the right.** In the demo, Space, Right frames 00:00–00:40. Enter, Right then makes it 00:00–00:22.
 6. **`n` and `p` skip a period whose minutes are already framed, whichever durations are.** If all of the data is one period, neither does anything after Home, `a`, End.
 7. **An empty file among others is accepted in silence,** so an export that failed looks like servers that didn't report.
+
+## 2027-01-07, at 24ffca5
+This is a second review of the same code, so the two bugs above are still there. I looked where the first didn't, in a terminal of 80 by 24 unless it says otherwise. I found two more bugs.
+
+These found nothing wrong:
+- Names with escape sequences, control characters, wide letters and emoji, and fleets of 300 long names of hosts and pods.
+- Every width from 79 down to 10, on the map and in the list. No figure was cut without an ellipsis. The help scrolls in a short window.
+- The list with keys typed in one burst, with a search that finds nothing, and with the help opened over it.
+- Six values of TERM, other terminals' codes for the arrows and End, pasted text, Ctrl-C while typing, Ctrl-Z with a resize, three signals, a terminal that closes, and no terminal.
+- Lines with CRLF, a byte order mark, a time zone, or an unknown field that holds another `counts`.
+- 50,000 servers in each minute in shuffled order, a year with a period every seven minutes, and a week with ten bands. Each loaded in under 3 seconds, and no key took a second.
+
+### Bug 3: requests that time out past the last bound go unmarked, at twice the stated threshold or more
+    for m in 0 1 2 3 4 5 6 7 8 9; do
+      echo '{"time":"2027-01-06T09:0'$m':00Z","server":"web-1","bounds_ms":[10,25,50,100,250,500,1000,2500],"counts":[0,80,0,0,0,0,0,0,20]}'
+    done > tmp/timeouts.jsonl
+    tmp/main tmp/timeouts.jsonl
+
+**The right answer** is one period, 09:00–09:10, in which `n` frames 200 requests. A fifth of the requests take over 2.5s and the rest take 25ms at most, with six empty buckets between. That's two bands by rule 6. README.md says that a slow band counts if it has 1% of a minute's requests, and NOTES.md that it needs about ten a minute. If the same 20 requests are quicker, as `[0,80,0,0,0,0,0,20,0]`, they're marked just so.
+
+**The program** says `two bands: none`, with no `━` and no `?`, and `n` does nothing. So the mark goes away as an incident gets worse. On these bounds it takes 23 timeouts a minute to be marked, on bounds that double it takes 30, and on bounds at eight to each doubling it takes 60. On each of those, nine are enough in the bucket just below. It isn't Bug 1, since no bucket here is narrow.
+
+Three more inputs, each for the same ten minutes, also give `two bands: none`:
+- Every request to one server times out. On the same bounds, web-1 has `[1500,3000,500,0,0,0,0,0,0]` and web-2 has `[0,0,0,0,0,0,0,0,20]`. That's twice the "ten and half of one server's" that README.md asks for. With web-2's 20 in the bucket below, `n` frames them and names web-2.
+- Half of all requests time out. On Bug 4's `fine` bounds, 50 take 20ms and 50 are past the last bound.
+- A fast band below the first bound, such as cache hits, is lost too: the bounds `[1,2,4,8,16,32,64,128,256]` and the counts `[25,0,0,0,0,0,0,0,100,0]`.
+
+### Bug 4: after a change to finer bounds, the hours before it are drawn as one smear
+    python3 - > tmp/rows.jsonl <<'END'
+    import json
+    coarse, fine = [10,25,50,100,250,500,1000,2500], [round(2**(i/8), 3) for i in range(105)]
+    for m in range(1440):
+        bounds = coarse if m < 13 * 60 else fine
+        counts = [0] * (len(bounds) + 1)
+        for ms, n in (20, 900), (700, 100): counts[sum(b < ms for b in bounds)] = n
+        print(json.dumps({"time": f"2027-01-06T{m//60:02}:{m%60:02}:00Z", "server": "web-1", "bounds_ms": bounds, "counts": counts}))
+    END
+    tmp/main tmp/rows.jsonl
+
+**The right answer** is a map that shows two bands all day, since the traffic never changes. NOTES.md says that when rows are merged, those kept are "the boundaries that serve the most minutes". Each of the eight coarse bounds serves 780 minutes and each fine one 660, and there's room for twelve. Even if the two sets are meant to share the rows, the longer part of the day should have its share. Loaded alone, the first 780 lines show both bands.
+
+**The program** keeps one of the eight coarse bounds, 1s, and eleven fine ones. So 00:00–13:00 is one even block from 0 to 1s, and it looks as if the traffic split at 13:00. It takes `]` twice to find the fast band, and the slow one is then off the screen. At 120 by 40, only two of the eight are kept. The counts and the `━` marks are right.
+
+    >3.756049s│
+    ≤3.756049s│
+    ≤1.878024s│                          ▓▓▓▓▓▓▓▓▓▓▓▓▓▓▓▓▓▓▓▓▓▓
+           ≤1s│▓▓▓▓▓▓▓▓▓▓▓▓▓▓▓▓▓▓▓▓▓▓▓▓▓▓▓▓▓▓▓▓▓▓▓▓▓▓▓▓▓▓▓▓▓▓▓▓
+    ≤430.539ms│▓▓▓▓▓▓▓▓▓▓▓▓▓▓▓▓▓▓▓▓▓▓▓▓▓▓
+    ≤215.269ms│▓▓▓▓▓▓▓▓▓▓▓▓▓▓▓▓▓▓▓▓▓▓▓▓▓▓
+    ≤107.635ms│▓▓▓▓▓▓▓▓▓▓▓▓▓▓▓▓▓▓▓▓▓▓▓▓▓▓
+     ≤49.351ms│+▓▓▓▓▓▓▓▓▓▓▓▓▓▓▓▓▓▓▓▓▓▓▓▓▓
+     ≤24.675ms│▓▓▓▓▓▓▓▓▓▓▓▓▓▓▓▓▓▓▓▓▓▓▓▓▓▓██████████████████████
+     ≤10.375ms│▓▓▓▓▓▓▓▓▓▓▓▓▓▓▓▓▓▓▓▓▓▓▓▓▓▓
+      ≤5.187ms│▓▓▓▓▓▓▓▓▓▓▓▓▓▓▓▓▓▓▓▓▓▓▓▓▓▓
+      ≤2.378ms│▓▓▓▓▓▓▓▓▓▓▓▓▓▓▓▓▓▓▓▓▓▓▓▓▓▓
+          ≤1ms│▓▓▓▓▓▓▓▓▓▓▓▓▓▓▓▓▓▓▓▓▓▓▓▓▓▓
+               └Jan 6      └06:00      └12:00      └18:00
+
+### For the owner to decide
+README.md or NOTES.md names each of these gaps, and each could mislead someone.
+
+8. **A server that's always slow takes the blame for another's incident,** since a period's slow band is its highest. From 09:00 to 09:29, web-1 and web-2 each answer 1,000 requests a minute within 50ms, and batch-1 answers ten in 5s–10s. From 09:10 to 09:19, half of web-2's take 250ms–500ms. Those minutes get a period of their own, but `n` frames just batch-1's 100 requests, as `Top 1 of 1`. web-2's 5,000 slow requests are outside the frame.
+9. **Running totals are accepted, and give wrong figures with no warning.** A raw Prometheus scrape of 1,000 requests, all within 50ms, is `[300,900,1000,1000,1000,1000,1000,1000,1000]` on Bug 3's bounds. It shows as 8,200 requests, with p90 `>2.5s` and 48.8% over 250ms. NOTES.md rules running totals out, and README.md says what a count is, but doesn't warn of this.
+10. **Finer bounds need more than "about ten" slow requests, even within the bounds.** I drew an hour with 200 requests a minute near 20ms and 15 near 800ms (log-normal, σ = 0.3). All 60 minutes were marked on four coarse sets of bounds, and only 3 on bounds at eight to each doubling.
