@@ -1,8 +1,7 @@
 # Notes
 
 ## Open questions
-- What should the line say if the target is inside a bucket that has requests? The ticket's cases all have an exact answer, but here the histograms don't say how many were over, and rule 3 forbids a guess. So it gives the fewest and the most that there can be, as in `Over 750ms: 0–360 of 13,000 requests (0%–2.8%)`.
-- May that range use boundaries that the servers don't share? I read rule 3 as saying no, so one server with odd bounds widens it until it's hidden, as with the percentiles. Adding up a range for each histogram would be as honest, and often narrower.
+None.
 
 ## Rules that must always hold
 1. Zooming never loses or invents a request.
@@ -46,6 +45,7 @@ The target
 - It needs a digit on each side of any point, so `.5s` and `5.s` are refused. `0ms` is a target, and zeros past the nanosecond are allowed.
 - Like a bound, it has to fit in 64 bits of nanoseconds, which is about 292 years.
 - If `--target` is given twice, only the last is read.
+- Its range uses only the boundaries that the shown servers share, so one server with odd bounds widens it until it's hidden, as with the percentiles.
 - If both ends of a range have the same share as it's written, that's given once.
 - The map is the one that a window a line shorter would have. So it may merge one more row, and the arrows may then reach other cells.
 
