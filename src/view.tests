@@ -206,11 +206,16 @@ const nine_oclock = time.Date { year: 2027, month: 1, day: 6 }.day_number() * 14
 
 // Servers from web-1 up report in each minute from 09:00. `counts_of` takes a server's number and
 // the minutes since then.
-fn morning(servers: Size, minutes: Int, counts_of: fn(Int, Int) -> List<Count>) -> Timeline {
+fn morning(
+  servers: Size,
+  minutes: Int,
+  counts_of: fn(Int, Int) -> List<Count>,
+  bounds: [Int] = usual_bounds,
+) -> Timeline {
   var reports = List<Report>()
   for minute in 0..minutes {
     for server in 0..servers {
-      histogram = counted(usual_bounds, counts_of(server + 1, minute))
+      histogram = counted(bounds, counts_of(server + 1, minute))
       reports.push(Report { minute: nine_oclock + minute, server, histogram })
     }
   }
@@ -256,6 +261,43 @@ test "a third band is a period of its own, and n leads to the server behind it" 
   screen = screen_after(cached, keys)
   expect screen.contains("two bands: {period}")
   expect screen.lines()[17].starts_with("{framed} requests") and top_server(screen) == first
+}
+
+// The legend's words about two bands, and the count of what's framed, after these keys.
+fn framed_by(timeline: Timeline, keys: Str) -> (Text, Text) {
+  lines = screen_after(timeline, keys).lines()
+  (lines[16].cut_text("two bands: ").1 else panic("there's a legend"), lines[17].cut(' ').0)
+}
+
+const all_ten_minutes = "09:00–09:10 (1 of 1)"
+
+test "two bands are marked with a bound at 200ms beside the one at 250ms" {
+  (bounds, counts, framed): (List<Int>, List<Count>, Str) = each(
+    ([50, 100, 200, 250, 500, 1000, 2500], [0, 100, 650, 150, 0, 100, 0, 0], "1,000"),
+    ([50, 100, 200, 250, 500, 1000, 2500], [0, 100, 650, 150, 5, 100, 0, 0], "1,000"),
+    ([100, 200, 250, 1000, 2500], [0, 0, 1000, 0, 1000, 0], "10,000"),
+  )
+
+  expect framed_by(morning(1, 10, (_, _) => counts, bounds), "n") == (all_ten_minutes, framed)
+}
+
+test "a third band is marked with a bound at 200ms, and n leads to the server behind it" {
+  bounds: List<Int> = [10, 25, 50, 100, 200, 250, 500, 1000, 2500]
+  timeline = morning(
+    2,
+    10,
+    (server, minute) => if server == 1 {
+      [2000, 0, 0, 0, 650, 150, 0, 0, 0, 0]
+    } else {
+      [200, 0, 0, 0, 65, 15, 0, if 3 <= minute <= 6 { 100 } else { 0 }, 0, 0]
+    },
+    bounds,
+  )
+
+  expect framed_by(timeline, "n").0 == "09:00–09:03 (1 of 3)"
+  expect framed_by(timeline, "nn") == ("09:03–09:07 (2 of 3)", "400")
+  expect framed_by(timeline, "nnn").0 == "09:07–09:10 (3 of 3)"
+  expect top_server(screen_after(timeline, "nn")) == "web-2 400 100%"
 }
 
 test "End goes to the last minute, so p and a zoom find an incident that's still going on" {
