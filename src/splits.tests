@@ -287,6 +287,57 @@ test "a middle band needs a peak, and 1% of the requests or half of one server's
   expect split_of(timeline.minutes[0])?.has_third_band == has_third_band
 }
 
+// How many bands a minute with this one report has, counting no further than three.
+fn bands_in(histogram: Histogram) -> Int {
+  split = split_of(timeline_of([(0, 0, histogram)]).minutes[0]) else return 1
+  if split.has_third_band { 3 } else { 2 }
+}
+
+type Load = empty | few(Few) | many(u16)
+
+fn Load.count(self) -> Count {
+  match self {
+    :empty => 0
+    :few(count) => count
+    :many(count) => Int(count)
+  }
+}
+
+// How many percent above or below a bound another one is added. At 0, none is.
+type Offset = Int where -23 <= it <= 29
+
+const far_apart: List<Int> = [100, 250, 500, 1000, 2500, 5000, 10_000, 25_000]
+
+// Adds a bound beside each of `far_apart` but the first and the last.
+fn with_close_bounds(offsets: [Offset; 6]) -> List<Int> {
+  var bounds = copy far_apart
+  for at, offset in offsets { bounds.push_unique(far_apart[at + 1] * (100 + offset) / 100) }
+  bounds.sorted()
+}
+
+test "adding bounds close to others never loses a band" (offsets: [Offset; 6], loads: [Load; 15]) {
+  bounds = with_close_bounds(offsets)
+  with_added = counted(bounds, loads[..bounds.size + 1].map(load => load.count()))
+  without = with_added.fitted_to(counted(far_apart, List<Count>.filled(far_apart.size + 1, 0)))
+  expect bands_in(with_added) >= bands_in(without)
+}
+
+test "one band is never marked, wherever bounds are added close to others" (
+  offsets: [Offset; 6],
+  peak: Offset,
+  reach: u8,
+) {
+  bounds = with_close_bounds(offsets)
+
+  // This is the share of a log-logistic distribution that's within each bound.
+  (median, spread) = (1500.0 * (F64(peak) / 12.0).exp(), 0.01 + F64(reach) / 200.0)
+  shares =
+    [0.0] + bounds.map(bound => 1.0 / (1.0 + (median / F64(bound)).pow(1.0 / spread))) + [1.0]
+  totals = shares.map(share => (100_000.0 * share).to_int_clamped(0, 100_000))
+  counts = List.filled_by(bounds.size + 1, at => Count(totals[at + 1] - totals[at]))
+  expect bands_in(counted(bounds, counts)) == 1
+}
+
 test "one band that jumps isn't marked" {
   expect marked(each("fffsss", "fff2sss", "fsfsfsfs", "f22f")).is_empty()
 }
