@@ -2,7 +2,7 @@
 //
 // Each minute is judged alone. Merging minutes first would make one band that moves look like two,
 // and would make the answer depend on the zoom.
-import ./histogram { Band, Bucket, Count, Edge, Histogram, top }
+import ./histogram { Band, Bucket, Count, Edge, Histogram, bottom, top }
 import ./timeline { Minute, Span, Timeline, merge_all }
 
 // Each band holds at least this share of the minute's requests.
@@ -120,27 +120,59 @@ fn slower_than(edge: Edge, histogram: Histogram) -> Bucket {
 data Bin { band: Band, count: Count, width: F64 }
 
 fn Bin.density(self) -> F64 { F64(@count) / @width }
+fn Bin.is_narrow(self) -> Bool { @width < min_bin_ratio.ln() }
 
-fn bins_of(histogram: Histogram) -> List<Bin> {
-  var bins = List<Bin>()
+fn Bin.joined(self, next: Bin) -> Bin {
+  band = Band { above: @band.above, up_to: next.band.up_to }
+  width = if is_open(band) { @width + next.width } else { width_of(band) }
+  Bin { band, count: @count + next.count, width }
+}
+
+fn is_open(band: Band) -> Bool { band.above <= 0 or band.up_to == top }
+
+// A bucket that's open at one end has no known width. Guessing wide, at a factor of ten, keeps a
+// long tail from passing for a second band.
+fn width_of(band: Band) -> F64 {
+  (if is_open(band) { 10.0 } else { F64(band.up_to) / F64(band.above) }).ln()
+}
+
+// The buckets, with narrow ones joined to each other. The last of a run may still be narrow.
+fn pieces_of(histogram: Histogram) -> List<Bin> {
+  var pieces = List<Bin>()
   for bucket in histogram.buckets() {
-    band = bucket.band
-
-    // A bucket that's open at one end has no known width. Guessing wide, at a factor of ten, keeps
-    // a long tail from passing for a second band.
-    is_open = band.above <= 0 or band.up_to == top
-    width = if is_open { F64(10).ln() } else { (F64(band.up_to) / F64(band.above)).ln() }
-    if edit bins.last() is some(last) and last.width < min_bin_ratio.ln() {
-      last.band.up_to = band.up_to
-      last.count += bucket.count
-      last.width += width
+    piece = Bin { band: bucket.band, count: bucket.count, width: width_of(bucket.band) }
+    if edit pieces.last() is some(last) and last.is_narrow() and piece.is_narrow() {
+      last = last.joined(piece)
     } else {
-      bins.push(Bin { band, count: bucket.count, width })
+      pieces.push(piece)
+    }
+  }
+
+  pieces
+}
+
+// Either neighbor of a narrow piece may be a valley that it would fill, so each wide piece is a bin
+// both with and without those beside it. The bins overlap, and are in order of their upper ends.
+fn bins_of(histogram: Histogram) -> List<Bin> {
+  pieces = pieces_of(histogram)
+  var bins = List<Bin>()
+  for at, piece in pieces {
+    if piece.is_narrow() {
+      for below in bins.filter(bin => bin.band.up_to == piece.band.above) {
+        bins.push(below.joined(piece))
+      }
+    } else {
+      if pieces.get(at - 1) is some(below) and below.is_narrow() { bins.push(below.joined(piece)) }
+      bins.push(piece)
     }
   }
 
   bins
 }
+
+fn Bin.all_below(self) -> Band { Band { above: bottom, up_to: @band.above } }
+fn Bin.all_above(self) -> Band { Band { above: @band.up_to, up_to: top } }
+fn between(low: Bin, high: Bin) -> Band { Band { above: low.band.up_to, up_to: high.band.above } }
 
 // Divides a minute where the emptiest valley just below its highest band ends. Returns none if
 // there aren't two bands.
@@ -148,61 +180,62 @@ fn split_of(minute: Minute) -> SplitMinute? {
   bins = bins_of(minute.merged)
   valleys = valleys_of(bins, minute)
   highest = above_middle_band(valleys, bins, minute)
-  emptiest = try (highest else valleys).min_by(at => bins[at].density())
+  emptiest = try (highest else valleys).min_by(valley => valley.density())
   SplitMinute {
     number: minute.number,
     merged: minute.merged,
-    divide: bins[emptiest].band.up_to,
+    divide: emptiest.band.up_to,
     has_third_band: highest is not none,
   }
 }
 
-// The positions of the bins that have a band on each side.
-fn valleys_of(bins: [Bin], minute: Minute) -> List<Int> {
-  var valleys = List<Int>()
-  for at in 1..bins.size - 1 {
-    (below, above) = (bins[..at], bins[at + 1..])
-    if not (has_peak(below, bins[at]) and has_peak(above, bins[at])) { continue }
+// The bins that have a band on each side.
+fn valleys_of(bins: [Bin], minute: Minute) -> List<Bin> {
+  var valleys = List<Bin>()
+  for bin in bins {
+    if bin.band.above == bottom or bin.band.up_to == top { continue }
+    (below, above) = (bin.all_below(), bin.all_above())
+    if not (has_peak(bins, below, bin) and has_peak(bins, above, bin)) { continue }
 
     // There's no more above any higher valley.
     if not is_slow_band(above, minute) { break }
-    if has_share(below, minute) { valleys.push(at) }
+    if has_share(below, minute) { valleys.push(bin) }
   }
 
   valleys
 }
 
 // The valleys that close off the highest band that lies between two, or none if no band does.
-fn above_middle_band(valleys: [Int], bins: [Bin], minute: Minute) -> List<Int>? {
-  var highest: (Int, List<Int>)? = none, too_few_below = 0
-  for at, low in valleys {
-    closing = valleys[at + 1..].filter(high => {
-      middle = bins[low + 1..high]
-      has_peak(middle, bins[low]) and has_peak(middle, bins[high])
+fn above_middle_band(valleys: [Bin], bins: [Bin], minute: Minute) -> List<Bin>? {
+  var highest: (Bin, List<Bin>)? = none, too_few_below: Edge = bottom
+  for low in valleys {
+    closing = valleys.filter(high => {
+      if high.band.above <= low.band.up_to { return false }
+      middle = between(low, high)
+      has_peak(bins, middle, low) and has_peak(bins, middle, high)
     })
 
-    // Asking may take a look at every server, so skip the bins within any that had too few.
-    widest = closing.last() else continue
-    if widest <= too_few_below { continue }
-    if is_slow_band(bins[low + 1..widest], minute) {
+    // Asking may take a look at every server, so skip the durations within any that had too few.
+    widest = closing.max_by(high => high.band.above) else continue
+    if widest.band.above <= too_few_below { continue }
+    if is_slow_band(between(low, widest), minute) {
       highest = (low, closing)
     } else {
-      too_few_below = widest
+      too_few_below = widest.band.above
     }
   }
 
   (low, closing) = try highest
-  closing.filter(high => is_slow_band(bins[low + 1..high], minute))
+  closing.filter(high => is_slow_band(between(low, high), minute))
 }
 
-fn has_share(bins: [Bin], minute: Minute) -> Bool {
-  F64(bins.sum(bin => bin.count)) >= min_band_share * F64(minute.merged.total())
+fn has_share(band: Band, minute: Minute) -> Bool {
+  F64(minute.merged.covering(band).count) >= min_band_share * F64(minute.merged.total())
 }
 
-// Whether these bins have enough requests for a band that's above another.
-fn is_slow_band(bins: [Bin], minute: Minute) -> Bool {
-  band = Band { above: bins[0].band.above, up_to: bins[bins.size - 1].band.up_to }
-  has_share(bins, minute) or holds_half_a_server(band, minute)
+// Whether these durations have enough requests for a band that's above another.
+fn is_slow_band(band: Band, minute: Minute) -> Bool {
+  has_share(band, minute) or holds_half_a_server(band, minute)
 }
 
 // A server may report more than once in a minute, so its reports are added up first.
@@ -218,7 +251,15 @@ fn holds_half_a_server(band: Band, minute: Minute) -> Bool {
   by_server.any((_, (inside, all)) => inside >= min_server_requests and inside >= all - inside)
 }
 
-fn has_peak(side: [Bin], valley: Bin) -> Bool { side.any(bin => is_peak(bin, valley)) }
+// Whether any bin that's within `side` stands out from the valley.
+fn has_peak(bins: [Bin], side: Band, valley: Bin) -> Bool {
+  for bin in bins[bins.partition_point(it => it.band.up_to <= side.above)..] {
+    if bin.band.up_to > side.up_to { break }
+    if bin.band.above >= side.above and is_peak(bin, valley) { return true }
+  }
+
+  false
+}
 
 fn is_peak(bin: Bin, valley: Bin) -> Bool {
   if bin.count == 0 or valley.density() > max_valley_density * bin.density() { return false }
