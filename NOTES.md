@@ -67,7 +67,7 @@ Hidden servers
 Two bands
 - Each minute is judged alone, on all shown servers together, so the marks don't depend on the zoom. A column is marked if any of its minutes is.
 - A minute has two bands if at least 1% of its requests are on each side of a valley. The valley has to be at most half as dense as a peak on each side, on a logarithmic scale of duration, and three standard deviations below it. So a band needs about ten requests a minute.
-- A valley or a peak spans a factor of at least 1.3, so narrower buckets are joined to each other, from the fastest up. One that's left over is tried with each of its neighbors, and with neither. So a bound that's added close to another, between the first and the last, loses no band. But a valley among many narrow buckets may have to span a factor of 2.2.
+- A valley or a peak spans a factor of at least 1.3, so narrower buckets are joined to each other, from the fastest up. One that's left over is tried with each of its neighbors, and with neither. So a bound that's added close to another, between the first and the last, loses no band. But a valley among many narrow buckets may have to span a factor of 2.2, and a band needs more requests the narrower the valley's buckets are than its own.
 - A slow band with under 1% also counts if it holds at least ten of one server's requests, and at least half of all that the server reported in that minute. The valley is still that of the merged traffic.
 - A minute that has requests, but fewer than two shared boundaries, can't be judged. Its column has `?` above it, unless it has `━`. If there's such a minute, in view or not, and no period at all, the legend says `can't tell`.
 - A period has at least three minutes with two bands or more, and runs on through a lapse of up to two.

@@ -306,7 +306,8 @@ fn Load.count(self) -> Count {
 // How many percent above or below a bound another one is added. At 0, none is.
 type Offset = Int where -23 <= it <= 29
 
-const far_apart: List<Int> = [100, 250, 500, 1000, 2500, 5000, 10_000, 25_000]
+// These are multiples of 100, so that an offset is exact.
+const far_apart: List<Int> = [200, 500, 1000, 2000, 5000, 10_000, 20_000, 50_000]
 
 // Adds a bound beside each of `far_apart` but the first and the last.
 fn with_close_bounds(offsets: [Offset; 6]) -> List<Int> {
@@ -330,7 +331,7 @@ test "one band is never marked, wherever bounds are added close to others" (
   bounds = with_close_bounds(offsets)
 
   // This is the share of a log-logistic distribution that's within each bound.
-  (median, spread) = (1500.0 * (F64(peak) / 12.0).exp(), 0.01 + F64(reach) / 200.0)
+  (median, spread) = (3000.0 * (F64(peak) / 12.0).exp(), 0.01 + F64(reach) / 200.0)
   shares =
     [0.0] + bounds.map(bound => 1.0 / (1.0 + (median / F64(bound)).pow(1.0 / spread))) + [1.0]
   totals = shares.map(share => (100_000.0 * share).to_int_clamped(0, 100_000))
