@@ -300,6 +300,55 @@ test "a third band is marked with a bound at 200ms, and n leads to the server be
   expect top_server(screen_after(timeline, "nn")) == "web-2 400 100%"
 }
 
+test "ten timeouts a minute are a band, and three aren't" {
+  (timeouts, legend, framed): (Count, Str, Str) =
+    each((20, all_ten_minutes, "200"), (10, all_ten_minutes, "100"), (3, "none", "80"))
+
+  timeline = morning(1, 10, (_, _) => [0, 80, 0, 0, 0, 0, 0, 0, timeouts])
+  expect framed_by(timeline, "n") == (legend, framed)
+}
+
+test "a long tail past the last bound isn't a band" {
+  bounds: List<Int> = [10, 20, 40, 80, 160, 320]
+  timeline = morning(1, 10, (_, _) => [0, 900, 300, 100, 50, 25, 60], bounds)
+  expect framed_by(timeline, "").0 == "none"
+}
+
+test "a server whose every request times out is marked" {
+  timeline = morning(2, 10, (server, _) => if server == 1 {
+    [1500, 3000, 500, 0, 0, 0, 0, 0, 0]
+  } else {
+    [0, 0, 0, 0, 0, 0, 0, 0, 20]
+  })
+
+  expect framed_by(timeline, "n") == (all_ten_minutes, "200")
+  expect top_server(screen_after(timeline, "n")) == "web-2 200 100%"
+}
+
+test "cache hits below the first bound are a band" {
+  bounds = List.filled_by(9, at => 1 << at)
+  timeline = morning(1, 10, (_, _) => [25, 0, 0, 0, 0, 0, 0, 0, 100, 0], bounds)
+  expect framed_by(timeline, "n") == (all_ten_minutes, "1,000")
+}
+
+test "timeouts may be a third band" {
+  timeline = morning(1, 10, (_, minute) => [
+    300,
+    0,
+    0,
+    0,
+    700,
+    0,
+    0,
+    0,
+    if 3 <= minute <= 6 { 20 } else { 0 },
+  ])
+
+  expect framed_by(timeline, "n").0 == "09:00–09:03 (1 of 3)"
+  expect framed_by(timeline, "nn") == ("09:03–09:07 (2 of 3)", "80")
+  expect framed_by(timeline, "nnn").0 == "09:07–09:10 (3 of 3)"
+}
+
 test "End goes to the last minute, so p and a zoom find an incident that's still going on" {
   day = timeline_of(List.filled_by(1440, minute => {
     slow = if minute >= 1425 { 70 } else { 0 }
