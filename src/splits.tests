@@ -339,6 +339,66 @@ test "one band is never marked, wherever bounds are added close to others" (
   expect bands_in(counted(bounds, counts)) == 1
 }
 
+// How many percent longer a bound is than the one before.
+type Step = Int where 1 <= it <= 900
+
+fn after_step(bound: Int, step: Step) -> Int { bound * (100 + step) / 100 }
+
+test "ten requests beyond either end are a band, across any empty stretch of a factor of four" (
+  steps: List<Step>,
+  last_step: Step,
+  width: Step,
+  extra: u8,
+  more: u8,
+  is_below: Bool,
+) {
+  // The stretch is cut into any buckets, and the main band fills one bucket of any width.
+  var stretch: List<Int> = [10_000], end = 10_000
+  while end < 40_000 {
+    end = steps.get(stretch.size - 1).map(step => after_step(end, step))
+      else min(after_step(end, last_step), 40_000)
+    stretch.push(end)
+  }
+
+  (beyond, main) = (10 + Int(extra), 10 + Int(extra) + more)
+  empty = List<Count>.filled(stretch.size - 1, 0)
+  histogram = if is_below {
+    counted(stretch + [after_step(end, width)], [beyond] + empty + [main, 0])
+  } else {
+    counted([1_000_000 / (100 + width)] + stretch, [0, main] + empty + [beyond])
+  }
+
+  divide = divide_of(histogram) else panic("it has only one band")
+  expect bands_in(histogram) == 2
+  expect slower_than(divide, histogram).count == if is_below { main } else { beyond }
+}
+
+test "each limit on a band beyond the bounds is met exactly, and not just short of it" {
+  (bounds, counts, bands): (List<Int>, List<Count>, Int) = each(
+    ([50, 100, 200, 400], [0, 90, 0, 0, 10], 2),
+    ([50, 100, 200, 400], [0, 90, 0, 0, 9], 1),   // too few
+    ([50, 100, 200, 399], [0, 90, 0, 0, 10], 1),  // too short a stretch
+    ([50, 100, 200, 400], [0, 90, 1, 0, 10], 1),  // not empty
+    ([50, 100, 400, 800], [0, 90, 0, 1, 10], 2),  // a straggler past the stretch
+    ([50, 100, 200, 400], [0, 990, 0, 0, 10], 2),
+    ([50, 100, 200, 400], [0, 991, 0, 0, 10], 1),             // under 1%
+    ([10, 40, 80, 160, 320], [0, 0, 0, 0, 0, 500], 1),        // nothing else
+    ([10, 20, 40, 80, 160], [0, 3, 0, 0, 0, 100], 1),         // only stragglers besides
+    ([10, 40, 80, 160, 320], [0, 0, 500, 100, 20, 10], 1),    // a stretch with nothing beyond it
+    ([10, 40, 80, 160, 320], [300, 0, 500, 100, 20, 10], 2),  // a long tail is no third band
+    ([10, 40, 80, 160, 320], [10, 0, 500, 0, 0, 10], 3),
+    ([10, 20, 40, 80], [10, 0, 0, 0, 10], 2),
+  )
+
+  // Mirrored, what was past the last bound is below the first.
+  mirror = counted(bounds.reversed().map(bound => 63_840_000 / bound), counts.reversed())
+  expect bands_in(counted(bounds, counts)) == bands and bands_in(mirror) == bands
+}
+
+test "a bound at zero doesn't hide the requests below the next" {
+  expect bands_in(counted([0, 5, 10, 20, 40], [0, 10, 0, 0, 90, 0])) == 2
+}
+
 test "one band that jumps isn't marked" {
   expect marked(each("fffsss", "fff2sss", "fsfsfsfs", "f22f")).is_empty()
 }
