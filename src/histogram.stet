@@ -200,6 +200,8 @@ pub const any_duration = Band { above: bottom, up_to: top }
 
 pub spec fn Band.holds(self, duration: Int) -> Bool { @above < duration <= @up_to }
 
+pub fn Band.contains(self, other: Band) -> Bool { @above <= other.above and other.up_to <= @up_to }
+
 pub data Bucket { band: Band, count: Count }
 
 fn between(low: Mark, high: Mark) -> Bucket {
@@ -219,6 +221,18 @@ pub fn Histogram.buckets(self) -> List<Bucket> {
   for at in 1..@marks.size { buckets.push(between(@marks[at - 1], @marks[at])) }
 
   buckets
+}
+
+// Each run of empty buckets that has requests on both sides, from the fastest to the slowest.
+pub fn Histogram.empty_stretches(self) -> List<Band> {
+  busy = @buckets().filter(bucket => bucket.count > 0)
+  var stretches = List<Band>()
+  for at in 1..busy.size {
+    (above, up_to) = (busy[at - 1].band.up_to, busy[at].band.above)
+    if above < up_to { stretches.push(Band { above, up_to }) }
+  }
+
+  stretches
 }
 
 // The nearest marks at or outside the two ends of `band`.

@@ -100,3 +100,9 @@ test "the range over a limit holds what counting finds" (
   expect found.fewest <= durations.count(duration => duration > limit) <= found.most
   expect found.fewest == found.most or not bounds.has(limit)
 }
+
+test "an empty stretch is as wide as it can be, and has requests on both sides" {
+  histogram = counted([1, 2, 3, 4, 5, 6, 7, 8], [0, 1, 0, 0, 5, 5, 0, 1, 0])
+  expect histogram.empty_stretches() == [band_ms(2, 4), band_ms(6, 7)]
+  expect counted([1, 2], [0, 0, 0]).empty_stretches().is_empty()
+}

@@ -20,6 +20,11 @@ const min_deviations = 3.0
 // Narrower buckets are joined until their ends have this ratio, as they'd have too few requests.
 const min_bin_ratio = 1.3
 
+// A bucket that's open at one end is also a band if it has this many requests, beyond a gap: an
+// empty stretch whose ends have at least this ratio.
+const min_open_requests = 10
+const min_gap_ratio = 4
+
 // A period has at least this many split minutes, and runs on through a lapse of up to this many.
 const min_split_minutes = 3
 const max_lapse_minutes = 2
@@ -117,7 +122,7 @@ fn slower_than(edge: Edge, histogram: Histogram) -> Bucket {
 
 // One or more whole buckets. `width` is on a logarithmic scale, where a bucket that's busy only
 // because it's wide doesn't look like a peak.
-data Bin { band: Band, count: Count, width: F64 }
+data Bin { band: Band, count: Count, width: F64, is_in_gap: Bool = false }
 
 fn Bin.density(self) -> F64 { F64(@count) / @width }
 fn Bin.is_narrow(self) -> Bool { @width < min_bin_ratio.ln() }
@@ -167,6 +172,8 @@ fn bins_of(histogram: Histogram) -> List<Bin> {
     }
   }
 
+  gaps = histogram.empty_stretches().filter(it => it.up_to / min_gap_ratio >= it.above)
+  for edit bin in bins { bin.is_in_gap = gaps.any(gap => gap.contains(bin.band)) }
   bins
 }
 
@@ -195,7 +202,8 @@ fn valleys_of(bins: [Bin], minute: Minute) -> List<Bin> {
   for bin in bins {
     if bin.band.above == bottom or bin.band.up_to == top { continue }
     (below, above) = (bin.all_below(), bin.all_above())
-    if not (has_peak(bins, below, bin) and has_peak(bins, above, bin)) { continue }
+    has_peaks = has_peak(bins, below, bin) and has_peak(bins, above, bin)
+    if not (has_peaks or parts_open_band_from_most(bin, bins, minute)) { continue }
 
     // There's no more above any higher valley.
     if not is_slow_band(above, minute) { break }
@@ -203,6 +211,22 @@ fn valleys_of(bins: [Bin], minute: Minute) -> List<Bin> {
   }
 
   valleys
+}
+
+// A quiet service's main band may be spread too thin for any one bin to be a peak, and that mustn't
+// hide its timeouts.
+fn parts_open_band_from_most(valley: Bin, bins: [Bin], minute: Minute) -> Bool {
+  valley.is_in_gap and bins.any(bin => {
+    if not is_open_band(bin) { return false }
+    other_side = if valley.all_above().contains(bin.band) {
+      valley.all_below()
+    } else {
+      valley.all_above()
+    }
+
+    count = minute.merged.covering(other_side).count
+    count >= minute.merged.total() - count
+  })
 }
 
 // The valleys that close off the highest band that lies between two, or none if no band does.
@@ -261,7 +285,10 @@ fn has_peak(bins: [Bin], side: Band, valley: Bin) -> Bool {
   false
 }
 
+fn is_open_band(bin: Bin) -> Bool { is_open(bin.band) and bin.count >= min_open_requests }
+
 fn is_peak(bin: Bin, valley: Bin) -> Bool {
+  if valley.is_in_gap and is_open_band(bin) { return true }
   if bin.count == 0 or valley.density() > max_valley_density * bin.density() { return false }
 
   // If the two were equally dense, each of their requests would be in the valley with this chance.
