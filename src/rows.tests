@@ -1,8 +1,10 @@
 // Which rows the map has when the bounds change during the day.
+import ./grid { Column, Columns, Rows }
+import ./helpers { ms, timeline_of }
 import ./histogram { Count, Histogram, Nanos }
 import ./viewer { Line, Viewer }
 
-const coarse: List<Nanos> = [10, 25, 50, 100, 250, 500, 1000, 2500].map(it => Nanos(it * 1_000_000))
+const coarse: List<Nanos> = [10, 25, 50, 100, 250, 500, 1000, 2500].map(it => ms(it))
 
 // Eight to each doubling from 1ms, to three decimals.
 fn fine() -> List<Nanos> {
@@ -21,8 +23,7 @@ fn recorded_on(bounds: [Nanos], bands: [(Nanos, Count)]) -> Histogram {
 
 test "both parts of a day show both bands, whichever has the finer bounds and however long it is" {
   (hour, is_fine_first) = (each(13, 11, 1, 23), each(false, true))
-  parts =
-    [coarse, fine()].map(bounds => recorded_on(bounds, [(20_000_000, 900), (700_000_000, 100)]))
+  parts = [coarse, fine()].map(bounds => recorded_on(bounds, [(ms(20), 900), (ms(700), 100)]))
   lines = List.filled_by(1440, minute => Line {
     server: "web-1",
     minute: minute - 9 * 60,
@@ -36,5 +37,93 @@ test "both parts of a day show both bands, whichever has the finer bounds and ho
   map = screen.lines()[2..15].map(line => (line.cut_text("│").1 else "").pad_end(48).char_list())
   for x in 0..48 {
     expect map.map(line => "{line[x]}").join("").words().count() == 2
+  }
+}
+
+// Some minutes with the same bounds, which grow by a percentage or are evenly spaced. Even the
+// shortest part is over 1% of a day of three.
+data Part { minutes: Length, first_ms: FirstMillis, step: Step, size: BoundCount, is_even: Bool }
+type Length = Int where 1 <= it <= 45
+type FirstMillis = Int where 1 <= it <= 12
+type Step = Int where 5 <= it <= 150
+type BoundCount = Int where 1 <= it <= 150
+type Limit = Int where 6 <= it <= 30
+
+fn Part.bounds(self) -> List<Nanos> {
+  var bounds = List<Nanos>(), next = ms(@first_ms)
+  while bounds.size < @size and next < 100_000_000_000 {
+    bounds.push(next)
+    next += if @is_even { ms(@step) } else { next * @step / 100 }
+  }
+
+  bounds
+}
+
+// Draws the parts one after another, and returns a column from each.
+fn drawn(parts: [Part], limit: Limit, histogram_on: fn([Nanos]) -> Histogram) -> List<Column> {
+  var entries = List<(Int, Size, Histogram)>(), starts = List<Int>()
+  for part in parts {
+    starts.push(entries.size)
+    histogram = histogram_on(part.bounds())
+    for _ in 0..part.minutes { entries.push((entries.size, 0, histogram)) }
+  }
+
+  timeline = timeline_of(entries)
+  rows = Rows.new(grid.boundaries_of(timeline), limit)
+  expect rows.count() <= limit + 1
+  starts.map(start => grid.cells(timeline, Columns { start, step: 1, count: 1 }, rows)[0])
+}
+
+test "each set of bounds has an equal share of the rows, or all of its own" (
+  three: [Part; 3],
+  has_third: Bool,
+  limit: Limit,
+) {
+  parts = three[..if has_third { 3 } else { 2 }]
+  columns = drawn(
+    parts,
+    limit,
+    bounds => recorded_on(bounds, bounds.map(it => (it, Count(9))) + [(Int.max_value(), 9)]),
+  )
+  for at, part in parts {
+    expect columns[at].blocks.size - 1 >= min(limit / parts.size, part.bounds().size)
+  }
+}
+
+data Bands { fast: Millis, fast_width: Millis, apart: Millis, slow_width: Millis }
+type Millis = Int where 1 <= it <= 500
+
+// Requests in every bucket that has any of these durations.
+fn filling(from: Nanos, to: Nanos, bounds: [Nanos]) -> List<(Nanos, Count)> {
+  bounds.filter(bound => from < bound < to).map(bound => (bound, Count(1))) + [(from, 90), (to, 90)]
+}
+
+test "two bands that a part's own bounds show are still apart when it shares the rows" (
+  three: [Part; 3],
+  has_third: Bool,
+  bands: Bands,
+  limit: Limit,
+) {
+  parts = three[..if has_third { 3 } else { 2 }]
+  if parts.all(part => part.bounds() == parts[0].bounds()) { return }
+
+  fast_end = ms(bands.fast + bands.fast_width)
+  slow_start = fast_end + ms(bands.apart)
+  columns = drawn(
+    parts,
+    limit,
+    bounds => recorded_on(
+      bounds,
+      filling(ms(bands.fast), fast_end, bounds)
+        + filling(slow_start, slow_start + ms(bands.slow_width), bounds),
+    ),
+  )
+
+  for at, part in parts {
+    if part.bounds().count(bound => fast_end <= bound < slow_start) >= 2 {
+      expect columns[at].blocks.any(
+        block => fast_end <= block.band.above and block.band.up_to < slow_start
+      )
+    }
   }
 }
