@@ -1,7 +1,7 @@
 // What the user is looking at, and how each command changes that. This module knows nothing about
 // the terminal.
 import ./figures { all_have_ends, requests_within }
-import ./grid { Boundary, Columns, Positive, Rows }
+import ./grid { Boundaries, Columns, Positive, Rows }
 import ./histogram { Band, Nanos, any_duration, top }
 import ./patch { Patch, Summary, summarize }
 import ./server_list { Choice, ServerList, are_entries_of, entries_of }
@@ -51,7 +51,7 @@ pub type App {
   pub readonly loaded: Frozen<Timeline>,
   pub readonly is_shown: List<Bool>,
   pub readonly timeline: Frozen<Timeline>,
-  pub readonly boundaries: Frozen<List<Boundary>>,
+  pub readonly boundaries: Frozen<Boundaries>,
   pub readonly splits: Frozen<List<Period>>,
   pub readonly room: Room = Room { columns: 2, rows: 2 },
   // These cover the whole map, including any part that's scrolled out of view.
@@ -398,7 +398,7 @@ fn App.zoom_rows(edit self, limit: Positive) {
 
 // Chooses the rows, and scrolls to those around the cursor.
 fn App.set_row_limit(edit self, limit: Positive) {
-  @row_limit = min(limit, max(@boundaries.size, 1))
+  @row_limit = min(limit, max(@boundaries.all.size, 1))
   @rows = Rows.new(@boundaries, @row_limit)
   @first_row = @cursor_row() - @room.rows / 2
 }

@@ -1,4 +1,5 @@
 // Divides the timeline into the map's columns and rows, at any zoom.
+import ./bound_sets { BoundSets }
 import ./histogram { Band, Bucket, Count, Edge, Histogram, Nanos, bottom, count_in_band, top }
 import ./timeline { Report, Span, Timeline, merge_all }
 import ./traffic {
@@ -56,8 +57,11 @@ pub fn step_to_fit(span: Span, room: Int) -> Positive {
 // A boundary, and the minutes with requests in which all of the servers had it.
 pub data Boundary { edge: Nanos, minutes: List<Int> }
 
-// The boundaries that a row could begin or end at, from the fastest to the slowest.
-pub fn boundaries_of(timeline: Timeline) -> List<Boundary> {
+// The boundaries that a row could begin or end at, from the fastest to the slowest, and the sets
+// that they come in.
+pub data Boundaries { all: List<Boundary>, sets: BoundSets }
+
+pub fn boundaries_of(timeline: Timeline) -> Boundaries {
   var minutes_with = Map<Edge, List<Int>>()
   for minute in timeline.minutes {
     if minute.merged.total() == 0 { continue }
@@ -67,7 +71,8 @@ pub fn boundaries_of(timeline: Timeline) -> List<Boundary> {
     }
   }
 
-  minutes_with.map((edge, minutes) => Boundary { edge, minutes }).sorted_by(it => it.edge)
+  all = minutes_with.map((edge, minutes) => Boundary { edge, minutes }).sorted_by(it => it.edge)
+  Boundaries { all, sets: BoundSets.of(timeline) }
 }
 
 // The rows are the buckets of an empty histogram. Fitting a column to it keeps only the
@@ -76,18 +81,27 @@ pub type Rows { ruler: Histogram }
   claim @ruler.total() == 0
 
 // Rows that are parted by at most `limit` of these boundaries.
-pub fn Rows.new(boundaries: [Boundary], limit: Positive) -> Rows {
-  edges = if boundaries.size <= limit {
-    boundaries.map(it => it.edge)
-  } else {
-    thin_out(boundaries, limit)
-  }
-
+pub fn Rows.new(boundaries: Boundaries, limit: Positive) -> Rows {
+  edges = kept_edges(boundaries, limit)
   ruler = Histogram.of(edges, List<Count>.filled(edges.size + 1, 0)) catch _ {
     panic("the boundaries are in order")
   }
 
   Rows { ruler }
+}
+
+// The rows are spread over all of the boundaries, unless that would smear a part of the day.
+fn kept_edges(boundaries: Boundaries, limit: Positive) -> List<Nanos> {
+  if boundaries.all.size <= limit { return boundaries.all.map(it => it.edge) }
+  spread = thin_out(boundaries.all, limit)
+  if boundaries.sets.are_served_by(Set.of(spread), limit) { return spread }
+
+  var kept = boundaries.sets.deal(limit)
+  if kept.size < limit {
+    kept.extend(thin_out(boundaries.all.filter(it => not kept.has(it.edge)), limit - kept.size))
+  }
+
+  kept.keys().sorted()
 }
 
 // Keeps one boundary from each group: the one whose minutes have gone without for longest. That

@@ -16,7 +16,7 @@ const split_style = Style { color: :cyan, bold: true }
 
 // The width of the duration axis. It suits every boundary, so that zooming doesn't change it.
 fn gutter_width(app: App) -> Int {
-  (app.boundaries.map(boundary => labels.duration(boundary.edge).size).max() else 2) + 2
+  (app.boundaries.all.map(boundary => labels.duration(boundary.edge).size).max() else 2) + 2
 }
 
 // The room for cells in an area of this size, or none if it's too small.

@@ -1,7 +1,7 @@
 // Which rows the map has when the bounds change during the day.
 import ./grid { Column, Columns, Rows }
-import ./helpers { ms, timeline_of }
-import ./histogram { Count, Histogram, Nanos }
+import ./helpers { band_ms, ms, timeline_of }
+import ./histogram { Bucket, Count, Histogram, Nanos }
 import ./viewer { Line, Viewer }
 
 const coarse: List<Nanos> = [10, 25, 50, 100, 250, 500, 1000, 2500].map(it => ms(it))
@@ -37,6 +37,22 @@ test "both parts of a day show both bands, whichever has the finer bounds and ho
   map = screen.lines()[2..15].map(line => (line.cut_text("│").1 else "").pad_end(48).char_list())
   for x in 0..48 {
     expect map.map(line => "{line[x]}").join("").words().count() == 2
+  }
+}
+
+test "both parts keep the valley between two bands whose tails meet" {
+  (coarse_minutes, limit) = (each(2, 50, 98), each(11, 12))
+  parts = [coarse, fine()].map(bounds => {
+    tails = bounds.map(bound => (bound, Count(if ms(100) < bound <= ms(250) { 1 } else { 10 })))
+    recorded_on(bounds, tails + [(ms(20), 9000), (ms(700), 1000)])
+  })
+
+  timeline = timeline_of(
+    List.filled_by(100, at => (at, Size(0), parts[if at < coarse_minutes { 0 } else { 1 }]))
+  )
+  rows = Rows.new(grid.boundaries_of(timeline), limit)
+  for column in grid.cells(timeline, Columns.covering(timeline.span(), 1), rows) {
+    expect column.blocks.any(block => ms(98) <= block.band.above and block.band.up_to <= ms(250))
   }
 }
 
@@ -126,4 +142,22 @@ test "two bands that a part's own bounds show are still apart when it shares the
       )
     }
   }
+}
+
+test "minutes whose bounds are all different are left their part of the rows" {
+  bounds_at =
+    List.filled_by(400, at => if at < 200 { copy coarse } else { fine() + [ms(9000 + at)] })
+  timeline = timeline_of(
+    List.filled_by(
+      400,
+      at => (at, Size(0), recorded_on(bounds_at[at], [(ms(20), 900), (ms(700), 100)])),
+    )
+  )
+  columns = grid.cells(
+    timeline,
+    Columns.covering(timeline.span(), 1),
+    Rows.new(grid.boundaries_of(timeline), 12),
+  )
+  expect columns[0].blocks.has(Bucket { band: band_ms(25, 500), count: 0 })
+  expect columns[399].blocks.size - 1 >= 6
 }
