@@ -428,6 +428,17 @@ test "each listed name fits only its own server, wherever the names differ" (
   }
 }
 
+test "with computed bounds, the top servers have different names and whole figures" {
+  bounds = "128,139.58498978115574,152.21851072034832,165.99546299532923"
+  lines = List.filled_by(4, at => line_of("api-server-{at + 1}", bounds, "0,0,{at + 1}00000,0,0"))
+  expect screen_after(loaded(lines), each("", "a")).lines()[19..23] == [
+    "p50    139.584ms–152.219ms  139.584ms–152.219ms  api-server-4   400,000  40.0%",
+    "p90    139.584ms–152.219ms  139.584ms–152.219ms  api-server-3   300,000  30.0%",
+    "p99    139.584ms–152.219ms  139.584ms–152.219ms  api-server-2   200,000  20.0%",
+    "p99.9  139.584ms–152.219ms  139.584ms–152.219ms  api-server-1   100,000  10.0%",
+  ]
+}
+
 test "? lists the keys, and closing it leaves the frame alone" {
   help = screen_after(four_minutes(), "?")
   expect ["show everything", "? marks a minute", "Esc closes this."].all(
