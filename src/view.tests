@@ -1,9 +1,11 @@
 // A Session runs the view with no terminal.
 import time
+import ./bound { Bound }
 import ./demo
 import ./helpers { Samples, counted, sampled, timeline_of }
-import ./histogram { Count, Histogram }
+import ./histogram { Band, Count, Histogram }
 import ./input
+import ./labels
 import ./timeline { Report, Timeline }
 
 // Returns the text on the screen after these keys are typed.
@@ -437,6 +439,58 @@ test "with computed bounds, the top servers have different names and whole figur
     "p99    139.584ms–152.219ms  139.584ms–152.219ms  api-server-2   200,000  20.0%",
     "p99.9  139.584ms–152.219ms  139.584ms–152.219ms  api-server-1   100,000  10.0%",
   ]
+}
+
+// The nanoseconds that a duration such as 1.5ms or 2s stands for.
+fn read_duration(label: Str) -> Int {
+  millis = if label.strip_suffix("ms") is some(it) {
+    Text(it)
+  } else {
+    "{label.trim_suffix("s")}e3"
+  }
+
+  Bound.read(millis)?.nanos else panic("{label} isn't a duration")
+}
+
+// A number of nanoseconds with up to this many digits, which reach to about a day.
+data Digits { count: DigitCount, rest: u64 }
+type DigitCount = Int where 1 <= it <= 14
+type Requests = Int where 1 <= it <= 100_000_000
+
+fn Digits.value(self) -> Int { Int(@rest % u64(Int(10).pow(@count))) }
+
+test "at 80 columns or more, the names differ, the figures are whole and each range is true" (
+  low: Digits,
+  bucket_width: Digits,
+  requests: Requests,
+  before: Padding,
+  after: Padding,
+  width: UsualWidth,
+) {
+  words = "checkout-service.production.example.com."
+  names = ["eu-1", "eu-2", "us-1", "us-2"].map(it => "{words[..before]}{it}{words[..after]}")
+  (above, up_to) = (low.value(), low.value() + bucket_width.value() + 1)
+  reports = List.filled_by(4, server => Report {
+    minute: 0,
+    server,
+    histogram: Histogram.of([above, up_to], [0, (4 - server) * requests, 0]),
+  })
+
+  exact = labels.band(Band { above, up_to })
+  for at, line in screen_after(Timeline.new(names, reports), "", (width, 24)).lines()[19..23] {
+    [_, framed, overall, name, count, share] = line.words().list() else panic("{line} lacks a cell")
+    expect names.filter(it => could_be(name, it)) == [names[at]]
+    expect count == ((4 - at) * requests).with_commas() and share == "{4 - at}0.0%"
+    for range in [framed, overall] {
+      [from, to] =
+        range.split_text("–").map(end => read_duration(end)) else panic("it has two ends")
+      expect from <= above and up_to <= to
+
+      // It's no looser than three digits make it, and is exact if the whole table has room.
+      expect 100 * (above - from) <= above and 100 * (to - up_to) <= up_to
+      expect range == exact or 2 * exact.char_count() + max(names[at].size, 10) + 31 > width
+    }
+  }
 }
 
 test "? lists the keys, and closing it leaves the frame alone" {
