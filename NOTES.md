@@ -41,6 +41,7 @@ Frames
 - In a narrow window, a figure that's cut short ends in an ellipsis.
 - A percentile is the least duration that at least that share of the requests don't exceed. Past the last shared boundary it has no upper limit, as in `>2.5s`.
 - The top four servers are listed, by their requests in the frame and then by name. A name that doesn't fit keeps its start, and the places where it differs from the other shown servers' names.
+- If the table is too wide, or two of its names read the same, its ranges are rounded outward to fit 19 characters, or as few as 13 if it takes that, but never past whole seconds. The durations beside the count, on the axis and in the list are always exact.
 
 The target
 - It needs a digit on each side of any point, so `.5s` and `5.s` are refused. `0ms` is a target, and zeros past the nanosecond are allowed.

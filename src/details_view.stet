@@ -24,22 +24,20 @@ const heading = Style { dim: true }
 const range_width = 13
 const gap = 2
 
+// The widths to try for ranges that leave the servers too little room.
+const shorter_widths = [19, 17, 15, range_width]
+
 // `width` is the window's.
 pub fn show(app: App, width: Int, target: Nanos?) {
   ui.column(height: :fixed(height(target)), () => {
     show_count(app, wraps: false)
     summary = app.summary else return
     if target is some(limit) { ui.label(over_target(summary, limit)) }
-    ranges = [
-      Column { title: "", cells: percentiles.map(((name, _)) => name) },
-      range_column("In {subject_of(app)}", permille => summary.framed_percentile(permille)),
-      range_column("All durations", permille => summary.overall_percentile(permille)),
-    ]
-
+    details = fitted_table(app, summary, width)
     ui.row(gap: gap, () => {
-      // In a narrow window, the servers give way to these.
-      for column in ranges { column.show(:fixed(column.width())) }
-      show_servers(summary, app.shown_servers(), width - room_for(ranges))
+      // In a narrow window, the servers give way to the ranges.
+      for column in details.ranges { column.show(:fixed(column.width())) }
+      for column in details.servers { column.show(:fit) }
     })
   })
 }
@@ -71,28 +69,57 @@ fn over_target(summary: Summary, target: Nanos) -> Text {
   "Over {labels.duration(target)}: {count} of {labels.requests(all)} ({share})"
 }
 
-fn range_column(title: Str, range_of: fn(Permille) -> Band?) -> Column {
-  ranges = percentiles.map(
-    ((_, permille)) => range_of(permille).map(found => labels.band(found)) else "none"
-  )
+// `servers` has the names and then their figures, or nothing if the patch has no requests.
+data Table { ranges: List<Column>, servers: List<Column> }
 
+// The ranges are exact if the table fits, and otherwise lose digits until it does.
+fn fitted_table(app: App, summary: Summary, width: Int) -> Table {
+  var fitted = table_of(app, summary, width, range => labels.band(range))
+  for shorter in shorter_widths {
+    if fitted.fits(width) { break }
+    fitted = table_of(app, summary, width, range => labels.band_within(range, shorter))
+  }
+
+  fitted
+}
+
+// Whether every figure is whole, and the names can be told apart.
+fn Table.fits(self, width: Int) -> Bool {
+  room_for(@ranges) + room_for(@servers) - gap <= width
+    and (@servers.is_empty() or Set.of(@servers[0].cells).size == @servers[0].cells.size)
+}
+
+fn table_of(app: App, summary: Summary, width: Int, write: fn(Band) -> Text) -> Table {
+  ranges: List<Column> = [
+    Column { title: "", cells: percentiles.map(((name, _)) => name) },
+    range_column(
+      "In {subject_of(app)}",
+      permille => summary.framed_percentile(permille).map(write),
+    ),
+    range_column("All durations", permille => summary.overall_percentile(permille).map(write)),
+  ]
+
+  Table { servers: server_columns(summary, app.shown_servers(), width - room_for(ranges)), ranges }
+}
+
+fn range_column(title: Str, range_of: fn(Permille) -> Text?) -> Column {
+  ranges = percentiles.map(((_, permille)) => range_of(permille) else "none")
   Column { title, cells: ranges, min_width: range_width }
 }
 
 // The names get the room that the figures leave.
-fn show_servers(summary: Summary, fleet: [Text], room: Int) {
+fn server_columns(summary: Summary, fleet: [Text], room: Int) -> List<Column> {
   top = summary.contributions.first_items(percentiles.size)
-  if top.is_empty() { return }
+  if top.is_empty() { return [] }
   shares = top.map(it => labels.share(it.count, summary.framed.count))
-  figures = [
+  figures: List<Column> = [
     Column { title: "Requests", cells: top.map(it => it.count.with_commas()), align: :right },
     Column { title: "Share", cells: shares, align: :right },
   ]
 
   title = "Top {top.size} of {summary.contributions.size}"
   name_width = max(room - room_for(figures), title.size)
-  Column { title, cells: top.map(it => labels.server(it.server, fleet, name_width)) }.show(:fit)
-  for column in figures { column.show(:fit) }
+  [Column { title, cells: top.map(it => labels.server(it.server, fleet, name_width)) }] + figures
 }
 
 data Column { title: Text, cells: List<Text>, align: ui.Align = :left, min_width: Size = 0 }

@@ -202,6 +202,17 @@ pub spec fn Band.holds(self, duration: Int) -> Bool { @above < duration <= @up_t
 
 pub fn Band.contains(self, other: Band) -> Bool { @above <= other.above and other.up_to <= @up_to }
 
+// Moves each end outward to a multiple of `step`.
+pub fn Band.rounded_out(self, step: Int) -> Band {
+  require step >= 1
+  claim result.contains(self)
+
+  Band {
+    above: if @above == bottom { bottom } else { @above - @above % step },
+    up_to: if @up_to > top - step { top } else { @up_to.round_up(step) },
+  }
+}
+
 pub data Bucket { band: Band, count: Count }
 
 fn between(low: Mark, high: Mark) -> Bucket {

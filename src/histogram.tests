@@ -106,3 +106,15 @@ test "an empty stretch is as wide as it can be, and has requests on both sides" 
   expect histogram.empty_stretches() == [band_ms(2, 4), band_ms(6, 7)]
   expect counted([1, 2], [0, 0, 0]).empty_stretches().is_empty()
 }
+
+test "a band is rounded outward, and keeps an end that's open" {
+  (above, up_to, rounded): (Edge, Edge, (Edge, Edge)) = each(
+    (1999, 2001, (1000, 3000)),
+    (0, 1000, (0, 1000)),
+    (bottom, 1, (bottom, 1000)),
+    (1001, top, (1000, top)),
+    (1000, top - 1, (1000, top)),
+  )
+
+  expect Band { above, up_to }.rounded_out(1000) == Band { above: rounded.0, up_to: rounded.1 }
+}

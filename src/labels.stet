@@ -27,6 +27,17 @@ pub fn band(band: Band) -> Text {
   }
 }
 
+// Rounds a range outward until it fits in `width`, or is in whole seconds.
+pub fn band_within(exact: Band, width: Int) -> Text {
+  var text = band(exact), step = 1
+  while text.char_count() > width and step < 1_000_000_000 {
+    step *= 10
+    text = band(exact.rounded_out(step))
+  }
+
+  text
+}
+
 // A row is named by its upper end, if it has one.
 pub fn row(band: Band) -> Text {
   if band.up_to != top { return "≤{duration(band.up_to)}" }
@@ -122,6 +133,8 @@ expect share(1, 9999) == "<0.1%" and share(9998, 9999) == ">99.9%"
 expect duration(0) == "0ms" and duration(1) == "0.000001ms" and duration(250_000_000) == "250ms"
 expect duration(10_000_000_000) == "10s" and duration(1_000_000_001) == "1.000000001s"
 expect band(Band { above: 5_000_000, up_to: 7_500_000 }) == "5ms–7.5ms"
+expect band_within(Band { above: 1, up_to: 2 }, 21) == "0.000001ms–0.000002ms"
+expect band_within(Band { above: 1, up_to: 2 }, 19) == "0ms–0.00001ms"
 
 expect band(Band { above: bottom, up_to: 0 }) == "≤0ms"
   and band(Band { above: 0, up_to: top }) == ">0ms"

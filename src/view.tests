@@ -441,6 +441,11 @@ test "with computed bounds, the top servers have different names and whole figur
   ]
 }
 
+test "even the shortest durations leave room for the servers" {
+  screen = screen_after(loaded([line_of("web-1", "0.000001,0.000002", "0,1000000,0")]), "")
+  expect screen.lines()[19] == "p50    0ms–0.00001ms  0ms–0.00001ms  web-1       1,000,000   100%"
+}
+
 // The nanoseconds that a duration such as 1.5ms or 2s stands for.
 fn read_duration(label: Str) -> Int {
   millis = if label.strip_suffix("ms") is some(it) {
@@ -486,8 +491,8 @@ test "at 80 columns or more, the names differ, the figures are whole and each ra
         range.split_text("–").map(end => read_duration(end)) else panic("it has two ends")
       expect from <= above and up_to <= to
 
-      // It's no looser than three digits make it, and is exact if the whole table has room.
-      expect 100 * (above - from) <= above and 100 * (to - up_to) <= up_to
+      // An end moves by under 1% of the upper one or 0.01ms, and not at all if the table has room.
+      expect max(above - from, to - up_to) < max(to / 100, 10_000)
       expect range == exact or 2 * exact.char_count() + max(names[at].size, 10) + 31 > width
     }
   }
