@@ -171,6 +171,7 @@ test "n and p frame each slow band, which names the server behind it" {
   (keys, period, server) = each(
     ("n", "02:00–02:40 (1 of 3)", "web-1"),
     ("nn", "09:10–10:40 (2 of 3)", "web-3"),
+    ("nan", "09:10–10:40 (2 of 3)", "web-3"),
     ("nnnn", "19:20–21:00 (3 of 3)", "spare-1"),
     ("++++nnnp", "09:10–10:40 (2 of 3)", "web-3"),
   )
@@ -349,6 +350,20 @@ test "timeouts may be a third band" {
   expect framed_by(timeline, "n").0 == "09:00–09:03 (1 of 3)"
   expect framed_by(timeline, "nn") == ("09:03–09:07 (2 of 3)", "80")
   expect framed_by(timeline, "nnn").0 == "09:07–09:10 (3 of 3)"
+}
+
+test "with everything framed, n or p frames the slow band of the only period" {
+  timeline = morning(2, 10, (server, _) => if server == 1 {
+    [300, 600, 100, 0, 0, 0, 0, 0, 0]
+  } else {
+    [15, 35, 10, 0, 0, 0, 40, 0, 0]
+  })
+
+  key = each("n", "p")
+  keys = "\x1b[Ha\x1b[F{key}"
+  expect framed_by(timeline, keys) == (all_ten_minutes, "400")
+  expect top_server(screen_after(timeline, keys)) == "web-2 400 100%"
+  expect screen_after(timeline, keys + key) == screen_after(timeline, keys)
 }
 
 test "End goes to the last minute, so p and a zoom find an incident that's still going on" {
