@@ -187,6 +187,12 @@ pub fn App.apply(edit self, command: Command) {
   claim if command is :first { @cursor.minute == @loaded.span().start }
   claim if command is :last { @cursor.minute == @loaded.span().end - 1 }
 
+  // With the cursor in a period, n and p always end on a slow band, whatever was framed.
+  claim if command is :next_split | :previous_split
+      and any period in @splits { period.span.holds((old @cursor).minute) } {
+    @is_framing() and any period in @splits { @patch == slow_band_of(period) }
+  }
+
   leap = @shown_columns().count.ceil_div(6)
   match command {
     :left => @move_across(-1)
@@ -362,6 +368,10 @@ fn App.cursor_cell(self) -> Patch {
 
 fn App.has_framed(self, period: Period) -> Bool { @is_framing() and @patch.span == period.span }
 
+fn slow_band_of(period: Period) -> Patch {
+  Patch { span: period.span, band: Band { above: period.divide, up_to: top } }
+}
+
 // The cursor goes to the band's lower left corner, so the arrows adjust the frame from there.
 fn App.frame_slow_band(edit self, period: Period) {
   span = period.span
@@ -371,7 +381,7 @@ fn App.frame_slow_band(edit self, period: Period) {
     band: Band { above: top - 1, up_to: top },
   }
 
-  @select(Patch { span, band: Band { above: period.divide, up_to: top } })
+  @select(slow_band_of(period))
   @center_on(span)
 }
 

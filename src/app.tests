@@ -123,3 +123,49 @@ test "hiding servers and showing them again leaves a frame's figures as they wer
   app.apply(:show_every_server)
   expect app.patch == before.patch and app.summary == before.summary and app.splits == before.splits
 }
+
+// Each stretch is three minutes with two bands, or with one.
+fn app_with_bands(stretches: [Bool]) -> App {
+  entries = List.filled_by(3 * stretches.size, minute => {
+    slow = if stretches[minute / 3] { 70 } else { 0 }
+    (minute, Size(0), counted([5, 10, 20, 40], [0, 500, 0, slow, 0]))
+  })
+
+  App.new(timeline_of(entries))
+}
+
+type Action = command(Command) | frame_everything | frame_next_period
+
+test "n and p go to the nearest other period, or else to the one whose minutes are framed" (
+  first: Bool,
+  later: List<Bool>,
+  actions: List<Action>,
+  is_next: Bool,
+) {
+  var app = app_with_bands([first] + later.first_items(5))
+  for action in actions {
+    commands: List<Command> = match action {
+      :command(command) => [command]
+      :frame_everything => [:drop_frame, :first, :frame_all_durations, :last]
+      :frame_next_period => [:next_split, :frame_all_durations]
+    }
+
+    for command in commands { app.apply(command) }
+  }
+
+  // A period that the cursor is in lies in both directions.
+  before = app
+  in_order = if is_next { copy before.splits[..] } else { before.splits.reversed() }
+  that_way = in_order.filter(
+    it => it.span.holds(before.cursor.minute) or (it.span.start > before.cursor.minute) == is_next
+  )
+  others = that_way.filter(it => not before.is_framing() or it.span != before.patch.span)
+
+  app.apply(if is_next { :next_split } else { :previous_split })
+  if (others + that_way).first() is some(period) {
+    expect app.is_framing() and app.patch.span == period.span
+    expect app.summary?.framed.count == 70 * period.span.size()
+  } else {
+    expect app.patch == before.patch and app.cursor == before.cursor
+  }
+}
