@@ -217,14 +217,8 @@ pub fn App.apply(edit self, command: Command) {
       @anchor = Patch { span: (@anchor else @patch).span, band: any_duration }
       @select(Patch { span: @patch.span, band: any_duration })
     }
-    :next_split => {
-      ahead = @splits.first_where(it => it.span.end > @cursor.minute and not @has_framed(it))
-      if ahead is some(period) { @frame_slow_band(period) }
-    }
-    :previous_split => {
-      behind = @splits.last_where(it => it.span.start <= @cursor.minute and not @has_framed(it))
-      if behind is some(period) { @frame_slow_band(period) }
-    }
+    :next_split => if @next_period() is some(period) { @frame_slow_band(period) }
+    :previous_split => if @previous_period() is some(period) { @frame_slow_band(period) }
     :list_servers => @open_list()
     :show_every_server => _ = @show_only(List.filled(@is_shown.size, true))
   }
@@ -368,12 +362,37 @@ fn App.cursor_cell(self) -> Patch {
 
 fn App.has_framed(self, period: Period) -> Bool { @is_framing() and @patch.span == period.span }
 
+// The period whose minutes are framed is passed over, unless there's nowhere else to go.
+fn App.next_period(self) -> Period? {
+  claim @leads_to_period(result)
+
+  @splits.first_where(it => it.span.end > @cursor.minute and not @has_framed(it))
+    else @splits.first_where(it => @has_framed(it))
+}
+
+fn App.previous_period(self) -> Period? {
+  claim @leads_to_period(result)
+
+  @splits.last_where(it => it.span.start <= @cursor.minute and not @has_framed(it))
+    else @splits.first_where(it => @has_framed(it))
+}
+
+// Whether this is one of the periods, or else the cursor is in none.
+spec fn App.leads_to_period(self, found: Period?) -> Bool {
+  match found {
+    some(period) => @splits.has(period)
+    none => every period in @splits { not period.span.holds(@cursor.minute) }
+  }
+}
+
 fn slow_band_of(period: Period) -> Patch {
   Patch { span: period.span, band: Band { above: period.divide, up_to: top } }
 }
 
 // The cursor goes to the band's lower left corner, so the arrows adjust the frame from there.
 fn App.frame_slow_band(edit self, period: Period) {
+  claim @is_framing() and @patch == slow_band_of(period) and @splits == old @splits
+
   span = period.span
   @cursor = Point { minute: span.start, duration: period.divide + 1 }
   @anchor = Patch {
