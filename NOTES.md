@@ -71,7 +71,7 @@ Two bands
 - A minute has two bands if at least 1% of its requests are on each side of a valley. The valley has to be at most half as dense as a peak on each side, on a logarithmic scale of duration, and three standard deviations below it. So a band needs about ten requests a minute.
 - A valley or a peak spans a factor of at least 1.3, so narrower buckets are joined to each other, from the fastest up. One that's left over is tried with each of its neighbors, and with neither. So a bound that's added close to another, between the first and the last, loses no band. But a valley among many narrow buckets may have to span a factor of 2.2, and a band needs more requests the narrower the valley's buckets are than its own.
 - A bucket that's open at one end is taken to span a factor of ten, and so is one that begins at a bound of 0. So without README.md's empty stretch, it has to be twice as dense as the valley at that width, and needs about 15 to 80 requests even over an empty one.
-- With that stretch, ten in such a bucket are a peak, even with a few stragglers on their side of it. The other side needs a peak as usual, or else at least half of the minute's requests.
+- With that stretch, ten in such a bucket, counting any narrow one that's joined to it, are a peak, even with a few stragglers on their side of it. The other side needs a peak as usual, or else at least half of the minute's requests.
 - A slow band with under 1% also counts if it holds at least ten of one server's requests, and at least half of all that the server reported in that minute. The valley is still that of the merged traffic.
 - A minute that has requests, but fewer than two shared boundaries, can't be judged. Its column has `?` above it, unless it has `━`. If there's such a minute, in view or not, and no period at all, the legend says `can't tell`.
 - A period has at least three minutes with two bands or more, and runs on through a lapse of up to two.
