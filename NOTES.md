@@ -1,80 +1,68 @@
 # Notes
 
-## Open questions
-None.
-
 ## Rules that must always hold
 1. Zooming never loses or invents a request.
-2. The true percentile is always inside the range that I'm shown.
-3. Histograms are combined only at the boundaries that they share, so no count is ever split by a guess. One with no requests has every boundary.
-4. A frame's count is exactly the requests inside it, and its servers' counts add up to that.
-5. Input that's damaged or loaded twice is refused, and never quietly skipped or counted again. The same histogram stamped twice within 30 seconds is never counted twice.
-6. A period is marked when its traffic has two bands, and not when one band merely moves or spreads.
-7. A server that handled no requests never changes a count, a percentile's range or a marked period.
-8. With servers hidden, every count, range and period is what I'd get by loading only the shown ones.
-9. Hiding servers and showing them again leaves a frame's figures exactly as they were.
-10. The list's requests add up to the frame's count, and each server's true p99 is inside its range.
-11. A target never changes a frame's count, its percentiles, its servers or a marked period.
-12. The same minutes and the same shown servers give the same line about the target, at any zoom.
-13. The true number of requests over the target is the one that I'm shown, or is inside the range. One that took exactly that long met it.
+2. The true percentile is always inside the range that I'm shown, for a frame and for each server in the list.
+3. Histograms are combined only at the boundaries that they share, so no count is ever split by a guess.
+4. A histogram with no requests has every boundary, so it never changes a count, a percentile's range or a marked period.
+5. A frame's count is exactly the requests inside it, and its servers' counts add up to that, in the details and in the list.
+6. Input that's damaged or loaded twice is refused, and never quietly skipped or counted again. The same histogram stamped twice within 30 seconds is never counted twice.
+7. A period is marked when its traffic has two bands, and not when one band merely moves or spreads.
+8. With servers hidden, every count, range and period is what I'd get by loading only the shown ones. So showing them again leaves a frame's figures exactly as they were.
+9. The true number of requests over the target is the one that I'm shown, or is inside the range, and one that took exactly that long met it. The same minutes and shown servers give the same line at any zoom, and the target changes no other figure or period.
 
 ## Other rules
+These are the ones that neither SPEC.md nor README.md gives.
+
 Input
 - A line's counts are for its minute alone, and aren't running totals as in a raw Prometheus scrape.
 - A histogram belongs to the UTC minute that its time falls in, and a leap second (23:59:60) is read as the midnight after it.
-- Two lines from one server are refused as a repeat if their times are the same to the millisecond. So are two with the same bounds and counts, and at least one request, that are 30 seconds apart or less, in any order, file or minute. Any others both count, since a server that shuts down sends a short last report.
+- Two times are the same if they agree to the millisecond. Two lines from one server in one minute both count unless one is a repeat, since a server that shuts down sends a short last report.
 - The first bad line stops the program with its file and line number, and exit code 1. Blank lines and unknown fields are ignored.
-- A bound may have any number of decimal places. Those past the sixth are dropped, and never rounded up. A negative bound is refused, however small, and so is a line in which two bounds become equal.
 
 The map
 - Columns begin at multiples of their length, so an hour's column begins on the hour.
-- The rows are boundaries from the data, and aren't to scale. If they don't all fit, rows are merged, keeping the boundaries that serve the most minutes, unless they have to be shared out as README.md says.
+- The rows are boundaries from the data, and aren't to scale. When they're spread over more boundaries than fit, those that serve the most minutes are kept.
 - In sharing out, a part's valley is found in all of its requests together. It has 1% of them on each side, and a bucket with at most a tenth as many as the fullest on each side. Of valleys that are equally deep, it's the one with the most buckets. With room for four boundaries or fewer, a hidden valley is no reason to share out.
-- A histogram with no requests limits no merge, and gives the map no rows. It's still a report, so a minute with only those shows 0 requests, and isn't `/`.
+- A histogram with no requests gives the map no rows. It's still a report, so a minute with only those shows 0 requests, and isn't `/`.
 - A tall block is colored for its requests per row. Even one request shows. The scale follows the busiest cell in the columns on screen.
 - The heading counts the requests in the columns on screen, including any rows that are scrolled out of view.
 - With fewer than 256 colors, or with NO_COLOR, the cells are shaded characters.
 
 Frames
-- With no frame, the details are of the cursor's cell. A zoom never changes a frame.
 - Alt and a key count as Esc and then that key. Esc followed at once by `[` is taken for the start of a key such as an arrow.
 - In a narrow window, a figure that's cut short ends in an ellipsis.
 - A percentile is the least duration that at least that share of the requests don't exceed. Past the last shared boundary it has no upper limit, as in `>2.5s`.
-- The top four servers are listed, by their requests in the frame and then by name. A name that doesn't fit keeps its start, and the places where it differs from the other shown servers' names.
-- If the table is too wide, or two of its names read the same, its ranges are rounded outward to fit 19 characters, or as few as 13 if it takes that, but never past whole seconds. The durations beside the count, on the axis and in the list are always exact.
+- The details list the top four servers. A name that doesn't fit keeps its start, and the places where it differs from the other shown servers' names.
+- If the table is too wide, or two of its names read the same, its ranges are rounded to fit 19 characters, or as few as 13 if it takes that, but never past whole seconds. The durations beside the count, on the axis and in the list are always exact.
 
 The target
 - It needs a digit on each side of any point, so `.5s` and `5.s` are refused. `0ms` is a target, and zeros past the nanosecond are allowed.
 - Like a bound, it has to fit in 64 bits of nanoseconds, which is about 292 years.
 - If `--target` is given twice, only the last is read.
-- Its range uses only the boundaries that the shown servers share, so one server with odd bounds widens it until it's hidden, as with the percentiles.
 - If both ends of a range have the same share as it's written, that's given once.
 - The map is the one that a window a line shorter would have. So it may merge one more row, and the arrows may then reach other cells.
 
 The list of servers
-- It opens in order of Requests each time, with the first row selected and no search.
-- The greatest comes first, by exact value, with `none` below zero. Ties, and the hidden servers at the end, go by name, byte by byte, so `web-10` is before `web-2`.
+- It opens in order of Requests each time, with the first row selected.
+- It's ordered by exact values, with `none` below zero. Ties, and the hidden servers at the end, go by name, byte by byte, so `web-10` is before `web-2`.
 - The selection stays with its server, even as that's hidden and moves to the end. If a search leaves it out, the first row is selected.
 - A search matches case, and each `/` starts with no text. Enter with no text lists every server, and Esc keeps the search that was there before.
-- Lacks counts only bounds from the data. A histogram with no requests has every boundary, so it adds nothing to its server's Lacks.
+- Lacks counts only bounds from the data.
 - A name that doesn't fit is shortened as in the top four, but against all of the loaded names.
 
 Hidden servers
-- The zoom in time, the cursor and the frame stay as they were. With no frame, the cell is the row that now holds the cursor's duration.
-- The rows are fitted to the window again whenever the shown servers change, which undoes `[` and `]`.
+- With no frame, the cell becomes the row that now holds the cursor's duration.
+- The rows are fitted to the window again whenever the shown servers change, which undoes `[` and `]`. A key that leaves the same servers shown changes nothing, as with `u` when none is hidden.
 - If the new rows' labels are wider and leave too little room for the columns, the map scrolls and keeps its zoom. `0` fits it again.
-- `u` with nothing hidden changes nothing, and nor does any other key that leaves the same servers shown.
 - The heading begins with how many servers are shown, so a narrow window cuts the rest first.
 
 Two bands
-- Each minute is judged alone, on all shown servers together, so the marks don't depend on the zoom. A column is marked if any of its minutes is.
-- A minute has two bands if at least 1% of its requests are on each side of a valley. The valley has to be at most half as dense as a peak on each side, on a logarithmic scale of duration, and three standard deviations below it. So a band needs about ten requests a minute.
-- A valley or a peak spans a factor of at least 1.3, so narrower buckets are joined to each other, from the fastest up. One that's left over is tried with each of its neighbors, and with neither. So a bound that's added close to another, between the first and the last, loses no band. But a valley among many narrow buckets may have to span a factor of 2.2, and a band needs more requests the narrower the valley's buckets are than its own.
+- Each minute is judged alone, on all shown servers together, so the marks don't depend on the zoom. A column has `━` if any of its minutes does, and that comes before `?`. For `can't tell`, the minute needn't be in view.
+- A minute has two bands if it has a valley, with at least 1% of its requests below and enough for a slow band above. The valley is in the merged traffic, even if the slow band is one server's. It has to be at most half as dense as a peak on each side, on a logarithmic scale of duration, and three standard deviations below it.
+- A valley or a peak spans a factor of at least 1.3, so narrower buckets are joined to each other, from the fastest up. One that's left over is tried with each of its neighbors, and with neither. So a bound that's added close to another, between the first and the last, loses no band. But a valley among many narrow buckets may have to span a factor of 2.2, and a band needs about ten requests a minute, or more the narrower the valley's buckets are than its own.
 - A bucket that's open at one end is taken to span a factor of ten, and so is one that begins at a bound of 0. So without README.md's empty stretch, it has to be twice as dense as the valley at that width, and needs about 15 to 80 requests even over an empty one.
 - With that stretch, ten in such a bucket, counting any narrow one that's joined to it, are a peak, even with a few stragglers on their side of it. The other side needs a peak as usual, or else at least half of the minute's requests.
-- A slow band with under 1% also counts if it holds at least ten of one server's requests, and at least half of all that the server reported in that minute. The valley is still that of the merged traffic.
-- A minute that has requests, but fewer than two shared boundaries, can't be judged. Its column has `?` above it, unless it has `━`. If there's such a minute, in view or not, and no period at all, the legend says `can't tell`.
-- A period has at least three minutes with two bands or more, and runs on through a lapse of up to two.
-- A minute has three bands or more if a band lies between two valleys, and has a peak that stands out from each. That band needs 1% of the requests, or ten and half of one server's, as a slow band does. The minute's slow band is its highest.
-- Minutes with three bands or more form periods of their own, by the same rules for length and lapses. What's left of the period around them is a period on each side, however short, lapses and all.
+- A minute has three bands or more if a band lies between two valleys, has a peak that stands out from each, and has as many requests as a slow band needs.
+- A period has at least three minutes with two bands or more, and runs on through a lapse of up to two. The same goes for a period of three bands or more. What's left of the period around that is a period on each side, however short, lapses and all.
 - A period's slow band begins at the boundary, of those that all of its minutes share, that puts the fewest requests in the wrong band while keeping at least half of the slow ones. If none lies between the bands, `n` frames some fast requests or misses some slow ones.
