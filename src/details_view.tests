@@ -1,7 +1,7 @@
 // The line about the target, as someone at the keyboard sees it.
-import ./helpers { counted, ms }
+import ./helpers { Line, counted, ms }
 import ./histogram { Count }
-import ./viewer { Line, Viewer, esc, everything, four_servers, home, three_servers }
+import ./viewer { Viewer, esc, everything, four_servers, home, three_servers }
 
 const right = "\x1b[C"
 const up = "\x1b[A"

@@ -1,64 +1,41 @@
-import ./helpers { Sample, Samples, counted, recorded, sampled }
-
-fn line(
-  at: Str = "2027-01-06T09:00:00Z",
-  server: Str = "a",
-  bounds: Str = "5",
-  counts: Str = "1,2",
-) -> Text {
-  `{"time":"`
-    + at
-    + `","server":"`
-    + server
-    + `","bounds_ms":[`
-    + bounds
-    + `],"counts":[`
-    + counts
-    + "]}"
-}
-
-fn load(lines: [Text]) -> Timeline? {
-  var loader = Loader.new()
-  for text in lines { loader.add_line(text) }
-  loader.finish()
-}
+import ./helpers { Sample, Samples, counted, json_line, loaded, recorded, sampled }
 
 fn refusal(lines: [Text]) -> Text {
-  _ = load(lines) catch e { return e.reason }
+  _ = loaded(lines) catch e { return e.reason }
   "accepted"
 }
 
 test "a time goes in the UTC minute that it falls in" {
   lines = [
-    line("1970-01-01T01:02:59+01:00"),
+    json_line("1970-01-01T01:02:59+01:00"),
     " ",
-    line("1970-01-01T00:02:00Z"),
-    line("1969-12-31T23:59:30Z", "b"),
+    json_line("1970-01-01T00:02:00Z"),
+    json_line("1969-12-31T23:59:30Z", "b"),
   ]
-  timeline = load(lines) else panic("it's empty")
+  timeline = loaded(lines)
   expect timeline.servers == ["a", "b"]
   expect timeline.minutes.map(minute => minute.number) == [-1, 2]
   expect timeline.minutes[1].merged == counted([5], [2, 4])
 }
 
 test "a leap second is read as the midnight after it" {
-  expect load([line("1969-12-31T23:59:60Z")])?.span().start == 0
+  expect loaded([json_line("1969-12-31T23:59:60Z")]).span().start == 0
 }
 
 test "a bound is the same however it's written" {
   lines = [
-    line(bounds: "5"),
-    line(
+    json_line(bounds: "5"),
+    json_line(
       server: "b",
       bounds: each("5.000", "5e0", "0.5e1", `"5"`, "5." + "0".repeat(6) + "9".repeat(5000)),
     ),
   ]
-  timeline = load(lines) else panic("it's empty")
+  timeline = loaded(lines)
   expect timeline.minutes[0].merged == counted([5], [2, 4])
 }
 
 test "a histogram that's loaded twice is refused" {
-  expect refusal([line(), line("2027-01-06T10:00:00+01:00")])
+  expect refusal([json_line(), json_line("2027-01-06T10:00:00+01:00")])
     == "a already has a histogram for 2027-01-06T09:00:00.000Z"
 }
 
@@ -83,7 +60,7 @@ test "a line is refused just if it repeats one that was counted" (
 ) {
   var loader = Loader.new(), kept = List<Sent>()
   for sent in first[..] + later {
-    text = line(
+    text = json_line(
       at: "{Moment.checked_from_micros(sent.micros()) else panic("it's near 1970")}",
       server: if sent.is_from_b { "b" } else { "a" },
       bounds: if sent.has_other_bound { "6" } else { "5" },
@@ -105,43 +82,50 @@ test "a line is refused just if it repeats one that was counted" (
 }
 
 test "a copy is a repeat even if its bounds differ past the sixth place" {
-  lines = [line(bounds: "0.3"), line("2027-01-06T09:00:01Z", bounds: "0.30000000000000004")]
+  lines = [
+    json_line(bounds: "0.3"),
+    json_line("2027-01-06T09:00:01Z", bounds: "0.30000000000000004"),
+  ]
   expect refusal(lines).contains("already has the same histogram")
 }
 
 test "a later copy, a short last report and an idle server's lines all count" {
   (at, counts) = each(("09:00:31", "70,25,5"), ("09:00:01", "7,2,1"))
   lines = [
-    line(bounds: "10,100", counts: "70,25,5"),
-    line("2027-01-06T{at}Z", "a", "10,100", counts),
+    json_line(bounds: "10,100", counts: "70,25,5"),
+    json_line("2027-01-06T{at}Z", "a", "10,100", counts),
   ]
-  expect load(lines)?.total() == if at == "09:00:31" { 200 } else { 110 }
+  expect loaded(lines).total() == if at == "09:00:31" { 200 } else { 110 }
 
-  idle = ["00", "01"].map(second => line("2027-01-06T09:00:{second}Z", "a", "1000", "0,0"))
-  expect load(idle)?.total() == 0
+  idle = ["00", "01"].map(second => json_line("2027-01-06T09:00:{second}Z", "a", "1000", "0,0"))
+  expect loaded(idle).total() == 0
 }
 
 test "damaged lines are refused" {
-  expect refusal([line(counts: "1")]) == "there must be one more count than there are bounds"
-  expect refusal([line(bounds: each("5,5", "1.0000001,1.0000002"), counts: "1,1,1")])
+  expect refusal([json_line(counts: "1")]) == "there must be one more count than there are bounds"
+  expect refusal([json_line(bounds: each("5,5", "1.0000001,1.0000002"), counts: "1,1,1")])
     == "each bound must be larger than the one before"
-  expect refusal([line(bounds: each("-0.000001,10", "-0.0000001,10"), counts: "70,25,5")])
+  expect refusal([json_line(bounds: each("-0.000001,10", "-0.0000001,10"), counts: "70,25,5")])
     == "a bound is negative"
-  expect refusal([line(server: " ")]) == "the server has no name"
-  expect refusal([line(counts: each("1,-1", "1,0.5"))]).contains("counts[1]")
-  expect refusal([line(bounds: each("1e30", "true", `"ten"`))]).contains("bounds_ms[0]")
-  expect refusal([line(at: "09:00")]).contains("time")
-  expect refusal([line().first_bytes(50)]) != "accepted"
+  expect refusal([json_line(server: " ")]) == "the server has no name"
+  expect refusal([json_line(counts: each("1,-1", "1,0.5"))]).contains("counts[1]")
+  expect refusal([json_line(bounds: each("1e30", "true", `"ten"`))]).contains("bounds_ms[0]")
+  expect refusal([json_line(at: "09:00")]).contains("time")
+  expect refusal([json_line().first_bytes(50)]) != "accepted"
 }
 
 test "a line that was cut short, or that runs into the next, is refused" {
-  for size in 1..line().size { expect refusal([line().first_bytes(size)]) != "accepted" }
-  expect refusal([line() + each("", "\r", " ") + line(server: "b")]).contains("syntax error")
-  expect refusal([line().replace("}", `,"counts":[9,9]}`)]).contains("appears twice")
+  for size in 1..json_line().size {
+    expect refusal([json_line().first_bytes(size)]) != "accepted"
+  }
+
+  expect refusal([json_line() + each("", "\r", " ") + json_line(server: "b")])
+    .contains("syntax error")
+  expect refusal([json_line().replace("}", `,"counts":[9,9]}`)]).contains("appears twice")
 }
 
 test "a field that the program doesn't know is ignored" {
-  expect load([line().replace("}", `,"region":"eu"}`)])?.total() == 3
+  expect loaded([json_line().replace("}", `,"region":"eu"}`)]).total() == 3
 }
 
 test "every sound line is accepted, and is refused if it comes again" (drawn: Samples, pick: u8) {
@@ -159,7 +143,7 @@ test "every sound line is accepted, and is refused if it comes again" (drawn: Sa
   for at, sample in samples {
     buckets = recorded(sample.bounds, sample.durations).buckets()
     lines.push(
-      line(
+      json_line(
         at: "{Moment.from_ms(sample.minute * 60_000 + at)}",
         server: "web-{sample.server}",
         bounds: buckets[1..].map(bucket => "{bucket.band.above / 1_000_000}").join(","),
@@ -168,21 +152,24 @@ test "every sound line is accepted, and is refused if it comes again" (drawn: Sa
     )
   }
 
-  loaded = load(lines) else panic("it's empty")
-  expect loaded.minutes.map(it => (it.number, it.merged))
+  expect loaded(lines).minutes.map(it => (it.number, it.merged))
     == sampled(samples).minutes.map(it => (it.number, it.merged))
   expect refusal(lines + [lines[Int(pick) % lines.size]]).contains("already has a histogram")
 }
 
 test "a time that its offset takes off the calendar is refused" {
   at = each("0000-01-01T00:00:00+23:59", "9999-12-31T23:59:59-23:59")
-  expect refusal([line(at)]) == "in UTC, the time is outside the years 0 to 9999"
+  expect refusal([json_line(at)]) == "in UTC, the time is outside the years 0 to 9999"
 }
 
 test "counts that overflow only together are refused" {
   huge = "{Int.max_value()},0"
-  expect refusal([line(counts: huge)]) == "accepted"
-  expect refusal([line(counts: huge), line(server: "b")]).contains("64 bits")
+  expect refusal([json_line(counts: huge)]) == "accepted"
+  expect refusal([json_line(counts: huge), json_line(server: "b")]).contains("64 bits")
 }
 
-test "there's no timeline without a histogram" { expect load([""]) is none }
+test "there's no timeline without a histogram" {
+  var loader = Loader.new()
+  loader.add_line("")
+  expect loader.finish() is none
+}

@@ -1,16 +1,5 @@
 // A true count or range is no use if it's written wrongly, so these read each label back.
-
-// The nanoseconds that a label such as 2.5s stands for.
-fn read_duration(label: Str) -> Int? {
-  (number, places) = if label.strip_suffix("ms") is some(millis) {
-    (millis, 6)
-  } else {
-    (try label.strip_suffix("s"), 9)
-  }
-
-  (whole, fraction) = number.cut('.')
-  "{whole}{(fraction else "").pad_end(places, '0')}".to_int()
-}
+import ./helpers { read_duration }
 
 test "a duration is written exactly" (nanos: histogram.Nanos) {
   expect read_duration(duration(nanos)) == nanos

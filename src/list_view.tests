@@ -1,8 +1,6 @@
 // The list of servers, as someone at the keyboard sees it. Times are from 09:00 on 2027-01-06.
-import ./helpers { counted }
-import ./viewer {
-  Line, Viewer, canary, end, esc, everything, four_servers, home, ten_minutes, usual,
-}
+import ./helpers { Line, counted, morning, usual }
+import ./viewer { Viewer, canary, end, esc, everything, four_servers, home }
 
 // The list's rows, with one space between their cells. The selected one begins with `>`.
 fn rows_of(screen: Str) -> List<Text> {
@@ -206,8 +204,8 @@ test "the time axis still covers the minutes in which only hidden servers report
 }
 
 test "hiding a batch worker clears the period that it marks" {
-  web = ten_minutes("web-1", _ => usual([3000, 6000, 1000, 0, 0, 0, 0, 0, 0]))
-  var viewer = Viewer(web + ten_minutes("batch", _ => usual([0, 0, 0, 0, 0, 0, 0, 20, 0])))
+  web = morning("web-1", _ => usual([3000, 6000, 1000, 0, 0, 0, 0, 0, 0]))
+  var viewer = Viewer(web + morning("batch", _ => usual([0, 0, 0, 0, 0, 0, 0, 20, 0])))
   before = viewer.press("")
   expect before.contains("two bands: 09:00–09:10 (1 of 1)")
 

@@ -1,8 +1,8 @@
 // Made-up requests, and what's true of them, found by counting them one by one. Nothing here uses
 // the program's arithmetic or its labels, so that a slip in those can't be in both.
 import random
+import ./helpers { json_line, loaded }
 import ./histogram { Band, bottom, top }
-import ./input
 import ./timeline { Span, Timeline }
 
 // The boundaries that a server may have, in nanoseconds, in a file and on the screen.
@@ -74,19 +74,13 @@ pub fn made_up(seed: u64) -> List<Served> {
 }
 
 // Writes each server's histogram as a line of a file, and loads those.
-pub fn loaded(served: [Served]) -> Timeline {
-  var loader = input.Loader.new()
-  for it in served {
+pub fn timeline_from(served: [Served]) -> Timeline {
+  lines = served.map(it => {
     bounds = known_bounds.filter(bound => it.edges.has(bound.0)).map(bound => bound.1).join(",")
-    counts = it.counts().map(count => "{count}").join(",")
-    loader.add_line(
-      "\{\"time\":\"{it.time}\",\"server\":\"{it.server}\",\"bounds_ms\":[{bounds}],\"counts\":[{counts}]}"
-    ) catch e {
-      panic("{e.reason}")
-    }
-  }
+    json_line("{it.time}", it.server, bounds, it.counts().map(count => "{count}").join(","))
+  })
 
-  loader.finish() else panic("the first minute has a report")
+  loaded(lines) catch e { panic("{e.reason}") }
 }
 
 pub fn served_in(served: [Served], span: Span) -> List<Served> {

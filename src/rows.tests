@@ -1,10 +1,10 @@
 // Which rows the map has when the bounds change during the day.
 import ./grid { Column, Columns, Rows }
-import ./helpers { band_ms, ms, timeline_of }
+import ./helpers { Line, band_ms, ms, recorded_on, timeline_of, usual_bounds }
 import ./histogram { Bucket, Count, Histogram, Nanos }
-import ./viewer { Line, Viewer }
+import ./viewer { Viewer }
 
-const coarse: List<Nanos> = [10, 25, 50, 100, 250, 500, 1000, 2500].map(it => ms(it))
+const coarse: List<Nanos> = usual_bounds.map(it => ms(it))
 
 // Eight to each doubling from 1ms, to three decimals.
 fn fine() -> List<Nanos> {
@@ -12,13 +12,6 @@ fn fine() -> List<Nanos> {
     105,
     i => 1000 * (1000.0 * F64(2).pow(F64(i) / 8.0)).round().to_int_clamped(0, 9_000_000),
   )
-}
-
-// Each of `bands` is a duration, and how many requests took that long.
-fn recorded_on(bounds: [Nanos], bands: [(Nanos, Count)]) -> Histogram {
-  var counts = List<Count>.filled(bounds.size + 1, 0)
-  for (took, count) in bands { counts[bounds.count(bound => bound < took)] += count }
-  Histogram.of(bounds, counts) catch flaw { panic("{flaw.message}") }
 }
 
 test "both parts of a day show both bands, whichever has the finer bounds and however long it is" {

@@ -9,8 +9,8 @@ import ./histogram { Band, Bucket, Nanos, any_duration, bottom, top }
 import ./labels
 import ./patch { Patch, Summary, summarize }
 import ./raw_requests {
-  Served, all_edges, band_text, durations_in, edge_text, loaded, made_up, served_in, shared_edges,
-  span_text, stamp, widened,
+  Served, all_edges, band_text, durations_in, edge_text, made_up, served_in, shared_edges,
+  span_text, stamp, timeline_from, widened,
 }
 import ./timeline { Report, Span, Timeline }
 import ./view
@@ -35,7 +35,7 @@ fn lines_of(edit app: App, edit session: ui.Session, target: Nanos?) -> List<Tex
 // servers are hidden or shown. It's given the requests of just the shown servers.
 fn play(seed: u64, check: fn([Served], App, [Text], Int)) {
   served = made_up(seed)
-  var rng = random.new(~seed), app = App.new(loaded(served)), width = full_width
+  var rng = random.new(~seed), app = App.new(timeline_from(served)), width = full_width
   minutes = served.map(it => it.minute)
   expect app.loaded.span() == Span { start: minutes.min() else 0, end: (minutes.max() else 0) + 1 }
 
@@ -160,7 +160,9 @@ fn over_text(served: [Served], target: Nanos) -> Text {
 
 test "a target adds a true line, and changes nothing else, whatever keys are typed" (seed: u64) {
   served = made_up(seed)
-  var rng = random.new(~seed), ours = App.new(loaded(served)), theirs = App.new(loaded(served))
+  var rng = random.new(~seed)
+  var ours = App.new(timeline_from(served))
+  var theirs = App.new(timeline_from(served))
 
   // It's on a boundary, or a nanosecond to either side.
   target = max(all_edges[rng.between(1, all_edges.size - 2)] + rng.between(-1, 1), 0)
@@ -364,7 +366,7 @@ test "with servers hidden, the rows, periods and figures are those of loading on
   seed: u64,
 ) {
   served = made_up(seed)
-  var rng = random.new(~seed), ours = App.new(loaded(served))
+  var rng = random.new(~seed), ours = App.new(timeline_from(served))
   room = Room { columns: 70, rows: rng.between(2, 14) }
   ours.resize(room)
   for _ in 0..10 {
@@ -374,7 +376,7 @@ test "with servers hidden, the rows, periods and figures are those of loading on
   is_shown = ours.is_shown.map(_ => rng.chance(0.7))
   expect ours.show_only(is_shown) == is_shown.has(true)
   if is_shown.has(false) and is_shown.has(true) {
-    var theirs = App.new(loaded(served.filter(it => ours.shown_servers().has(it.server))))
+    var theirs = App.new(timeline_from(served.filter(it => ours.shown_servers().has(it.server))))
     theirs.resize(room)
     expect ours.rows == theirs.rows and ours.splits == theirs.splits
     expect ours.summary.map(it => it.value) == summarize(theirs.timeline, ours.patch)
@@ -448,7 +450,7 @@ const list_keys: List<Text> = [
 
 test "the list's rows, order and selection are the true ones, whatever keys are typed" (seed: u64) {
   served = made_up(seed)
-  var rng = random.new(~seed), app = App.new(loaded(served)), choices = Choices {}
+  var rng = random.new(~seed), app = App.new(timeline_from(served)), choices = Choices {}
   var session = ui.Session.new((full_width, 24))
   for _ in 0..8 {
     session.send_keys(keys[rng.below(keys.size)], uses_alt: false)
@@ -484,7 +486,7 @@ test "idle servers change no count, range or period, whatever keys are typed" (
   seed: u64,
   idlers: [Idle; 20],
 ) {
-  plain = loaded(made_up(seed))
+  plain = timeline_from(made_up(seed))
   whole = plain.span()
   var reports = reports_from(plain)
   for idle in idlers {

@@ -1,6 +1,6 @@
 import random
 import ./demo
-import ./helpers { counted, ms, timeline_of }
+import ./helpers { counted, ms, recorded_on, timeline_of }
 import ./patch { Contribution, Patch, summarize }
 
 const doubling = [5, 10, 20, 40, 80, 160]
@@ -144,10 +144,7 @@ fn Incident.report(self, fast_count: Count, slow_count: Count) -> Histogram {
   }
 
   bounds.sort()
-  var counts = List<Count>.filled(bounds.size + 1, 0)
-  counts[bounds.count(bound => bound < @fast)] = fast_count
-  counts[bounds.count(bound => bound < @slow)] = slow_count
-  counted(bounds, counts)
+  recorded_on(bounds.map(bound => ms(bound)), [(ms(@fast), fast_count), (ms(@slow), slow_count)])
 }
 
 test "if a shared boundary parts the bands, a period's slow band is just its slow requests" (

@@ -1,10 +1,10 @@
 // A Session runs the view with no terminal.
-import time
-import ./bound { Bound }
 import ./demo
-import ./helpers { Samples, counted, sampled, timeline_of }
+import ./helpers {
+  Samples, counted, gathered, json_line, loaded, morning, read_duration, sampled, timeline_of,
+  usual,
+}
 import ./histogram { Band, Count, Histogram }
-import ./input
 import ./labels
 import ./timeline { Report, Timeline }
 
@@ -89,29 +89,22 @@ test "a minute with no report isn't shown as one with no requests" {
   expect screen_after(four_minutes(), "lll").contains("0 requests (0%) in cell")
 }
 
-// A line of a file, from this many minutes past 09:00.
-fn line_of(server: Str, bounds: Str, counts: Str, minute: Int = 0) -> Text {
-  stamp = Moment.from_seconds(60 * (nine_oclock + minute))
-  "\{\"time\":\"{stamp}\",\"server\":\"{server}\",\"bounds_ms\":[{bounds}],\"counts\":[{counts}]}"
-}
-
-fn loaded(lines: [Text]) -> Timeline {
-  var loader = input.Loader.new()
-  for line in lines { loader.add_line(line) }
-  loader.finish() else panic("it's empty")
-}
-
 // The count, and then p50, p90 and p99, after Home, a, End.
 fn everything_in(timeline: Timeline) -> List<Text> {
   lines = screen_after(timeline, "\x1b[Ha\x1b[F").lines()
   [Text(lines[17].cut(' ').0)] + lines[19..22].map(line => Text(line[7..].cut_text("  ").0))
 }
 
-fn busy_line() -> Text { line_of("web-1", "10,100", "70,25,5") }
+fn busy_line() -> Text {
+  json_line(server: "web-1", bounds: "10,100", counts: "70,25,5")
+}
 
 test "an idle server limits no boundaries, and is still a report" {
-  timeline =
-    loaded([busy_line(), line_of("idle", "1000", "0,0"), line_of("idle", "1000", "0,0", 1)])
+  timeline = loaded([
+    busy_line(),
+    json_line(server: "idle", bounds: "1000", counts: "0,0"),
+    json_line("2027-01-06T09:01:00Z", "idle", "1000", "0,0"),
+  ])
   expect everything_in(timeline) == ["100", "≤10ms", "10ms–100ms", ">100ms"]
 
   screen = screen_after(timeline, "l")
@@ -121,7 +114,7 @@ test "an idle server limits no boundaries, and is still a report" {
 }
 
 test "a server with even one request limits the boundaries" {
-  timeline = loaded([busy_line(), line_of("idle", "1000", "1,0")])
+  timeline = loaded([busy_line(), json_line(server: "idle", bounds: "1000", counts: "1,0")])
   expect everything_in(timeline) == ["101", "any duration", "any duration", "any duration"]
 
   screen = screen_after(timeline, "")
@@ -141,8 +134,8 @@ test "? is above a minute with under two shared boundaries, unless it's in a per
 
 test "computed bounds are shared if they agree to the sixth place" {
   timeline = loaded([
-    line_of("web-1", "0.30000000000000004,1.0905077326652577", "6,3,1"),
-    line_of("web-2", "0.3,1.090507", "6,3,1"),
+    json_line(server: "web-1", bounds: "0.30000000000000004,1.0905077326652577", counts: "6,3,1"),
+    json_line(server: "web-2", bounds: "0.3,1.090507", counts: "6,3,1"),
   ])
 
   expect everything_in(timeline) == ["20", "≤0.3ms", "0.3ms–1.090507ms", ">1.090507ms"]
@@ -204,35 +197,14 @@ test "n leaves out the fast band when a server with other boundaries joins durin
   expect screen.lines().any(line => line.starts_with("p50") and line.contains(" b "))
 }
 
-const usual_bounds: List<Int> = [10, 25, 50, 100, 250, 500, 1000, 2500]
-const nine_oclock = time.Date { year: 2027, month: 1, day: 6 }.day_number() * 1440 + 9 * 60
-
-// Servers from web-1 up report in each minute from 09:00. `counts_of` takes a server's number and
-// the minutes since then.
-fn morning(
-  servers: Size,
-  minutes: Int,
-  counts_of: fn(Int, Int) -> List<Count>,
-  bounds: [Int] = usual_bounds,
-) -> Timeline {
-  var reports = List<Report>()
-  for minute in 0..minutes {
-    for server in 0..servers {
-      histogram = counted(bounds, counts_of(server + 1, minute))
-      reports.push(Report { minute: nine_oclock + minute, server, histogram })
-    }
-  }
-
-  Timeline.new(List.filled_by(servers, server => "web-{server + 1}"), reports)
-}
-
 // Of 200 servers, only web-7 has slow requests, from 09:03 to 09:06.
 fn one_slow_server(fast: Count, slow: Count) -> Timeline {
-  morning(200, 10, (server, minute) => if server == 7 and 3 <= minute <= 6 {
-    [0, fast, 0, 0, 0, 0, slow, 0, 0]
-  } else {
-    [20, 40, 0, 0, 0, 0, 0, 0, 0]
-  })
+  servers = List.filled_by(200, at => morning("web-{at + 1}", minute => {
+    is_slow = at + 1 == 7 and 3 <= minute <= 6
+    usual(if is_slow { [0, fast, 0, 0, 0, 0, slow, 0, 0] } else { [20, 40, 0, 0, 0, 0, 0, 0, 0] })
+  }))
+
+  gathered(servers.flat_map(lines => lines))
 }
 
 // The name, the requests and the share of the server that's listed first.
@@ -248,11 +220,12 @@ test "one server of 200 is marked if at least half of its requests turn slow" {
 }
 
 test "a third band is a period of its own, and n leads to the server behind it" {
-  cached = morning(2, 12, (server, minute) => if server == 1 {
-    [300, 0, 0, 400, 300, 0, 0, 0, 0]
-  } else {
-    [30, 0, 0, 40, 30, 0, 0, if 4 <= minute <= 7 { 100 } else { 0 }, 0]
-  })
+  healthy = morning("web-1", _ => usual([300, 0, 0, 400, 300, 0, 0, 0, 0]), minutes: 12)
+  sick = morning(
+    "web-2",
+    minute => usual([30, 0, 0, 40, 30, 0, 0, if 4 <= minute <= 7 { 100 } else { 0 }, 0]),
+    minutes: 12,
+  )
 
   (keys, period, framed, first) = each(
     ("n", "09:00–09:04 (1 of 3)", "3,080", "web-1 2,800 90.9%"),
@@ -261,7 +234,7 @@ test "a third band is a period of its own, and n leads to the server behind it" 
     ("nnnp", "09:04–09:08 (2 of 3)", "400", "web-2 400 100%"),
   )
 
-  screen = screen_after(cached, keys)
+  screen = screen_after(gathered(healthy + sick), keys)
   expect screen.contains("two bands: {period}")
   expect screen.lines()[17].starts_with("{framed} requests") and top_server(screen) == first
 }
@@ -281,22 +254,19 @@ test "two bands are marked with a bound at 200ms beside the one at 250ms" {
     ([100, 200, 250, 1000, 2500], [0, 0, 1000, 0, 1000, 0], "10,000"),
   )
 
-  expect framed_by(morning(1, 10, (_, _) => counts, bounds), "n") == (all_ten_minutes, framed)
+  timeline = gathered(morning("web-1", _ => counted(bounds, counts)))
+  expect framed_by(timeline, "n") == (all_ten_minutes, framed)
 }
 
 test "a third band is marked with a bound at 200ms, and n leads to the server behind it" {
   bounds: List<Int> = [10, 25, 50, 100, 200, 250, 500, 1000, 2500]
-  timeline = morning(
-    2,
-    10,
-    (server, minute) => if server == 1 {
-      [2000, 0, 0, 0, 650, 150, 0, 0, 0, 0]
-    } else {
-      [200, 0, 0, 0, 65, 15, 0, if 3 <= minute <= 6 { 100 } else { 0 }, 0, 0]
-    },
-    bounds,
-  )
+  healthy = morning("web-1", _ => counted(bounds, [2000, 0, 0, 0, 650, 150, 0, 0, 0, 0]))
+  sick = morning("web-2", minute => {
+    slow = if 3 <= minute <= 6 { 100 } else { 0 }
+    counted(bounds, [200, 0, 0, 0, 65, 15, 0, slow, 0, 0])
+  })
 
+  timeline = gathered(healthy + sick)
   expect framed_by(timeline, "n").0 == "09:00–09:03 (1 of 3)"
   expect framed_by(timeline, "nn") == ("09:03–09:07 (2 of 3)", "400")
   expect framed_by(timeline, "nnn").0 == "09:07–09:10 (3 of 3)"
@@ -307,45 +277,35 @@ test "ten timeouts a minute are a band, and three aren't" {
   (timeouts, legend, framed): (Count, Str, Str) =
     each((20, all_ten_minutes, "200"), (10, all_ten_minutes, "100"), (3, "none", "80"))
 
-  timeline = morning(1, 10, (_, _) => [0, 80, 0, 0, 0, 0, 0, 0, timeouts])
+  timeline = gathered(morning("web-1", _ => usual([0, 80, 0, 0, 0, 0, 0, 0, timeouts])))
   expect framed_by(timeline, "n") == (legend, framed)
 }
 
 test "a long tail past the last bound isn't a band" {
   bounds: List<Int> = [10, 20, 40, 80, 160, 320]
-  timeline = morning(1, 10, (_, _) => [0, 900, 300, 100, 50, 25, 60], bounds)
+  timeline = gathered(morning("web-1", _ => counted(bounds, [0, 900, 300, 100, 50, 25, 60])))
   expect framed_by(timeline, "").0 == "none"
 }
 
 test "a server whose every request times out is marked" {
-  timeline = morning(2, 10, (server, _) => if server == 1 {
-    [1500, 3000, 500, 0, 0, 0, 0, 0, 0]
-  } else {
-    [0, 0, 0, 0, 0, 0, 0, 0, 20]
-  })
-
+  healthy = morning("web-1", _ => usual([1500, 3000, 500, 0, 0, 0, 0, 0, 0]))
+  sick = morning("web-2", _ => usual([0, 0, 0, 0, 0, 0, 0, 0, 20]))
+  timeline = gathered(healthy + sick)
   expect framed_by(timeline, "n") == (all_ten_minutes, "200")
   expect top_server(screen_after(timeline, "n")) == "web-2 200 100%"
 }
 
 test "cache hits below the first bound are a band" {
   bounds = List.filled_by(9, at => 1 << at)
-  timeline = morning(1, 10, (_, _) => [25, 0, 0, 0, 0, 0, 0, 0, 100, 0], bounds)
+  timeline = gathered(morning("web-1", _ => counted(bounds, [25, 0, 0, 0, 0, 0, 0, 0, 100, 0])))
   expect framed_by(timeline, "n") == (all_ten_minutes, "1,000")
 }
 
 test "timeouts may be a third band" {
-  timeline = morning(1, 10, (_, minute) => [
-    300,
-    0,
-    0,
-    0,
-    700,
-    0,
-    0,
-    0,
-    if 3 <= minute <= 6 { 20 } else { 0 },
-  ])
+  timeline = gathered(morning("web-1", minute => {
+    timeouts = if 3 <= minute <= 6 { 20 } else { 0 }
+    usual([300, 0, 0, 0, 700, 0, 0, 0, timeouts])
+  }))
 
   expect framed_by(timeline, "n").0 == "09:00–09:03 (1 of 3)"
   expect framed_by(timeline, "nn") == ("09:03–09:07 (2 of 3)", "80")
@@ -353,12 +313,9 @@ test "timeouts may be a third band" {
 }
 
 test "with everything framed, n or p frames the slow band of the only period" {
-  timeline = morning(2, 10, (server, _) => if server == 1 {
-    [300, 600, 100, 0, 0, 0, 0, 0, 0]
-  } else {
-    [15, 35, 10, 0, 0, 0, 40, 0, 0]
-  })
-
+  healthy = morning("web-1", _ => usual([300, 600, 100, 0, 0, 0, 0, 0, 0]))
+  sick = morning("web-2", _ => usual([15, 35, 10, 0, 0, 0, 40, 0, 0]))
+  timeline = gathered(healthy + sick)
   key = each("n", "p")
   keys = "\x1b[Ha\x1b[F{key}"
   expect framed_by(timeline, keys) == (all_ten_minutes, "400")
@@ -447,7 +404,10 @@ test "each listed name fits only its own server, wherever the names differ" (
 
 test "with computed bounds, the top servers have different names and whole figures" {
   bounds = "128,139.58498978115574,152.21851072034832,165.99546299532923"
-  lines = List.filled_by(4, at => line_of("api-server-{at + 1}", bounds, "0,0,{at + 1}00000,0,0"))
+  lines = List.filled_by(
+    4,
+    at => json_line(server: "api-server-{at + 1}", bounds: bounds, counts: "0,0,{at + 1}00000,0,0"),
+  )
   expect screen_after(loaded(lines), each("", "a")).lines()[19..23] == [
     "p50    139.584ms–152.219ms  139.584ms–152.219ms  api-server-4   400,000  40.0%",
     "p90    139.584ms–152.219ms  139.584ms–152.219ms  api-server-3   300,000  30.0%",
@@ -457,19 +417,11 @@ test "with computed bounds, the top servers have different names and whole figur
 }
 
 test "even the shortest durations leave room for the servers" {
-  screen = screen_after(loaded([line_of("web-1", "0.000001,0.000002", "0,1000000,0")]), "")
+  screen = screen_after(
+    loaded([json_line(server: "web-1", bounds: "0.000001,0.000002", counts: "0,1000000,0")]),
+    "",
+  )
   expect screen.lines()[19] == "p50    0ms–0.00001ms  0ms–0.00001ms  web-1       1,000,000   100%"
-}
-
-// The nanoseconds that a duration such as 1.5ms or 2s stands for.
-fn read_duration(label: Str) -> Int {
-  millis = if label.strip_suffix("ms") is some(it) {
-    Text(it)
-  } else {
-    "{label.trim_suffix("s")}e3"
-  }
-
-  Bound.read(millis)?.nanos else panic("{label} isn't a duration")
 }
 
 // A number of nanoseconds with up to this many digits, which reach to about a day.
@@ -502,7 +454,7 @@ test "at 80 columns or more, the names differ, the figures are whole and each ra
     expect names.filter(it => could_be(name, it)) == [names[at]]
     expect count == ((4 - at) * requests).with_commas() and share == "{4 - at}0.0%"
     for range in [framed, overall] {
-      [from, to] =
+      [some(from), some(to)] =
         range.split_text("–").map(end => read_duration(end)) else panic("it has two ends")
       expect from <= above and up_to <= to
 
@@ -553,23 +505,12 @@ test "any keys can be drawn at any size" (
 }
 
 test "the extremes of time, duration and count can be drawn" {
-  var loader = input.Loader.new()
-  for (at, bounds, counts) in [
-    ("0000-01-01T00:00:00Z", "0,9223372036854.775806", "1,0,1"),
-    ("9999-12-31T23:59:59Z", "0", "9223372036854775804,1"),
-  ] {
-    loader.add_line(
-      `{"server":"\u001b[2J","time":"`
-        + at
-        + `","bounds_ms":[`
-        + bounds
-        + `],"counts":[`
-        + counts
-        + "]}"
-    )
-  }
+  server = `\u001b[2J`
+  timeline = loaded([
+    json_line("0000-01-01T00:00:00Z", server, "0,9223372036854.775806", "1,0,1"),
+    json_line("9999-12-31T23:59:59Z", server, "0", "9223372036854775804,1"),
+  ])
 
-  timeline = loader.finish() else panic("it's empty")
   screen = screen_after(
     timeline,
     "a\x1b[F" + each("", "-----------[[", "++++++++++++++++++++++++++++++++++++"),
