@@ -1,14 +1,12 @@
 // The line about the target, as someone at the keyboard sees it.
 import ./helpers { Line, counted, ms }
 import ./histogram { Count }
-import ./viewer { Viewer, esc, everything, four_servers, home, three_servers }
-
-const right = "\x1b[C"
-const up = "\x1b[A"
-const down = "\x1b[B"
+import ./screen_helpers {
+  Viewer, down, esc, everything, four_servers, home, right, three_servers, up,
+}
 
 // Types these keys, and returns the line below the count.
-fn line_after(edit viewer: Viewer, keys: Str) -> Text { viewer.press(keys).lines()[17] }
+fn line_after(edit viewer: Viewer, keys: Str) -> Text { viewer.press(keys).target_line() }
 
 test "the line is about all of the requests in the minutes of the cell or the frame" {
   var viewer = Viewer(three_servers(), ms(250))
@@ -24,8 +22,9 @@ const in_incident = "Over 250ms: 360 of 5,200 requests (6.9%)"
 
 test "a frame's line is below its count, and is the same at any zoom" {
   var viewer = Viewer(three_servers(), ms(250))
-  expect viewer.press("{everything}{esc}{home}n").lines()[16..18]
-    == ["360 requests (6.9%) in frame: >100ms, 2027-01-06 09:03–09:07", in_incident]
+  screen = viewer.press("{everything}{esc}{home}n")
+  expect screen.count_line() == "360 requests (6.9%) in frame: >100ms, 2027-01-06 09:03–09:07"
+  expect screen.target_line() == in_incident
   for key in ["-", "+", "[", "]", "0"] { expect line_after(edit viewer, key) == in_incident }
 }
 
@@ -54,8 +53,9 @@ test "a minute with no requests has a line, and one with no report has a blank" 
 
   var viewer = Viewer(lines, ms(250))
   expect line_after(edit viewer, "") == "Over 250ms: 0 of 0 requests (0%)"
-  expect viewer.press(right).lines()[16..18]
-    == ["No server reported in this cell: 2027-01-06 09:01–09:02", ""]
+  unreported = viewer.press(right)
+  expect unreported.count_line() == "No server reported in this cell: 2027-01-06 09:01–09:02"
+  expect unreported.target_line().is_empty()
   expect line_after(edit viewer, right) == "Over 250ms: 1 of 1 request (100%)"
 }
 
@@ -93,5 +93,5 @@ test "a share that both ends have is written once, and a line that's cut short s
 
 test "the list of servers is the same with a target" {
   var ours = Viewer(three_servers(), ms(250)), theirs = Viewer(three_servers())
-  for keys in ["ns", "\t", "x", "?"] { expect ours.press(keys) == theirs.press(keys) }
+  for keys in ["ns", "\t", "x", "?"] { expect ours.press(keys).lines == theirs.press(keys).lines }
 }

@@ -1,21 +1,19 @@
 // The list of servers, as someone at the keyboard sees it. Times are from 09:00 on 2027-01-06.
 import ./helpers { Line, counted, morning, usual }
-import ./viewer { Viewer, canary, end, esc, everything, four_servers, home }
+import ./screen_helpers { Screen, Viewer, canary, end, esc, everything, four_servers, home }
 
 // The list's rows, with one space between their cells. The selected one begins with `>`.
-fn rows_of(screen: Str) -> List<Text> {
-  lines = screen.lines()
-  titles = lines.find_where(line => line.starts_with("  Server")) else panic("no list: {screen}")
-  lines[titles + 1..lines.size - 1]
+fn rows_of(screen: Screen) -> List<Text> {
+  screen.list_rows()
     .map(line => line.trim_suffix("┃").words().list().join(" "))
     .filter(row => not row.is_empty())
 }
 
-fn names_of(screen: Str) -> List<Text> {
+fn names_of(screen: Screen) -> List<Text> {
   rows_of(screen).map(row => Text(row.trim_prefix("> ").cut(' ').0))
 }
 
-fn selected_in(screen: Str) -> Text {
+fn selected_in(screen: Screen) -> Text {
   names_of(screen)[rows_of(screen).find_where(row => row.starts_with("> ")) else panic("{screen}")]
 }
 
@@ -23,9 +21,9 @@ test "s lists each server's figures, and names the one that blanks the map" {
   var viewer = Viewer(four_servers())
   map = viewer.press(everything)
   expect map.contains("13,020 requests (100%) in frame") and map.contains("two bands: can't tell")
-  expect map.lines()[19..23].all(line => line.count("any duration") == 2)
+  expect map.percentiles().all(line => line.count("any duration") == 2)
 
-  expect viewer.press("s").lines().first_items(7) == [
+  expect viewer.press("s").lines.first_items(7) == [
     "4 servers  by Requests",
     "13,020 requests (100%) in frame: any duration, 2027-01-06 09:00–09:10",
     "  Server  Requests  Share   Own        p99  Lacks",
@@ -115,7 +113,7 @@ test "long names, ranges and patches fit in 80 columns" {
 
 test "both hint lines name s, and are whole" {
   var viewer = Viewer(four_servers())
-  expect viewer.press(each("", " ")).lines()[23].ends_with("s servers  ? keys  q quit")
+  expect viewer.press(each("", " ")).hint().ends_with("s servers  ? keys  q quit")
 }
 
 // Frames everything, hides the canary and closes the list.
@@ -130,15 +128,15 @@ const frame_slow_band = "{esc}{home}n"
 test "hiding the canary brings back the boundaries and the period" {
   var viewer = without_canary()
   map = viewer.press("")
-  expect map.lines()[0]
+  expect map.heading()
     == "3 of 4 servers  2027-01-06 09:00–09:10 UTC  13,000 requests  1 min/column"
   expect map.contains("13,000 requests (100%) in frame: any duration, 2027-01-06 09:00–09:10")
   expect map.contains("p50    10ms–25ms ") and map.contains("p99    500ms–1s ")
-  expect not map.lines()[1].contains("?") and map.contains("two bands: 09:03–09:07 (1 of 1)")
+  expect not map.marks().contains("?") and map.contains("two bands: 09:03–09:07 (1 of 1)")
 
   expect viewer.press(frame_slow_band).contains("360 requests (6.9%) in frame: >100ms, ")
   list = viewer.press("s")
-  expect list.starts_with("3 of 4 servers")
+  expect list.heading().starts_with("3 of 4 servers")
     and rows_of(list) == [
       "> web-1 200 55.6% 5.0% 500ms–1s 0",
       "web-2 160 44.4% 40.0% 500ms–1s 0",
@@ -163,15 +161,16 @@ test "a frame is widened only while a shown server needs that" {
 test "o shows only the selected server, even a hidden one, and the last can't be hidden" {
   var viewer = without_canary()
   one = viewer.press("{frame_slow_band}sjo{esc}")
-  expect one.starts_with("1 of 4 servers") and one.contains("160 requests (40.0%) in frame")
+  expect one.heading().starts_with("1 of 4 servers")
+    and one.contains("160 requests (40.0%) in frame")
 
   list = viewer.press("s{end}o")
   expect rows_of(list)
     == ["> web-3 0 0% 0% 25ms–50ms 0", "canary hidden", "web-1 hidden", "web-2 hidden"]
 
   refused = viewer.press("x")
-  expect refused.lines()[..23] == list.lines()[..23]
-  expect refused.lines()[23] == "That would leave no server shown, so nothing has changed."
+  expect refused.above_hint() == list.above_hint()
+  expect refused.hint() == "That would leave no server shown, so nothing has changed."
   expect viewer.press(each(home, "k", "z")) == list
 
   map = viewer.press(esc)
@@ -187,15 +186,16 @@ test "the selection follows a server that's hidden, so x again undoes it" {
 
 test "zooming, 0 and Esc bring no server back" {
   var viewer = without_canary()
-  expect viewer.press("+-[]\r0{esc}{esc}").starts_with("3 of 4 servers")
+  expect viewer.press("+-[]\r0{esc}{esc}").heading().starts_with("3 of 4 servers")
 }
 
 test "the time axis still covers the minutes in which only hidden servers reported" {
   late = Line { server: "late", minute: 5, histogram: usual([5, 0, 0, 0, 0, 0, 0, 0, 0]) }
   var viewer = Viewer(four_servers() + [late])
   map = viewer.press("s{end}o{esc}")
-  expect map.lines()[0] == "1 of 5 servers  2027-01-06 09:00–09:10 UTC  5 requests  1 min/column"
-  expect map.lines()[14].ends_with("│" + "/".repeat(35) + "█".repeat(7) + "/".repeat(28))
+  expect map.heading() == "1 of 5 servers  2027-01-06 09:00–09:10 UTC  5 requests  1 min/column"
+  fastest = map.map().last() else panic("the map has rows")
+  expect fastest.ends_with("│" + "/".repeat(35) + "█".repeat(7) + "/".repeat(28))
 
   list = viewer.press("s")
   expect list.contains("No server reported in this cell: 2027-01-06 09:00–09:01")
@@ -221,8 +221,9 @@ test "the heading and the list say how many of 1,000 servers are shown, over sev
     histogram: counted([10], [1_000_000, 0]),
   }))
 
-  expect viewer.press("sx").starts_with("999 of 1,000 servers  by Requests")
+  expect viewer.press("sx").heading().starts_with("999 of 1,000 servers  by Requests")
   expect viewer.press(esc)
+    .heading()
     .starts_with("999 of 1,000 servers  2027-01-06 09:00–2027-01-08 10:58 UTC")
 }
 
@@ -232,17 +233,17 @@ test "a search lists just the names that contain it, for X and O to act on" {
     == ["0", "0", "0", "8", "8"]
 
   found = viewer.press("/can\r")
-  expect found.starts_with(`5 servers  by Requests  2 with "can"`)
+  expect found.heading().starts_with(`5 servers  by Requests  2 with "can"`)
   expect found.contains("13,040 requests (100%) in frame")
   expect rows_of(found)
     == ["> canary 20 0.2% 100% 16ms–64ms 8", "canary-2 20 0.2% 100% 16ms–64ms 8"]
 
   hidden = viewer.press("X")
-  expect hidden.starts_with("3 of 5 servers") and hidden.contains("13,000 requests")
+  expect hidden.heading().starts_with("3 of 5 servers") and hidden.contains("13,000 requests")
   expect rows_of(hidden) == ["> canary hidden", "canary-2 hidden"]
 
   map = viewer.press("O{esc}")
-  expect map.starts_with("2 of 5 servers") and map.contains("40 requests (100%) in frame")
+  expect map.heading().starts_with("2 of 5 servers") and map.contains("40 requests (100%) in frame")
   expect map.contains("p50    ≤16ms ")
   expect rows_of(viewer.press("s")).size == 5
 }
@@ -252,7 +253,7 @@ test "q doesn't quit a search, and with nobody listed the keys change nothing" {
   map = viewer.press("")
   nobody = viewer.press("s/qx\r")
   expect rows_of(nobody).is_empty() and not viewer.session.has_quit()
-  expect viewer.press(each("x", "o", "X", "O", "j", end)).lines()[..23] == nobody.lines()[..23]
+  expect viewer.press(each("x", "o", "X", "O", "j", end)).above_hint() == nobody.above_hint()
   expect viewer.press(esc) == map
 }
 
@@ -260,7 +261,7 @@ test "X on every shown server changes nothing, and says why" {
   var viewer = without_canary()
   before = viewer.press(each("s", "s/web\r"))
   refused = viewer.press("X")
-  expect refused.lines()[..23] == before.lines()[..23] and refused.contains("no server shown")
+  expect refused.above_hint() == before.above_hint() and refused.contains("no server shown")
 }
 
 test "a search is exact, can be corrected, and isn't used until Enter" {
@@ -281,7 +282,7 @@ test "a search is exact, can be corrected, and isn't used until Enter" {
   )
 
   screen = viewer.press(keys)
-  expect names_of(screen) == names and screen.starts_with("4 servers  by Requests")
+  expect names_of(screen) == names and screen.heading().starts_with("4 servers  by Requests")
 }
 
 test "the selection stays through a search that lists it, and the keys move it afterward" {
@@ -296,7 +297,8 @@ test "the help explains the list, fits 80 by 24, and closes to where it was open
   var viewer = Viewer(four_servers())
   before = viewer.press(each("", "sj"))
   help = viewer.press("?x")
-  expect help.lines()[0].contains("Keys") and help.lines()[22].contains("requests have.")
+  expect help.heading().contains("Keys")
+  expect help.above_hint().last()?.contains("requests have.") == true
   expect ["s, u ", "x, o ", "X, O ", "/, Tab ", "Share is", "Own is", "p99 is", "Lacks is"].all(
     part => help.contains(part)
   )

@@ -3,6 +3,7 @@ import sockets { FakeSignals }
 import system { FakeDisk, FakeEnv, FakeLog, FakeStdin, FakeStdout }
 import unix { FakeTerminal }
 import extra/tui
+import ./screen_helpers { Screen, everything }
 
 const good_line = `{"time":"2027-01-06T09:00:00Z","server":"a","bounds_ms":[5],"counts":[1200,34]}`
 
@@ -97,7 +98,7 @@ test "--demo needs no files" {
 
 // Runs the program, on two minutes by default. Each burst of keys arrives all at once, a second
 // after the last. Returns the screen as it was before the program quit.
-fn screen_after(bursts: [Text], args: List<Text> = ["a.jsonl", "later.jsonl"]) -> Text {
+fn screen_of_run(bursts: [Text], args: List<Text> = ["a.jsonl", "later.jsonl"]) -> Screen {
   Fs.files["later.jsonl"] = good_line.replace("09:00", "09:01").into_bytes()
   Stdout.out = []
   for at, keys in bursts + ["q"] { Stdin.after(1s * (at + 1), keys) }
@@ -106,12 +107,12 @@ fn screen_after(bursts: [Text], args: List<Text> = ["a.jsonl", "later.jsonl"]) -
   leaves_screen = Stdout.out.find_bytes("\x1b[?1049l") else panic("it puts the screen back")
   var screen = tui.Pane.new(80, 24, 0)
   _ = screen.push(Stdout.out[..leaves_screen])
-  screen.frame(0).text()
+  Screen.of(screen.frame(0), has_target: args.has("--target"))
 }
 
 test "Esc, Home, a, End frames everything, even if the keys arrive together" {
   run_as_written()
-  expect screen_after(["l ", "\x1b\x1b[Ha\x1b[F"]).contains("2,468 requests (100%) in frame")
+  expect screen_of_run(["l ", "\x1b\x1b[Ha\x1b[F"]).contains("2,468 requests (100%) in frame")
 }
 
 test "two keys do the same whether they arrive together or apart" {
@@ -125,7 +126,7 @@ test "two keys do the same whether they arrive together or apart" {
 
   // These two together are how a terminal begins a key such as an arrow.
   if first + second == "\x1b[" { return }
-  expect screen_after(["l ", first + second]) == screen_after(["l ", first, second])
+  expect screen_of_run(["l ", first + second]) == screen_of_run(["l ", first, second])
 }
 
 test "the cells are colored where the terminal allows it, and are shaded otherwise" {
@@ -147,14 +148,15 @@ test "--target works with files, and is written as other durations are" {
     ("1000ms", "Over 1s: 0–34 of 1,234 requests (0%–2.8%)"),
   )
 
-  expect screen_after([], ["a.jsonl", "--target", target]).lines()[17] == line
+  expect screen_of_run([], ["a.jsonl", "--target", target]).target_line() == line
 }
 
 test "--target works with --demo, and leaves room for the percentiles and the hint" {
   run_as_written()
-  lines = screen_after(["\x1b[Ha\x1b[F"], ["--demo", "--target", "250ms"]).lines()
-  expect lines[17] == "Over 250ms: 13,589 of 1,223,166 requests (1.1%)"
-  expect lines[19..].map(line => Text(line.cut(' ').0)) == ["p50", "p90", "p99", "p99.9", "arrows"]
+  screen = screen_of_run([everything], ["--demo", "--target", "250ms"])
+  expect screen.target_line() == "Over 250ms: 13,589 of 1,223,166 requests (1.1%)"
+  expect screen.percentiles().map(line => Text(line.cut(' ').0)) == ["p50", "p90", "p99", "p99.9"]
+  expect screen.hint().starts_with("arrows ")
 }
 
 test "a bad target is refused before any file is read" {

@@ -2,7 +2,7 @@
 import ./grid { Column, Columns, Rows }
 import ./helpers { Line, band_ms, ms, recorded_on, timeline_of, usual_bounds }
 import ./histogram { Bucket, Count, Histogram, Nanos }
-import ./viewer { Viewer }
+import ./screen_helpers { Viewer }
 
 const coarse: List<Nanos> = usual_bounds.map(it => ms(it))
 
@@ -25,9 +25,9 @@ test "both parts of a day show both bands, whichever has the finer bounds and ho
 
   var viewer = Viewer(lines)
   screen = viewer.press("")
-  expect screen.lines()[0].contains("1,440,000 requests  30 min/column")
+  expect screen.heading().contains("1,440,000 requests  30 min/column")
 
-  map = screen.lines()[2..15].map(line => (line.cut_text("│").1 else "").pad_end(48).char_list())
+  map = screen.map().map(line => (line.cut_text("│").1 else "").pad_end(48).char_list())
   for x in 0..48 {
     expect map.map(line => "{line[x]}").join("").words().count() == 2
   }

@@ -1,7 +1,6 @@
 // Types random keys at random window sizes, and checks each screen against the raw requests. The
 // app only says what's framed and which cells are in view.
 import random
-import extra/term_ui as ui
 import ./app { App, Command, Room }
 import ./grid
 import ./helpers { Millis, recorded, reports_from }
@@ -12,8 +11,8 @@ import ./raw_requests {
   Served, all_edges, band_text, durations_in, edge_text, made_up, served_in, shared_edges,
   span_text, stamp, timeline_from, widened,
 }
+import ./screen_helpers { Screen, Viewer }
 import ./timeline { Report, Span, Timeline }
-import ./view
 
 const keys: List<Text> = [
   "h", "j", "k", "l", "H", "L", "+", "-", "[", "]", "0", " ", "a", "n", "p", "\r", "\x1b", "\x1b[H",
@@ -23,32 +22,28 @@ const keys: List<Text> = [
 // At this width and above, nothing may be cut short.
 const full_width = 100
 
-fn lines_of(edit app: App, edit session: ui.Session, target: Nanos?) -> List<Text> {
-  frame = session.render((edit provider) => with ui.View = edit provider {
-    view.show(edit app, :shades, target)
-  })
-
-  frame.runs().map(line => line.map(run => run.text).join("").trim_end())
-}
-
-// Calls `check` with the screen's lines after each of 25 keys or resizes, before some of which
+// Calls `check` with the screen after each of 25 keys or resizes, before some of which
 // servers are hidden or shown. It's given the requests of just the shown servers.
-fn play(seed: u64, check: fn([Served], App, [Text], Int)) {
+fn play(seed: u64, check: fn([Served], App, Screen, Int)) {
   served = made_up(seed)
-  var rng = random.new(~seed), app = App.new(timeline_from(served)), width = full_width
+  var rng = random.new(~seed), width = full_width
+  var viewer = Viewer.of(timeline_from(served), (width, 24))
   minutes = served.map(it => it.minute)
-  expect app.loaded.span() == Span { start: minutes.min() else 0, end: (minutes.max() else 0) + 1 }
+  expect viewer.app.loaded.span()
+    == Span { start: minutes.min() else 0, end: (minutes.max() else 0) + 1 }
 
-  var session = ui.Session.new((width, 24))
   for _ in 0..25 {
-    screen = lines_of(edit app, edit session, none)
-    check(served.filter(it => app.shown_servers().has(it.server)), app, screen, width)
-    if rng.chance(0.1) { _ = app.show_only(app.is_shown.map(_ => rng.chance(0.7))) }
+    screen = viewer.draw()
+    check(served.filter(it => viewer.app.shown_servers().has(it.server)), viewer.app, screen, width)
+    if rng.chance(0.1) {
+      _ = viewer.app.show_only(viewer.app.is_shown.map(_ => rng.chance(0.7)))
+    }
+
     if rng.chance(0.15) {
       width = if rng.chance(0.4) { full_width } else { rng.between(10, full_width) }
-      session.resize((width, rng.between(13, 30)))
+      viewer.session.resize((width, rng.between(13, 30)))
     } else {
-      session.send_keys(keys[rng.below(keys.size)], uses_alt: false)
+      viewer.send(keys[rng.below(keys.size)])
     }
   }
 }
@@ -107,13 +102,13 @@ fn has_cells(line: Str, cells: [Text], width: Int) -> Bool {
     and every at, cell in shown { says(cell, cells[at], width) }
 }
 
-fn check_details(all_served: [Served], app: App, screen: [Text], width: Int) {
-  lines = screen.last_items(7)
+fn check_details(all_served: [Served], app: App, screen: Screen, width: Int) {
+  lines = screen.details_table()
   served = served_in(all_served, app.patch.span)
   (subject, span) = (if app.is_framing() { "frame" } else { "cell" }, span_text(app.patch.span))
   if served.is_empty() {
-    expect says(lines[0], "No server reported in this {subject}: {span}", width)
-    expect lines[1..6].all(line => line.is_empty())
+    expect says(screen.count_line(), "No server reported in this {subject}: {span}", width)
+    expect lines.all(line => line.is_empty())
     return
   }
 
@@ -122,15 +117,15 @@ fn check_details(all_served: [Served], app: App, screen: [Text], width: Int) {
   share = labels.share(count, durations_in(served, any_duration).size)
   note = if band == app.patch.band { "" } else { " (widened)" }
   expect says(
-    lines[0],
+    screen.count_line(),
     "{requests_text(count)} ({share}) in {subject}: {band_text(band)}{note}, {span}",
     width,
   )
 
   for at, cells in expected_table(served, band, subject) {
     // A table that doesn't fit also has an ellipsis of its own, in its last corner.
-    expect has_cells(lines[at + 1], cells, width)
-      or (at == 4 and has_cells(lines[5].trim_suffix("…"), cells, width))
+    expect has_cells(lines[at], cells, width)
+      or (at == lines.size - 1 and has_cells(lines[at].trim_suffix("…"), cells, width))
   }
 }
 
@@ -161,30 +156,29 @@ fn over_text(served: [Served], target: Nanos) -> Text {
 test "a target adds a true line, and changes nothing else, whatever keys are typed" (seed: u64) {
   served = made_up(seed)
   var rng = random.new(~seed)
-  var ours = App.new(timeline_from(served))
-  var theirs = App.new(timeline_from(served))
 
   // It's on a boundary, or a nanosecond to either side.
   target = max(all_edges[rng.between(1, all_edges.size - 2)] + rng.between(-1, 1), 0)
   (width, height) =
     (if rng.chance(0.5) { full_width } else { rng.between(10, 80) }, rng.between(13, 30))
-  var with_target = ui.Session.new((width, height + 1)), without = ui.Session.new((width, height))
+  var ours = Viewer.of(timeline_from(served), (width, height + 1), target)
+  var theirs = Viewer.of(timeline_from(served), (width, height))
   for _ in 0..25 {
-    var lines = lines_of(edit ours, edit with_target, target)
-    line = lines.remove(height - 6)
-    expect lines == lines_of(edit theirs, edit without, none)
+    screen = ours.draw()
+    expect screen.without_target() == theirs.draw()
 
-    shown = served_in(served, ours.patch.span).filter(it => ours.shown_servers().has(it.server))
-    expect says(line, over_text(shown, target), width)
+    names = ours.app.shown_servers()
+    shown = served_in(served, ours.app.patch.span).filter(it => names.has(it.server))
+    expect says(screen.target_line(), over_text(shown, target), width)
 
     if rng.chance(0.1) {
-      is_shown = ours.is_shown.map(_ => rng.chance(0.7))
-      expect ours.show_only(is_shown) == theirs.show_only(is_shown)
+      is_shown = ours.app.is_shown.map(_ => rng.chance(0.7))
+      expect ours.app.show_only(is_shown) == theirs.app.show_only(is_shown)
     }
 
     key = keys[rng.below(keys.size)]
-    with_target.send_keys(key, uses_alt: false)
-    without.send_keys(key, uses_alt: false)
+    ours.send(key)
+    theirs.send(key)
   }
 }
 
@@ -193,9 +187,9 @@ data Drawn { lines: List<List<Char>>, bands: List<Band>, spans: List<Span> }
 
 // Reads the map off the screen, and checks that its axes name the rows and columns that are in
 // view.
-fn read_map(app: App, screen: [Text], width: Int) -> Drawn {
+fn read_map(app: App, screen: Screen, width: Int) -> Drawn {
   gutter = width - app.room.columns
-  lines = screen[2..screen.size - 9].map(line => line.pad_end(width).char_list())
+  lines = screen.map().map(line => line.pad_end(width).char_list())
 
   // A row's label is on its first line.
   var bands = List<Band>(), row = app.first_row + app.shown_row_count()
@@ -218,7 +212,7 @@ fn read_map(app: App, screen: [Text], width: Int) -> Drawn {
     Span { start, end: start + columns.step }
   })
 
-  axis = screen[screen.size - 9].char_list()
+  axis = screen.time_axis().char_list()
   for x, glyph in axis {
     if glyph != '└' { continue }
     minute = spans[x - gutter].start
@@ -255,7 +249,7 @@ fn true_loads(all_served: [Served], span: Span, rows: [Band]) -> List<Int?> {
 const shades = " .░▒▓█".char_list()
 const outline = "□┬┴├┤┌┐└┘─│".char_list()
 
-fn check_cells(served: [Served], app: App, screen: [Text], width: Int) {
+fn check_cells(served: [Served], app: App, screen: Screen, width: Int) {
   drawn = read_map(app, screen, width)
   rows = List.filled_by(app.rows.count(), row => app.rows.band_of(row))
   var shade_of = Map<Int, Int>(), peak = 0, loads = List<Int?>()
@@ -277,7 +271,7 @@ fn check_cells(served: [Served], app: App, screen: [Text], width: Int) {
   // A busier cell is never fainter, and the scale ends at the busiest.
   expect shade_of.keys().sorted().map(count => shade_of[count]).is_sorted()
   expect peak == 0 or (shade_of.get(peak) else 5) == 5
-  legend = screen[screen.size - 8]
+  legend = screen.legend()
   expect legend.starts_with("{min(peak, 1)} .░▒▓█ {peak.with_commas()} per cell")
     or (width < 25 and legend.ends_with("…"))
 
@@ -291,7 +285,7 @@ fn check_cells(served: [Served], app: App, screen: [Text], width: Int) {
   (chosen, all) = (served.group_by(it => it.server).size, app.loaded.servers.size)
   servers = if chosen == all { "" } else { "{chosen} of {all} servers  " }
   expect says(
-    screen[0],
+    screen.heading(),
     "{servers}{span_text(shown)} UTC  {requests_text(count)}  {step}/column",
     width,
   )
@@ -303,7 +297,7 @@ test "the heading, the axes and each cell's shade are true to the requests" (see
 
 fn overlap(a: Span, b: Span) -> Bool { max(a.start, b.start) < min(a.end, b.end) }
 
-fn check_overlays(all_served: [Served], app: App, screen: [Text], width: Int) {
+fn check_overlays(all_served: [Served], app: App, screen: Screen, width: Int) {
   drawn = read_map(app, screen, width)
   served = served_in(all_served, app.patch.span)
   band = if served.is_empty() {
@@ -336,7 +330,7 @@ fn check_overlays(all_served: [Served], app: App, screen: [Text], width: Int) {
     }
   }
 
-  marks = screen[1].pad_end(width).char_list()[width - app.room.columns..]
+  marks = screen.marks().pad_end(width).char_list()[width - app.room.columns..]
   too_coarse = all_served
     .group_by(it => it.minute)
     .filter(
@@ -350,9 +344,7 @@ fn check_overlays(all_served: [Served], app: App, screen: [Text], width: Int) {
   }
 
   if width == full_width and app.splits.is_empty() {
-    expect screen[screen.size - 8].ends_with(
-      if too_coarse.is_empty() { ": none" } else { ": can't tell" }
-    )
+    expect screen.legend().ends_with(if too_coarse.is_empty() { ": none" } else { ": can't tell" })
   }
 }
 
@@ -450,32 +442,26 @@ const list_keys: List<Text> = [
 
 test "the list's rows, order and selection are the true ones, whatever keys are typed" (seed: u64) {
   served = made_up(seed)
-  var rng = random.new(~seed), app = App.new(timeline_from(served)), choices = Choices {}
-  var session = ui.Session.new((full_width, 24))
-  for _ in 0..8 {
-    session.send_keys(keys[rng.below(keys.size)], uses_alt: false)
-  }
+  var rng = random.new(~seed), choices = Choices {}
+  var viewer = Viewer.of(timeline_from(served), (full_width, 24))
+  for _ in 0..8 { viewer.send(keys[rng.below(keys.size)]) }
 
-  session.send_keys("s", uses_alt: false)
+  viewer.send("s")
   for _ in 0..15 {
-    frame = session.render((edit provider) => with ui.View = edit provider {
-      view.show(edit app, :shades)
-    })
-
-    rows = expected_rows(served, app.patch, choices)
+    screen = viewer.draw()
+    rows = expected_rows(served, viewer.app.patch, choices)
     listed = rows.map(cells => cells[0])
     if not listed.has(choices.selected) { choices.selected = listed.first() else choices.selected }
-    screen = frame.text()
-    lines = screen.lines()[3..23].filter(line => not line.is_blank())
-    expect lines.size == rows.size
+    lines = screen.list_rows()
+    expect screen.above_list().size == 3 and lines.size == rows.size
     for at, line in lines {
       expect has_cells(line[1..], rows[at], full_width)
       expect line.starts_with(">") == (listed[at] == choices.selected)
     }
 
     key = list_keys[rng.below(list_keys.size)]
-    choices.press(key, listed, app.loaded.servers)
-    session.send_keys(key, uses_alt: false)
+    choices.press(key, listed, viewer.app.loaded.servers)
+    viewer.send(key)
   }
 }
 

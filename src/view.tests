@@ -1,4 +1,3 @@
-// A Session runs the view with no terminal.
 import ./demo
 import ./helpers {
   Samples, counted, gathered, json_line, loaded, morning, read_duration, sampled, timeline_of,
@@ -6,14 +5,8 @@ import ./helpers {
 }
 import ./histogram { Band, Count, Histogram }
 import ./labels
+import ./screen_helpers { Screen, Viewer, everything, screen_after }
 import ./timeline { Report, Timeline }
-
-// Returns the text on the screen after these keys are typed.
-fn screen_after(timeline: Timeline, keys: Str, size: (Int, Int) = (80, 24)) -> Text {
-  var app = App.new(timeline), session = ui.Session.new(size)
-  session.send_keys(keys, uses_alt: false)
-  session.render((edit provider) => with ui.View = edit provider { show(edit app, :shades) }).text()
-}
 
 // The second minute lacks the boundary at 10ms, and nobody reported in the third.
 fn four_minutes() -> Timeline {
@@ -25,7 +18,7 @@ fn four_minutes() -> Timeline {
 }
 
 test "time runs across and duration runs upward" {
-  expect screen_after(four_minutes(), "", (58, 15)).lines().first_items(8) == [
+  expect screen_after(four_minutes(), "", (58, 15)).lines.first_items(8) == [
     "1970-01-01 00:00–00:04 UTC  2,121 requests  1 min/column",
     "",
     ">20ms│.............             /////////////█████████████",
@@ -42,7 +35,7 @@ test "a window that's too small says so" {
 }
 
 test "zooming out merges the columns, and the rows that they don't share" {
-  expect screen_after(four_minutes(), "-", (58, 15)).lines().first_items(6) == [
+  expect screen_after(four_minutes(), "-", (58, 15)).lines.first_items(6) == [
     "1970-01-01 00:00–00:04 UTC  2,121 requests  2 min/column",
     "",
     ">20ms│..........................██████████████████████████",
@@ -60,7 +53,7 @@ test "arrows show where the map goes on" {
 }
 
 test "a frame is outlined, with its count, percentiles and servers below" {
-  expect screen_after(four_minutes(), "k lk", (74, 15)).lines().first_items(14) == [
+  expect screen_after(four_minutes(), "k lk", (74, 15)).lines.first_items(14) == [
     "1970-01-01 00:00–00:04 UTC  2,121 requests  1 min/column",
     "",
     ">20ms│.................                 /////////////////█████████████████",
@@ -81,7 +74,7 @@ test "a frame is outlined, with its count, percentiles and servers below" {
 test "a frame that would cut a bucket is widened, and says so" {
   screen = screen_after(four_minutes(), "k l", (74, 15))
   expect screen.contains("120 requests (10.7%) in frame: 5ms–20ms (widened)")
-  expect screen.lines()[3].starts_with("≤20ms│┌") and screen.lines()[4].starts_with("≤10ms│└")
+  expect screen.map()[1].starts_with("≤20ms│┌") and screen.map()[2].starts_with("≤10ms│└")
 }
 
 test "a minute with no report isn't shown as one with no requests" {
@@ -91,8 +84,9 @@ test "a minute with no report isn't shown as one with no requests" {
 
 // The count, and then p50, p90 and p99, after Home, a, End.
 fn everything_in(timeline: Timeline) -> List<Text> {
-  lines = screen_after(timeline, "\x1b[Ha\x1b[F").lines()
-  [Text(lines[17].cut(' ').0)] + lines[19..22].map(line => Text(line[7..].cut_text("  ").0))
+  screen = screen_after(timeline, everything)
+  ranges = screen.percentiles().first_items(3).map(line => Text(line[7..].cut_text("  ").0))
+  [Text(screen.count_line().cut(' ').0)] + ranges
 }
 
 fn busy_line() -> Text {
@@ -109,8 +103,8 @@ test "an idle server limits no boundaries, and is still a report" {
 
   screen = screen_after(timeline, "l")
   expect screen.contains("0 requests (0%) in cell: ≤10ms, 2027-01-06 09:01–09:02")
-  expect screen.lines()[2..15].all(line => not line.contains("/") and not line.contains("1s"))
-  expect screen.lines()[1].is_empty() and screen.contains("two bands: none")
+  expect screen.map().all(line => not line.contains("/") and not line.contains("1s"))
+  expect screen.marks().is_empty() and screen.contains("two bands: none")
 }
 
 test "a server with even one request limits the boundaries" {
@@ -118,7 +112,7 @@ test "a server with even one request limits the boundaries" {
   expect everything_in(timeline) == ["101", "any duration", "any duration", "any duration"]
 
   screen = screen_after(timeline, "")
-  expect screen.lines()[1].trim() == "?".repeat(76) and screen.contains("two bands: can't tell")
+  expect screen.marks().trim() == "?".repeat(76) and screen.contains("two bands: can't tell")
 }
 
 test "? is above a minute with under two shared boundaries, unless it's in a period" {
@@ -128,7 +122,7 @@ test "? is above a minute with under two shared boundaries, unless it's in a per
   timeline = timeline_of(List.filled_by(8, at => (at, Size(0), minutes[at])))
   (keys, marks) = each(("", "━━━━?  ?"), ("-", "━━━━????"), ("----", "━━━━━━━━"))
   screen = screen_after(timeline, keys, (78, 24))
-  expect screen.lines()[1].trim() == marks.char_list().map(mark => "{mark}".repeat(9)).join("")
+  expect screen.marks().trim() == marks.char_list().map(mark => "{mark}".repeat(9)).join("")
   expect not screen.contains("can't tell")
 }
 
@@ -155,7 +149,7 @@ test "Home stretches an open frame, so framing everything begins with Esc" {
 
 test "the columns with two bands are marked" {
   screen = screen_after(demo.day(), "")
-  expect screen.lines()[1]
+  expect screen.marks()
     == " ".repeat(7 + 6) + "━━" + " ".repeat(19) + "━━━━━" + " ".repeat(26) + "━━━━━"
   expect screen.contains("two bands: 3 periods")
 }
@@ -171,7 +165,7 @@ test "n and p frame each slow band, which names the server behind it" {
 
   screen = screen_after(demo.day(), keys)
   expect screen.contains("two bands: {period}") and screen.contains("┐")
-  expect screen.lines().any(line => line.starts_with("p50") and line.contains(server))
+  expect screen.lines.any(line => line.starts_with("p50") and line.contains(server))
 }
 
 test "n frames just the slow band, even from inside its period" {
@@ -194,7 +188,7 @@ test "n leaves out the fast band when a server with other boundaries joins durin
 
   screen = screen_after(timeline_of(entries), "n")
   expect screen.contains("1,000 requests (3.5%) in frame: >100ms, 1970-01-01 00:00–00:05")
-  expect screen.lines().any(line => line.starts_with("p50") and line.contains(" b "))
+  expect screen.lines.any(line => line.starts_with("p50") and line.contains(" b "))
 }
 
 // Of 200 servers, only web-7 has slow requests, from 09:03 to 09:06.
@@ -208,13 +202,15 @@ fn one_slow_server(fast: Count, slow: Count) -> Timeline {
 }
 
 // The name, the requests and the share of the server that's listed first.
-fn top_server(screen: Str) -> Text { screen.lines()[19].words().list().last_items(3).join(" ") }
+fn top_server(screen: Screen) -> Text {
+  screen.percentiles()[0].words().list().last_items(3).join(" ")
+}
 
 test "one server of 200 is marked if at least half of its requests turn slow" {
   (fast, slow, framed): (Count, Count, Int) = each((0, 60, 240), (30, 30, 120))
   screen = screen_after(one_slow_server(fast, slow), "n")
   expect screen.contains("two bands: 09:03–09:07 (1 of 1)")
-  expect screen.lines()[17].starts_with("{framed} requests")
+  expect screen.count_line().starts_with("{framed} requests")
   expect top_server(screen) == "web-7 {framed} 100%"
   expect screen_after(one_slow_server(31, 29), "n").contains("two bands: none")
 }
@@ -236,13 +232,14 @@ test "a third band is a period of its own, and n leads to the server behind it" 
 
   screen = screen_after(gathered(healthy + sick), keys)
   expect screen.contains("two bands: {period}")
-  expect screen.lines()[17].starts_with("{framed} requests") and top_server(screen) == first
+  expect screen.count_line().starts_with("{framed} requests") and top_server(screen) == first
 }
 
 // The legend's words about two bands, and the count of what's framed, after these keys.
 fn framed_by(timeline: Timeline, keys: Str) -> (Text, Text) {
-  lines = screen_after(timeline, keys).lines()
-  (lines[16].cut_text("two bands: ").1 else panic("there's a legend"), lines[17].cut(' ').0)
+  screen = screen_after(timeline, keys)
+  period = screen.legend().cut_text("two bands: ").1 else panic("there's a legend")
+  (period, screen.count_line().cut(' ').0)
 }
 
 const all_ten_minutes = "09:00–09:10 (1 of 1)"
@@ -341,7 +338,9 @@ test "Enter zooms to the frame, [ and ] change the rows, and 0 undoes every zoom
   histogram = counted([5, 10, 20, 40], [1, 1, 1, 1, 1])
   day = timeline_of(List.filled_by(1440, minute => (minute, Size(0), histogram)))
   expect screen_after(day, " llll\r").contains("2 min/column")
-  expect ["", "[", "[]"].map(keys => screen_after(day, keys).count("ms│")) == [5, 3, 5]
+  expect ["", "[", "[]"].map(
+    keys => screen_after(day, keys).lines.count(line => line.contains("ms│"))
+  ) == [5, 3, 5]
   expect screen_after(day, "+++[0") == screen_after(day, "")
 }
 
@@ -392,7 +391,7 @@ test "each listed name fits only its own server, wherever the names differ" (
     }
   }
 
-  for at, line in screen_after(fleet(names), "", (width, 24)).lines()[19..23] {
+  for at, line in screen_after(fleet(names), "", (width, 24)).percentiles() {
     [_, _, _, shown, requests, share] = line.words().list() else panic("{line} lacks a cell")
     expect names.filter(name => could_be(shown, name)) == [names[at]]
     expect requests == "{8 - at},000,000" and share.ends_with("%")
@@ -408,7 +407,7 @@ test "with computed bounds, the top servers have different names and whole figur
     4,
     at => json_line(server: "api-server-{at + 1}", bounds: bounds, counts: "0,0,{at + 1}00000,0,0"),
   )
-  expect screen_after(loaded(lines), each("", "a")).lines()[19..23] == [
+  expect screen_after(loaded(lines), each("", "a")).percentiles() == [
     "p50    139.584ms–152.219ms  139.584ms–152.219ms  api-server-4   400,000  40.0%",
     "p90    139.584ms–152.219ms  139.584ms–152.219ms  api-server-3   300,000  30.0%",
     "p99    139.584ms–152.219ms  139.584ms–152.219ms  api-server-2   200,000  20.0%",
@@ -421,7 +420,8 @@ test "even the shortest durations leave room for the servers" {
     loaded([json_line(server: "web-1", bounds: "0.000001,0.000002", counts: "0,1000000,0")]),
     "",
   )
-  expect screen.lines()[19] == "p50    0ms–0.00001ms  0ms–0.00001ms  web-1       1,000,000   100%"
+  expect screen.percentiles()[0]
+    == "p50    0ms–0.00001ms  0ms–0.00001ms  web-1       1,000,000   100%"
 }
 
 // A number of nanoseconds with up to this many digits, which reach to about a day.
@@ -449,7 +449,7 @@ test "at 80 columns or more, the names differ, the figures are whole and each ra
   })
 
   exact = labels.band(Band { above, up_to })
-  for at, line in screen_after(Timeline.new(names, reports), "", (width, 24)).lines()[19..23] {
+  for at, line in screen_after(Timeline.new(names, reports), "", (width, 24)).percentiles() {
     [_, framed, overall, name, count, share] = line.words().list() else panic("{line} lacks a cell")
     expect names.filter(it => could_be(name, it)) == [names[at]]
     expect count == ((4 - at) * requests).with_commas() and share == "{4 - at}0.0%"
@@ -501,7 +501,7 @@ test "any keys can be drawn at any size" (
   height: Height,
 ) {
   keys = choices.first_items(20).map(at => "{Char("hjklHL+-[]0 anp?\r\tsuxoXO/"[at])}").join("")
-  expect screen_after(sampled(samples), keys, (width, height)).lines().size <= height
+  expect screen_after(sampled(samples), keys, (width, height)).lines.size <= height
 }
 
 test "the extremes of time, duration and count can be drawn" {
@@ -525,19 +525,13 @@ fn unshared_day() -> Timeline {
   timeline_of(List.filled_by(2880, at => (at / 2, Size(at % 2), layouts[at % 2])))
 }
 
-fn heading_of(edit app: App, edit session: ui.Session) -> Text {
-  frame =
-    session.render((edit provider) => with ui.View = edit provider { show(edit app, :shades) })
-  frame.text().cut('\n').0
-}
-
 test "hiding a server keeps the zoom in time, even if the duration axis gets wider" {
-  var app = App.new(unshared_day()), session = ui.Session.new((80, 24))
-  whole = heading_of(edit app, edit session)
+  var viewer = Viewer.of(unshared_day())
+  whole = viewer.draw().heading()
   expect whole == "1970-01-01 00:00–24:00 UTC  5,760 requests  20 min/column"
 
-  expect app.show_only([true, false, true])
-  expect heading_of(edit app, edit session)
+  expect viewer.app.show_only([true, false, true])
+  expect viewer.draw().heading()
     == "2 of 3 servers  1970-01-01 00:00–22:20 UTC  2,680 requests  20 min/column"
 
   (keys, width, heading) = each(
@@ -546,7 +540,6 @@ test "hiding a server keeps the zoom in time, even if the duration axis gets wid
     ("", 160, "2 of 3 servers  1970-01-01 00:00–24:00 UTC  2,880 requests  10 min/column"),
   )
 
-  session.resize((width, 24))
-  session.send_keys(keys, uses_alt: false)
-  expect heading_of(edit app, edit session) == heading
+  viewer.session.resize((width, 24))
+  expect viewer.press(keys).heading() == heading
 }
