@@ -3,7 +3,7 @@
 import extra/term_ui as ui
 import extra/tui
 import ./app { App }
-import ./helpers { Line, counted, gathered, morning, usual }
+import ./helpers { Line, counted, gathered, morning, timeline_of, usual }
 import ./histogram { Nanos }
 import ./timeline { Timeline }
 import ./view
@@ -15,6 +15,15 @@ pub const right = "\x1b[C"
 pub const home = "\x1b[H"
 pub const end = "\x1b[F"
 pub const everything = "{home}a{end}"
+
+// The second minute lacks the boundary at 10ms, and nobody reported in the third.
+pub fn four_minutes() -> Timeline {
+  timeline_of([
+    (0, 0, counted([5, 10, 20], [1000, 100, 0, 1])),
+    (1, 1, counted([5, 20], [0, 20, 0])),
+    (3, 0, counted([5, 10, 20], [0, 0, 0, 1000])),
+  ])
+}
 
 pub fn canary(name: Str) -> List<Line> { morning(name, _ => counted([16, 64, 256], [1, 1, 0, 0])) }
 
