@@ -118,6 +118,10 @@ test "with computed bounds, the top servers have different names and whole figur
     "p99    139.584ms–152.219ms  139.584ms–152.219ms  api-server-2   200,000  20.0%",
     "p99.9  139.584ms–152.219ms  139.584ms–152.219ms  api-server-1   100,000  10.0%",
   ]
+
+  // The list has room for the exact range.
+  rows = screen_after(loaded(lines), "s").list_rows()
+  expect rows.size == 4 and rows.all(row => row.contains(" 139.584989ms–152.21851ms "))
 }
 
 test "even the shortest durations leave room for the servers" {

@@ -184,6 +184,21 @@ test "the selection follows a server that's hidden, so x again undoes it" {
   expect viewer.press("x") == before
 }
 
+// Each of the map's rows has one label, however many lines it takes.
+fn row_count(screen: Screen) -> Int { screen.map().count(line => not line.trim().starts_with("│")) }
+
+test "hiding a server fits the rows again, but u with none hidden changes nothing" {
+  healthy = morning("web-1", _ => usual([300, 600, 100, 0, 0, 0, 0, 0, 0]))
+  var viewer = Viewer(healthy + morning("web-2", _ => usual([15, 35, 10, 0, 0, 0, 40, 0, 0])))
+  expect row_count(viewer.draw()) == 9
+
+  coarser = viewer.press("[")
+  expect row_count(coarser) == 5 and viewer.press("u") == coarser
+
+  hidden = viewer.press("sjx{esc}")
+  expect row_count(hidden) == 9 and hidden.heading().starts_with("1 of 2 servers")
+}
+
 test "zooming, 0 and Esc bring no server back" {
   var viewer = without_canary()
   expect viewer.press("+-[]\r0{esc}{esc}").heading().starts_with("3 of 4 servers")

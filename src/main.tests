@@ -3,7 +3,7 @@ import sockets { FakeSignals }
 import system { FakeDisk, FakeEnv, FakeLog, FakeStdin, FakeStdout }
 import unix { FakeTerminal }
 import extra/tui
-import ./screen_helpers { Screen, everything }
+import ./screen_helpers { Screen, everything, up }
 
 const good_line = `{"time":"2027-01-06T09:00:00Z","server":"a","bounds_ms":[5],"counts":[1200,34]}`
 
@@ -110,6 +110,27 @@ fn screen_of_run(bursts: [Text], args: List<Text> = ["a.jsonl", "later.jsonl"]) 
   Screen.of(screen.frame(0), has_target: args.has("--target"))
 }
 
+test "README.md's two servers are merged at the bounds that they share, with LF or CR LF" {
+  run_as_written()
+  lines = [
+    `{"time":"2027-01-06T09:00:00Z","server":"web-1","bounds_ms":[10,25,100],"counts":[70,20,5,5]}`,
+    `{"time":"2027-01-06T09:00:00Z","server":"web-2","bounds_ms":[10,50,100],"counts":[80,15,4,1]}`,
+  ]
+
+  Fs.files["lf.jsonl"] = concat([lines[0], "\n", lines[1], "\n"])
+  Fs.files["crlf.jsonl"] = concat([lines[0], "\r\n", lines[1], "\r\n"])
+  (ups, count, first) = each(
+    (0, "150 requests (75.0%)", "web-2 80 53.3%"),
+    (1, "44 requests (22.0%)", "web-1 25 56.8%"),
+    (2, "6 requests (3.0%)", "web-1 5 83.3%"),
+  )
+
+  screen = screen_of_run([up.repeat(ups)], ["lf.jsonl"])
+  expect screen.count_line().starts_with(count) and screen.top_server() == first
+  expect ups > 0 or screen.percentiles()[1].words().list().last_items(3) == ["web-1", "70", "46.7%"]
+  expect screen_of_run([up.repeat(ups)], ["crlf.jsonl"]) == screen
+}
+
 test "Esc, Home, a, End frames everything, even if the keys arrive together" {
   run_as_written()
   expect screen_of_run(["l ", "\x1b\x1b[Ha\x1b[F"]).contains("2,468 requests (100%) in frame")
@@ -157,6 +178,12 @@ test "--target works with --demo, and leaves room for the percentiles and the hi
   expect screen.target_line() == "Over 250ms: 13,589 of 1,223,166 requests (1.1%)"
   expect screen.percentiles().map(line => Text(line.cut(' ').0)) == ["p50", "p90", "p99", "p99.9"]
   expect screen.hint().starts_with("arrows ")
+}
+
+test "only the last --target is read" {
+  run_as_written()
+  screen = screen_of_run([everything], ["--demo", "--target", "1s", "--target", "250ms"])
+  expect screen.target_line() == "Over 250ms: 13,589 of 1,223,166 requests (1.1%)"
 }
 
 test "a bad target is refused before any file is read" {

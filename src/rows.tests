@@ -33,6 +33,20 @@ test "both parts of a day show both bands, whichever has the finer bounds and ho
   }
 }
 
+test "a part needs 1% of the minutes to have a share" {
+  (changed_at, has_share) = each((15, true), (14, false))
+  parts = [coarse, fine()].map(bounds => recorded_on(bounds, [(ms(20), 900), (ms(700), 100)]))
+  var viewer = Viewer(List.filled_by(1440, minute => Line {
+    server: "web-1",
+    minute: minute - 9 * 60,
+    histogram: parts[if minute < changed_at { 0 } else { 1 }],
+  }))
+
+  screen = viewer.draw()
+  for label in ["≤25ms│", "≤500ms│"] { expect screen.contains(label) == has_share }
+  expect screen.count_line().starts_with("30,000 requests (100%) in cell: any duration (widened)")
+}
+
 test "both parts keep the valley between two bands whose tails meet" {
   (coarse_minutes, limit) = (each(2, 50, 98), each(11, 12))
   parts = [coarse, fine()].map(bounds => {

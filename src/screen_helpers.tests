@@ -111,6 +111,9 @@ pub fn Screen.details_table(self) -> List<Text> { copy @lines[@table_at()..@hint
 // The table without its titles. The top servers are on the same lines.
 pub fn Screen.percentiles(self) -> List<Text> { copy @details_table()[1..] }
 
+// The name, the requests and the share of the server that's listed first.
+pub fn Screen.top_server(self) -> Text { @percentiles()[0].words().list().last_items(3).join(" ") }
+
 pub fn Screen.without_target(self) -> Screen {
   Screen { lines: @lines[..@count_at() + 1] + @lines[@table_at()..], has_target: false }
 }

@@ -1,8 +1,8 @@
 // Which slow bands are marked, and what n and p frame, as someone at the keyboard sees it.
 import ./demo
-import ./helpers { counted, gathered, morning, timeline_of, usual }
+import ./helpers { Line, counted, gathered, morning, timeline_of, usual }
 import ./histogram { Count, Histogram }
-import ./screen_helpers { Screen, screen_after }
+import ./screen_helpers { screen_after }
 import ./timeline { Timeline }
 
 test "n and p frame each slow band, which names the server behind it" {
@@ -52,17 +52,12 @@ fn one_slow_server(fast: Count, slow: Count) -> Timeline {
   gathered(servers.flat_map(lines => lines))
 }
 
-// The name, the requests and the share of the server that's listed first.
-fn top_server(screen: Screen) -> Text {
-  screen.percentiles()[0].words().list().last_items(3).join(" ")
-}
-
 test "one server of 200 is marked if at least half of its requests turn slow" {
   (fast, slow, framed): (Count, Count, Int) = each((0, 60, 240), (30, 30, 120))
   screen = screen_after(one_slow_server(fast, slow), "n")
   expect screen.contains("two bands: 09:03–09:07 (1 of 1)")
   expect screen.count_line().starts_with("{framed} requests")
-  expect top_server(screen) == "web-7 {framed} 100%"
+  expect screen.top_server() == "web-7 {framed} 100%"
   expect screen_after(one_slow_server(31, 29), "n").contains("two bands: none")
 }
 
@@ -83,7 +78,7 @@ test "a third band is a period of its own, and n leads to the server behind it" 
 
   screen = screen_after(gathered(healthy + sick), keys)
   expect screen.contains("two bands: {period}")
-  expect screen.count_line().starts_with("{framed} requests") and top_server(screen) == first
+  expect screen.count_line().starts_with("{framed} requests") and screen.top_server() == first
 }
 
 // The legend's words about two bands, and the count of what's framed, after these keys.
@@ -118,7 +113,7 @@ test "a third band is marked with a bound at 200ms, and n leads to the server be
   expect framed_by(timeline, "n").0 == "09:00–09:03 (1 of 3)"
   expect framed_by(timeline, "nn") == ("09:03–09:07 (2 of 3)", "400")
   expect framed_by(timeline, "nnn").0 == "09:07–09:10 (3 of 3)"
-  expect top_server(screen_after(timeline, "nn")) == "web-2 400 100%"
+  expect screen_after(timeline, "nn").top_server() == "web-2 400 100%"
 }
 
 test "ten timeouts a minute are a band, and three aren't" {
@@ -127,6 +122,15 @@ test "ten timeouts a minute are a band, and three aren't" {
 
   timeline = gathered(morning("web-1", _ => usual([0, 80, 0, 0, 0, 0, 0, 0, timeouts])))
   expect framed_by(timeline, "n") == (legend, framed)
+}
+
+test "a main band that's too thin for a peak needs half of the requests, beside ten timeouts" {
+  enough = gathered(morning("web-1", _ => usual([0, 4, 3, 3, 0, 0, 0, 0, 10])))
+  expect framed_by(enough, "n").0 == all_ten_minutes
+  expect screen_after(enough, "n").count_line().starts_with("100 requests (50.0%) in frame")
+
+  too_few = gathered(morning("web-1", _ => usual([0, 3, 3, 3, 0, 0, 0, 0, 10])))
+  expect framed_by(too_few, "").0 == "none"
 }
 
 test "a long tail past the last bound isn't a band" {
@@ -140,7 +144,7 @@ test "a server whose every request times out is marked" {
   sick = morning("web-2", _ => usual([0, 0, 0, 0, 0, 0, 0, 0, 20]))
   timeline = gathered(healthy + sick)
   expect framed_by(timeline, "n") == (all_ten_minutes, "200")
-  expect top_server(screen_after(timeline, "n")) == "web-2 200 100%"
+  expect screen_after(timeline, "n").top_server() == "web-2 200 100%"
 }
 
 test "cache hits below the first bound are a band" {
@@ -167,8 +171,16 @@ test "with everything framed, n or p frames the slow band of the only period" {
   key = each("n", "p")
   keys = "\x1b[Ha\x1b[F{key}"
   expect framed_by(timeline, keys) == (all_ten_minutes, "400")
-  expect top_server(screen_after(timeline, keys)) == "web-2 400 100%"
+  expect screen_after(timeline, keys).top_server() == "web-2 400 100%"
   expect screen_after(timeline, keys + key) == screen_after(timeline, keys)
+}
+
+test "a period that crosses midnight gives the date of its end" {
+  histogram = usual([0, 900, 0, 0, 0, 0, 100, 0, 0])
+  late = List.filled_by(6, at => Line { server: "web-1", minute: 14 * 60 + 57 + at, histogram })
+  screen = screen_after(gathered(late), "n")
+  expect screen.legend().ends_with("two bands: 23:57–2027-01-07 00:03 (1 of 1)")
+  expect screen.count_line().starts_with("600 requests (10.0%) in frame")
 }
 
 test "End goes to the last minute, so p and a zoom find an incident that's still going on" {
