@@ -4,8 +4,8 @@ import ./figures { all_have_ends, requests_within }
 import ./grid { Boundaries, Columns, Positive, Rows }
 import ./histogram { Band, Nanos, any_duration, top }
 import ./patch { Patch, Summary, summarize }
+import ./periods { Period, find_periods }
 import ./server_list { Choice, ServerList, are_entries_of, entries_of }
-import ./splits { Period }
 import ./timeline { Span, Timeline }
 import ./traffic { Batch, batches_shown, hiding_stays_true, is_record_of }
 
@@ -37,8 +37,8 @@ pub type Command =
   | toggle_frame
   | drop_frame
   | frame_all_durations
-  | next_split
-  | previous_split
+  | next_period
+  | previous_period
   | list_servers
   | show_every_server
 
@@ -52,7 +52,7 @@ pub type App {
   pub readonly is_shown: List<Bool>,
   pub readonly timeline: Frozen<Timeline>,
   pub readonly boundaries: Frozen<Boundaries>,
-  pub readonly splits: Frozen<List<Period>>,
+  pub readonly periods: Frozen<List<Period>>,
   pub readonly room: Room = Room { columns: 2, rows: 2 },
   // These cover the whole map, including any part that's scrolled out of view.
   pub readonly columns: Columns,
@@ -89,7 +89,7 @@ pub type App {
   claim if @list is some(list) {
     are_entries_of(list.entries, @timeline, @is_shown, widened(@patch, @summary))
   }
-  claim @splits == splits.periods(@timeline)
+  claim @periods == find_periods(@timeline)
 
   // The patch has been widened enough for the list, whose requests add up to the patch's count.
   claim all_have_ends(@timeline.reports_in(@patch.span), widened(@patch, @summary).band)
@@ -134,7 +134,7 @@ pub fn App.new(take loaded: Timeline) -> App {
     columns: Columns.covering(timeline.span(), 1),
     rows: Rows.new(boundaries, 1),
     boundaries: Frozen.of(boundaries),
-    splits: Frozen.of(splits.periods(timeline)),
+    periods: Frozen.of(find_periods(timeline)),
     is_shown: List.filled(timeline.servers.size, true),
     loaded: timeline,
     timeline,
@@ -188,9 +188,9 @@ pub fn App.apply(edit self, command: Command) {
   claim if command is :last { @cursor.minute == @loaded.span().end - 1 }
 
   // With the cursor in a period, n and p always end on a slow band, whatever was framed.
-  claim if command is :next_split | :previous_split
-      and any period in @splits { period.span.holds((old @cursor).minute) } {
-    @is_framing() and any period in @splits { @patch == slow_band_of(period) }
+  claim if command is :next_period | :previous_period
+      and any period in @periods { period.span.holds((old @cursor).minute) } {
+    @is_framing() and any period in @periods { @patch == slow_band_of(period) }
   }
 
   leap = @shown_columns().count.ceil_div(6)
@@ -217,8 +217,8 @@ pub fn App.apply(edit self, command: Command) {
       @anchor = Patch { span: (@anchor else @patch).span, band: any_duration }
       @select(Patch { span: @patch.span, band: any_duration })
     }
-    :next_split => if @next_period() is some(period) { @frame_slow_band(period) }
-    :previous_split => if @previous_period() is some(period) { @frame_slow_band(period) }
+    :next_period => if @period_ahead() is some(period) { @frame_slow_band(period) }
+    :previous_period => if @period_behind() is some(period) { @frame_slow_band(period) }
     :list_servers => @open_list()
     :show_every_server => _ = @show_only(List.filled(@is_shown.size, true))
   }
@@ -270,7 +270,7 @@ pub fn App.show_only(edit self, take is_shown: List<Bool>) -> Bool {
   @timeline = shown_part(@loaded, is_shown) else return false
   @is_shown = is_shown
   @boundaries = Frozen.of(grid.boundaries_of(@timeline))
-  @splits = Frozen.of(splits.periods(@timeline))
+  @periods = Frozen.of(find_periods(@timeline))
   @summary = summarize(@timeline, @patch).map(summary => Frozen.of(summary))
   if edit @list is some(list) {
     list.entries = entries_of(@timeline, @is_shown, widened(@patch, @summary))
@@ -295,7 +295,7 @@ pub proof fn hiding_leaves_no_trace(before: App, after: App) {
   require before.loaded == after.loaded,
     before.is_shown == after.is_shown,
     before.patch == after.patch
-  claim before.summary == after.summary and before.splits == after.splits
+  claim before.summary == after.summary and before.periods == after.periods
 }
 
 // The same servers and minutes give the same line about a target, at any zoom and in any band.
@@ -363,25 +363,25 @@ fn App.cursor_cell(self) -> Patch {
 fn App.has_framed(self, period: Period) -> Bool { @is_framing() and @patch.span == period.span }
 
 // The period whose minutes are framed is passed over, unless there's nowhere else to go.
-fn App.next_period(self) -> Period? {
+fn App.period_ahead(self) -> Period? {
   claim @leads_to_period(result)
 
-  @splits.first_where(it => it.span.end > @cursor.minute and not @has_framed(it))
-    else @splits.first_where(it => @has_framed(it))
+  @periods.first_where(it => it.span.end > @cursor.minute and not @has_framed(it))
+    else @periods.first_where(it => @has_framed(it))
 }
 
-fn App.previous_period(self) -> Period? {
+fn App.period_behind(self) -> Period? {
   claim @leads_to_period(result)
 
-  @splits.last_where(it => it.span.start <= @cursor.minute and not @has_framed(it))
-    else @splits.first_where(it => @has_framed(it))
+  @periods.last_where(it => it.span.start <= @cursor.minute and not @has_framed(it))
+    else @periods.first_where(it => @has_framed(it))
 }
 
 // Whether this is one of the periods, or else the cursor is in none.
 spec fn App.leads_to_period(self, found: Period?) -> Bool {
   match found {
-    some(period) => @splits.has(period)
-    none => every period in @splits { not period.span.holds(@cursor.minute) }
+    some(period) => @periods.has(period)
+    none => every period in @periods { not period.span.holds(@cursor.minute) }
   }
 }
 
@@ -391,7 +391,7 @@ fn slow_band_of(period: Period) -> Patch {
 
 // The cursor goes to the band's lower left corner, so the arrows adjust the frame from there.
 fn App.frame_slow_band(edit self, period: Period) {
-  claim @is_framing() and @patch == slow_band_of(period) and @splits == old @splits
+  claim @is_framing() and @patch == slow_band_of(period) and @periods == old @periods
 
   span = period.span
   @cursor = Point { minute: span.start, duration: period.divide + 1 }

@@ -121,7 +121,9 @@ test "hiding servers and showing them again leaves a frame's figures as they wer
   }
 
   app.apply(:show_every_server)
-  expect app.patch == before.patch and app.summary == before.summary and app.splits == before.splits
+  expect app.patch == before.patch
+    and app.summary == before.summary
+    and app.periods == before.periods
 }
 
 // Each stretch is three minutes with two bands, or with one.
@@ -147,7 +149,7 @@ test "n and p go to the nearest other period, or else to the one whose minutes a
     commands: List<Command> = match action {
       :command(command) => [command]
       :frame_everything => [:drop_frame, :first, :frame_all_durations, :last]
-      :frame_next_period => [:next_split, :frame_all_durations]
+      :frame_next_period => [:next_period, :frame_all_durations]
     }
 
     for command in commands { app.apply(command) }
@@ -155,13 +157,13 @@ test "n and p go to the nearest other period, or else to the one whose minutes a
 
   // A period that the cursor is in lies in both directions.
   before = app
-  in_order = if is_next { copy before.splits[..] } else { before.splits.reversed() }
+  in_order = if is_next { copy before.periods[..] } else { before.periods.reversed() }
   that_way = in_order.filter(
     it => it.span.holds(before.cursor.minute) or (it.span.start > before.cursor.minute) == is_next
   )
   others = that_way.filter(it => not before.is_framing() or it.span != before.patch.span)
 
-  app.apply(if is_next { :next_split } else { :previous_split })
+  app.apply(if is_next { :next_period } else { :previous_period })
   if (others + that_way).first() is some(period) {
     expect app.is_framing() and app.patch.span == period.span
     expect app.summary?.framed.count == 70 * period.span.size()

@@ -10,6 +10,7 @@ pub fn counted(bounds: [Int], counts: [Count]) -> Histogram {
   Histogram.of(bounds.map(bound => ms(bound)), counts) catch flaw { panic("{flaw.message}") }
 }
 
+pub const doubling = [5, 10, 20, 40, 80, 160]
 pub const usual_bounds: List<Int> = [10, 25, 50, 100, 250, 500, 1000, 2500]
 
 pub fn usual(counts: [Count]) -> Histogram { counted(usual_bounds, counts) }

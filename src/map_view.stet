@@ -12,7 +12,7 @@ const lines_below = 2  // the time axis and the legend
 const tick_spacing = 8
 
 const muted = Style { dim: true }
-const split_style = Style { color: :cyan, bold: true }
+const period_style = Style { color: :cyan, bold: true }
 
 // The width of the duration axis. It suits every boundary, so that zooming doesn't change it.
 fn gutter_width(app: App) -> Int {
@@ -65,7 +65,7 @@ pub fn draw(edit frame: Frame, app: App, palette: Palette) {
     layout,
     cells.sum(column => column.blocks.sum(block => block.count)),
   )
-  draw_split_marks(edit frame, app, layout)
+  draw_period_marks(edit frame, app, layout)
   draw_cells(edit frame, layout, heat, palette)
   if app.is_framing() { draw_frame(edit frame, app, layout, heat, palette) }
   draw_cursor(edit frame, app, layout, heat, palette)
@@ -95,13 +95,13 @@ fn draw_heading(edit frame: Frame, app: App, layout: Layout, requests: Int) {
   ])
 }
 
-// A column is marked if any of its minutes is, so zooming out never hides a split. That comes
+// A column is marked if any of its minutes is, so zooming out never hides a period. That comes
 // before the mark for a minute that can't be judged.
-fn draw_split_marks(edit frame: Frame, app: App, layout: Layout) {
+fn draw_period_marks(edit frame: Frame, app: App, layout: Layout) {
   for column in 0..layout.columns.count {
     span = layout.columns.span_of(column)
-    (mark, style) = if app.splits.any(period => period.span.overlaps(span)) {
-      ("━", split_style)
+    (mark, style) = if app.periods.any(period => period.span.overlaps(span)) {
+      ("━", period_style)
     } else if app.timeline.minutes_in(span).any(minute => splits.is_too_coarse(minute)) {
       ("?", muted)
     } else {
@@ -215,13 +215,13 @@ fn draw_legend(edit frame: Frame, app: App, layout: Layout, peak: Int, palette: 
   runs = [Run { text: "{min(peak, 1)} ", style: muted }]
     + palette.scale()
     + [Run { text: " {peak.with_commas()} per cell  / no report  ", style: muted }]
-    + [Run { text: "━ two bands: {describe_splits(app)}", style: split_style }]
+    + [Run { text: "━ two bands: {describe_periods(app)}", style: period_style }]
   put_line(edit frame, lines_above + layout.height + 1, runs)
 }
 
 // The period that the patch is in, or else how many there are.
-fn describe_splits(app: App) -> Text {
-  if app.splits.is_empty() {
+fn describe_periods(app: App) -> Text {
+  if app.periods.is_empty() {
     return if app.timeline.minutes.any(minute => splits.is_too_coarse(minute)) {
       "can't tell"
     } else {
@@ -229,7 +229,7 @@ fn describe_splits(app: App) -> Text {
     }
   }
 
-  at = app.splits.find_where(period => period.span.overlaps(app.patch.span))
-    else return app.splits.size.with_noun("period", "periods")
-  "{labels.times(app.splits[at].span)} ({at + 1} of {app.splits.size})"
+  at = app.periods.find_where(period => period.span.overlaps(app.patch.span))
+    else return app.periods.size.with_noun("period", "periods")
+  "{labels.times(app.periods[at].span)} ({at + 1} of {app.periods.size})"
 }

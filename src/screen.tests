@@ -339,11 +339,11 @@ fn check_overlays(all_served: [Served], app: App, screen: Screen, width: Int) {
     )
     .keys()
   for x, span in drawn.spans {
-    expect (marks[x] == '━') == app.splits.any(period => overlap(period.span, span))
+    expect (marks[x] == '━') == app.periods.any(period => overlap(period.span, span))
     expect (marks[x] == '?') == (marks[x] != '━' and too_coarse.any(minute => span.holds(minute)))
   }
 
-  if width == full_width and app.splits.is_empty() {
+  if width == full_width and app.periods.is_empty() {
     expect screen.legend().ends_with(if too_coarse.is_empty() { ": none" } else { ": can't tell" })
   }
 }
@@ -370,7 +370,7 @@ test "with servers hidden, the rows, periods and figures are those of loading on
   if is_shown.has(false) and is_shown.has(true) {
     var theirs = App.new(timeline_from(served.filter(it => ours.shown_servers().has(it.server))))
     theirs.resize(room)
-    expect ours.rows == theirs.rows and ours.splits == theirs.splits
+    expect ours.rows == theirs.rows and ours.periods == theirs.periods
     expect ours.summary.map(it => it.value) == summarize(theirs.timeline, ours.patch)
     expect grid.cells(ours.timeline, ours.columns, ours.rows)
       == grid.cells(theirs.timeline, ours.columns, theirs.rows)
@@ -485,7 +485,7 @@ test "idle servers change no count, range or period, whatever keys are typed" (
 
   var ours = App.new(plain), theirs = App.new(Timeline.new(plain.servers + ["idle"], reports))
   var rng = random.new(~seed)
-  expect ours.splits == theirs.splits
+  expect ours.periods == theirs.periods
   for _ in 0..25 {
     expect figures_of(ours) == figures_of(theirs)
     command = rng.choice(Command.all) else panic("there's a choice")

@@ -1,9 +1,7 @@
 import random
-import ./demo
-import ./helpers { counted, ms, recorded_on, timeline_of }
-import ./patch { Contribution, Patch, summarize }
-
-const doubling = [5, 10, 20, 40, 80, 160]
+import ./helpers { counted, doubling, ms, timeline_of }
+import ./periods { Period, find_periods }
+import ./timeline { Span, Timeline }
 
 // Where a minute with this one report is divided.
 fn divide_of(histogram: Histogram) -> Edge? {
@@ -65,105 +63,6 @@ test "counts that rise to one peak and then fall are never two bands" (
   expect divide_of(counted(bounds, counts.map(count => Count(count)))) is none
 }
 
-// Each character is a minute: 2 has two bands, f and s have one that's fast or slow, and a space
-// has no report.
-fn marked(minutes: Str) -> List<(Int, Int)> {
-  var entries = List<(Int, Size, Histogram)>()
-  for at, kind in minutes.bytes {
-    if kind == ' ' { continue }
-    (fast, slow) = (if kind == 's' { 0 } else { 500 }, if kind == 'f' { 0 } else { 500 })
-    entries.push((at, 0, counted(doubling, [0, fast, 0, 0, 0, slow, 0])))
-  }
-
-  periods(timeline_of(entries)).map(period => (period.span.start, period.span.end))
-}
-
-test "a period outlasts a short lapse, but not a long one" {
-  expect marked("f222f") == [(1, 4)] and marked("22f 2") == [(0, 5)]
-  expect marked("222fff222   222") == [(0, 3), (6, 9), (12, 15)]
-}
-
-// The runs that make periods, among these minutes in order.
-fn long_runs(minutes: [Int]) -> List<Span> {
-  begins = minutes.filter(at => not minutes.any(other => 0 < at - other <= 3))
-  ends = minutes.filter(at => not minutes.any(other => 0 < other - at <= 3))
-  List
-    .filled_by(begins.size, run => Span { start: begins[run], end: ends[run] + 1 })
-    .filter(span => minutes.count(at => span.holds(at)) >= 3)
-}
-
-test "every pattern of nine minutes is marked as the rule says" {
-  for pattern in 0..512 {
-    split = List.filled_by(9, at => at).filter(at => ((pattern >> at) & 1) == 1)
-    expected = long_runs(split).map(span => (span.start, span.end))
-    for lapse in ["f", " "] {
-      minutes = List.filled_by(9, at => Text(if split.has(at) { "2" } else { lapse })).join("")
-      expect marked(minutes + "s") == expected
-    }
-  }
-}
-
-test "a period's bands are divided at the median of its minutes' valleys" {
-  timeline = timeline_of([
-    (0, 0, counted(doubling, [0, 500, 9, 0, 9, 500, 0])),
-    (1, 0, counted(doubling, [0, 500, 9, 9, 0, 500, 0])),
-    (2, 0, counted(doubling, [0, 500, 0, 9, 9, 500, 0])),
-  ])
-
-  expect periods(timeline).map(period => period.divide) == [ms(40)]
-}
-
-test "a fast band that moves during a period stays out of the slow band" {
-  timeline = timeline_of([
-    (0, 0, counted(doubling, [0, 500, 0, 0, 0, 50, 0])),
-    (1, 0, counted(doubling, [0, 500, 0, 0, 0, 50, 0])),
-    (2, 0, counted(doubling, [0, 0, 0, 500, 0, 50, 0])),
-  ])
-
-  expect periods(timeline).map(period => period.divide) == [ms(40)]
-}
-
-test "if no shared boundary parts the bands, the slow band is widened and not lost" {
-  split = counted(doubling, [0, 500, 0, 0, 0, 50, 0])
-  coarse = counted([5, 160], [0, 550, 0])
-  timeline = timeline_of([(0, 0, split), (1, 0, coarse), (2, 0, split), (3, 0, split)])
-  expect periods(timeline).map(period => period.divide) == [ms(20)]
-}
-
-// One minute of an incident. Its servers all have boundaries at 100ms and 250ms, and may lack any
-// of the others. The fast band is somewhere below those two, and the slow band is above them.
-data Incident { lacks: [Bool; 6], fast: FastMillis, slow: SlowMillis }
-type FastMillis = Int where 1 <= it <= 100
-type SlowMillis = Int where 251 <= it <= 1100
-
-fn Incident.report(self, fast_count: Count, slow_count: Count) -> Histogram {
-  optional = [5, 10, 25, 50, 500, 1000]
-  var bounds: List<Int> = [100, 250]
-  for at, bound in optional {
-    if not @lacks[at] { bounds.push(bound) }
-  }
-
-  bounds.sort()
-  recorded_on(bounds.map(bound => ms(bound)), [(ms(@fast), fast_count), (ms(@slow), slow_count)])
-}
-
-test "if a shared boundary parts the bands, a period's slow band is just its slow requests" (
-  first: [Incident; 3],
-  later: List<Incident>,
-) {
-  minutes = first[..] + later
-  var entries = List<(Int, Size, Histogram)>()
-  for at, minute in minutes {
-    entries.append([(at, 0, minute.report(5000, 0)), (at, 1, minute.report(500, 200))])
-  }
-
-  timeline = timeline_of(entries)
-  [period] = periods(timeline) else panic("every minute has two bands")
-  slow_band = Patch { span: period.span, band: Band { above: period.divide, up_to: top } }
-  expect summarize(timeline, slow_band)?.contributions
-    == [Contribution { server: "b", count: 200 * minutes.size }]
-}
-
 type Few = Int where 0 <= it <= 14
 type Crowd = Int where 0 <= it <= 8
 
@@ -187,7 +86,7 @@ test "a slow band is marked if it's 1% of the requests, or ten and half of one s
   in_band = 10 + stragglers + slow.sum()
   is_marked =
     100 * in_band >= usual + fast.sum() + in_band or (slow.sum() >= 10 and slow.sum() >= fast.sum())
-  expect periods(timeline_of(entries))
+  expect find_periods(timeline_of(entries))
     == if is_marked { [Period { span: Span { start: 0, end: 3 }, divide: ms(20) }] } else { [] }
 }
 
@@ -202,44 +101,7 @@ test "one server makes no band if it's the fast one, or if the merged traffic ha
     entries.append([(minute, 0, counted(doubling, fleet)), (minute, 1, counted(doubling, alone))])
   }
 
-  expect periods(timeline_of(entries)).is_empty()
-}
-
-type BandCount = Int where 0 <= it <= 4
-
-// Each minute has from one band to four, or has no report. Returns the spans of the periods.
-fn spans_marked(band_counts: [BandCount]) -> List<Span> {
-  var entries: List<(Int, Size, Histogram)> = [(-9, 0, counted([], [1]))]
-  for minute, bands in band_counts {
-    counts = List.filled_by(9, at => Count(if at % 2 == 1 and at < 2 * bands { 500 } else { 0 }))
-    if bands > 0 {
-      entries.push((minute, 0, counted(doubling[..] + [320, 640], counts)))
-    }
-  }
-
-  periods(timeline_of(entries)).map(period => period.span)
-}
-
-test "runs of three or more bands are cut out of a period, and all the rest stays marked" (
-  first: [BandCount; 16],
-  later: List<BandCount>,
-) {
-  band_counts = first[..] + later
-  minutes = List.filled_by(band_counts.size, at => at)
-  outer = long_runs(minutes.filter(at => band_counts[at] >= 2))
-  cuts = long_runs(minutes.filter(at => band_counts[at] >= 3)).flat_map(it => [it.start, it.end])
-
-  var expected = List<Span>()
-  for minute in minutes {
-    run = outer.first_where(span => span.holds(minute)) else continue
-    if minute == run.start or cuts.has(minute) {
-      expected.push(Span { start: minute, end: minute + 1 })
-    } else {
-      expected[expected.size - 1].end += 1
-    }
-  }
-
-  expect spans_marked(band_counts) == expected
+  expect find_periods(timeline_of(entries)).is_empty()
 }
 
 // A band that fills one bucket, and the two nearly empty buckets below it.
@@ -266,7 +128,7 @@ test "of three or more bands only the highest is framed, whichever valley is emp
 
   // The slow band begins where the emptier bucket of the valley below it ends.
   valley_at = usual.size + if highest.valley[1] < highest.valley[0] { 1 } else { 0 }
-  expect periods(timeline_of(entries))
+  expect find_periods(timeline_of(entries))
     == [Period { span: Span { start: 0, end: 3 }, divide: ms(bounds[valley_at]) }]
 }
 
@@ -367,7 +229,8 @@ test "ten requests beyond either end are a band, across any empty stretch of a f
 
   divide = divide_of(histogram) else panic("it has only one band")
   expect bands_in(histogram) == 2
-  expect slower_than(divide, histogram).count == if is_below { main } else { beyond }
+  expect histogram.covering(Band { above: divide, up_to: top }).count
+    == if is_below { main } else { beyond }
 }
 
 test "each limit on a band beyond the bounds is met exactly, and not just short of it" {
@@ -396,17 +259,6 @@ test "a bound at zero doesn't hide the requests below the next" {
   expect bands_in(counted([0, 5, 10, 20, 40], [0, 10, 0, 0, 90, 0])) == 2
 }
 
-test "one band that jumps isn't marked" {
-  expect marked(each("fffsss", "fff2sss", "fsfsfsfs", "f22f")).is_empty()
-}
-
-test "the demo's incidents are marked to the minute, and its slowdown isn't" {
-  day = demo.day()
-  midnight = day.span().start
-  expect periods(day).map(period => (period.span.start - midnight, period.span.end - midnight))
-    == [(120, 160), (550, 640), (1160, 1260)]
-}
-
 // Two hours of random requests around 20ms, of which `slow_share` take 30 times as long.
 fn random_traffic(per_minute: Int, spread: F64, slow_share: F64, bounds: [Int]) -> Timeline {
   var rng = random.new(7), entries = List<(Int, Size, Histogram)>()
@@ -429,12 +281,12 @@ fn each_layout() -> List<Int> {
 }
 
 test "noise in one band isn't marked, however it's spread and counted" {
-  expect periods(random_traffic(each(10, 100, 2000), each(0.1, 0.4, 1.0), 0.0, each_layout()))
+  expect find_periods(random_traffic(each(10, 100, 2000), each(0.1, 0.4, 1.0), 0.0, each_layout()))
     .is_empty()
 }
 
 test "a noisy second band is marked as one period" {
-  found = periods(random_traffic(1000, 0.2, each(0.05, 0.5, 0.95), each_layout()))
+  found = find_periods(random_traffic(1000, 0.2, each(0.05, 0.5, 0.95), each_layout()))
   expect found.map(period => period.span) == [Span { start: 0, end: 120 }]
   expect ms(40) <= found[0].divide <= ms(300)
 }

@@ -106,8 +106,8 @@ table command_for(key: tui.Key) -> Command? {
   :char(' ')               => :toggle_frame
   :escape                  => :drop_frame
   :char('a')               => :frame_all_durations
-  :char('n')               => :next_split
-  :char('p')               => :previous_split
+  :char('n')               => :next_period
+  :char('p')               => :previous_period
   :char('s')               => :list_servers
   :char('u')               => :show_every_server
   _                        => none
