@@ -62,7 +62,7 @@ Two bands
 - A minute has two bands if it has a valley, with at least 1% of its requests below and enough for a slow band above. The valley is in the merged traffic, even if the slow band is one server's. It has to be at most half as dense as a peak on each side, on a logarithmic scale of duration, and three standard deviations below it.
 - A valley or a peak spans a factor of at least 1.3, so narrower buckets are joined to each other, from the fastest up. One that's left over is tried with each of its neighbors, and with neither. So a bound that's added close to another, between the first and the last, loses no band. But a valley among many narrow buckets may have to span a factor of 2.2, and a band needs about ten requests a minute, or more the narrower the valley's buckets are than its own.
 - A bucket that's open at one end is taken to span a factor of ten, and so is one that begins at a bound of 0. So without README.md's empty stretch, it has to be twice as dense as the valley at that width, and needs about 15 to 80 requests even over an empty one.
-- With that stretch, ten in such a bucket, counting any narrow one that's joined to it, are a peak, even with a few stragglers on their side of it. The other side needs a peak as usual, or else at least half of the minute's requests.
+- With that stretch, ten in such a bucket, counting any narrow one that's joined to it, are a peak, even with a few stragglers on their side of it. The other side needs a peak as usual, or else at least half of the minute's requests. It needs neither if the stretch ends in a narrow bucket at the last bound, and half of the requests are past that, so a few stragglers then pass for the fast band.
 - A minute has three bands or more if a band lies between two valleys, has a peak that stands out from each, and has as many requests as a slow band needs.
 - A period has at least three minutes with two bands or more, and runs on through a lapse of up to two. The same goes for a period of three bands or more. What's left of the period around that is a period on each side, however short, lapses and all.
 - A period's slow band begins at the boundary, of those that all of its minutes share, that puts the fewest requests in the wrong band while keeping at least half of the slow ones. If none lies between the bands, `n` frames some fast requests or misses some slow ones.

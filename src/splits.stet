@@ -2,6 +2,9 @@
 //
 // Each minute is judged alone. Merging minutes first would make one band that moves look like two,
 // and would make the answer depend on the zoom.
+//
+// A valley is some durations with a band on each side. A band usually shows as a peak that stands
+// out from the valley. Timeouts and cache hits have a simpler rule, which is OpenBands, at the end.
 import ./histogram { Band, Count, Edge, Histogram, bottom, top }
 import ./timeline { Minute }
 
@@ -20,11 +23,6 @@ const min_deviations = 3.0
 // Narrower buckets are joined until their ends have this ratio, as they'd have too few requests.
 const min_bin_ratio = 1.3
 
-// A bucket that's open at one end is also a band if it has this many requests, beyond a gap: an
-// empty stretch whose ends have at least this ratio.
-const min_open_requests = 10
-const min_gap_ratio = 4
-
 // A valley needs a bucket on each side, so it takes two shared boundaries to see one. Two of the
 // marks are only the histogram's ends.
 pub fn is_too_coarse(minute: Minute) -> Bool {
@@ -36,7 +34,7 @@ pub data SplitMinute { number: Int, merged: Histogram, divide: Edge, has_third_b
 
 // One or more whole buckets. `width` is on a logarithmic scale, where a bucket that's busy only
 // because it's wide doesn't look like a peak.
-data Bin { band: Band, count: Count, width: F64, is_in_gap: Bool = false }
+data Bin { band: Band, count: Count, width: F64 }
 
 fn Bin.density(self) -> F64 { F64(@count) / @width }
 fn Bin.is_narrow(self) -> Bool { @width < min_bin_ratio.ln() }
@@ -86,8 +84,6 @@ fn bins_of(histogram: Histogram) -> List<Bin> {
     }
   }
 
-  gaps = histogram.empty_stretches().filter(it => it.up_to / min_gap_ratio >= it.above)
-  for edit bin in bins { bin.is_in_gap = gaps.any(gap => gap.contains(bin.band)) }
   bins
 }
 
@@ -112,12 +108,14 @@ pub fn split_of(minute: Minute) -> SplitMinute? {
 
 // The bins that have a band on each side.
 fn valleys_of(bins: [Bin], minute: Minute) -> List<Bin> {
+  open_bands = OpenBands.of(bins, minute.merged)
   var valleys = List<Bin>()
   for bin in bins {
     if bin.band.above == bottom or bin.band.up_to == top { continue }
     (below, above) = (bin.all_below(), bin.all_above())
-    has_peaks = has_peak(bins, below, bin) and has_peak(bins, above, bin)
-    if not (has_peaks or parts_open_band_from_most(bin, bins, minute)) { continue }
+    is_between_bands = open_bands.make_valley(bin, bins, minute.merged)
+      or (has_peak(bins, below, bin) and has_peak(bins, above, bin))
+    if not is_between_bands { continue }
 
     // There's no more above any higher valley.
     if not is_slow_band(above, minute) { break }
@@ -125,22 +123,6 @@ fn valleys_of(bins: [Bin], minute: Minute) -> List<Bin> {
   }
 
   valleys
-}
-
-// A quiet service's main band may be spread too thin for any one bin to be a peak, and that mustn't
-// hide its timeouts.
-fn parts_open_band_from_most(valley: Bin, bins: [Bin], minute: Minute) -> Bool {
-  valley.is_in_gap and bins.any(bin => {
-    if not is_open_band(bin) { return false }
-    other_side = if valley.all_above().contains(bin.band) {
-      valley.all_below()
-    } else {
-      valley.all_above()
-    }
-
-    count = minute.merged.covering(other_side).count
-    count >= minute.merged.total() - count
-  })
 }
 
 // The valleys that close off the highest band that lies between two, or none if no band does.
@@ -199,10 +181,7 @@ fn has_peak(bins: [Bin], side: Band, valley: Bin) -> Bool {
   false
 }
 
-fn is_open_band(bin: Bin) -> Bool { is_open(bin.band) and bin.count >= min_open_requests }
-
 fn is_peak(bin: Bin, valley: Bin) -> Bool {
-  if valley.is_in_gap and is_open_band(bin) { return true }
   if bin.count == 0 or valley.density() > max_valley_density * bin.density() { return false }
 
   // If the two were equally dense, each of their requests would be in the valley with this chance.
@@ -210,3 +189,36 @@ fn is_peak(bin: Bin, valley: Bin) -> Bool {
   expected = F64(bin.count + valley.count) * chance
   expected - F64(valley.count) >= min_deviations * (expected * (1.0 - chance)).sqrt()
 }
+
+// Nobody knows how the requests in an open bucket are spread, so they may never look like a peak.
+// They're a band anyway if there are this many, beyond an empty stretch whose ends have this ratio.
+const min_open_requests = 10
+const min_stretch_ratio = 4
+
+// A minute's open bins that have enough requests, and its empty stretches that are wide enough.
+data OpenBands { bands: List<Band>, stretches: List<Band> }
+
+fn OpenBands.of(bins: [Bin], histogram: Histogram) -> OpenBands {
+  open = bins.filter(bin => is_open(bin.band) and bin.count >= min_open_requests)
+  OpenBands {
+    bands: open.map(bin => bin.band),
+    stretches: histogram.empty_stretches().filter(it => it.up_to / min_stretch_ratio >= it.above),
+  }
+}
+
+// Whether `bin` is in one of the stretches, and parts one of these bands from another band.
+fn OpenBands.make_valley(self, bin: Bin, bins: [Bin], histogram: Histogram) -> Bool {
+  if @bands.is_empty() or not @stretches.any(it => it.contains(bin.band)) { return false }
+  (below, above) = (bin.all_below(), bin.all_above())
+  if [below, above].all(side => @has_one_in(side) or has_peak(bins, side, bin)) { return true }
+
+  // A quiet service's main band may be spread too thin for any one bin to be a peak, and that
+  // mustn't hide its timeouts. So half of the requests will do for the other side. An open bin that
+  // overlaps `bin` is taken to be below it, even at the top, which NOTES.md mentions.
+  @bands.any(open => {
+    count = histogram.covering(if above.contains(open) { below } else { above }).count
+    count >= histogram.total() - count
+  })
+}
+
+fn OpenBands.has_one_in(self, side: Band) -> Bool { @bands.any(open => side.contains(open)) }
