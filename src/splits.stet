@@ -125,28 +125,38 @@ fn valleys_of(bins: [Bin], minute: Minute) -> List<Bin> {
   valleys
 }
 
-// The valleys that close off the highest band that lies between two, or none if no band does.
+// The valleys that close off the highest middle band from above, or none if there's no such band.
 fn above_middle_band(valleys: [Bin], bins: [Bin], minute: Minute) -> List<Bin>? {
-  var highest: (Bin, List<Bin>)? = none, too_few_below: Edge = bottom
-  for low in valleys {
-    closing = valleys.filter(high => {
-      if high.band.above <= low.band.up_to { return false }
-      middle = between(low, high)
-      has_peak(bins, middle, low) and has_peak(bins, middle, high)
-    })
+  low = try below_middle_band(valleys, bins, minute)
+  valleys.filter(high => has_middle_band(low, high, bins, minute))
+}
 
-    // Asking may take a look at every server, so skip the durations within any that had too few.
-    widest = closing.max_by(high => high.band.above) else continue
-    if widest.band.above <= too_few_below { continue }
-    if is_slow_band(between(low, widest), minute) {
-      highest = (low, closing)
-    } else {
-      too_few_below = widest.band.above
-    }
+// A middle band lies between two valleys, stands out from both, and is as large as a slow band.
+fn has_middle_band(low: Bin, high: Bin, bins: [Bin], minute: Minute) -> Bool {
+  has_peak_between(low, high, bins) and is_slow_band(between(low, high), minute)
+}
+
+fn has_peak_between(low: Bin, high: Bin, bins: [Bin]) -> Bool {
+  if high.band.above <= low.band.up_to { return false }
+  middle = between(low, high)
+  has_peak(bins, middle, low) and has_peak(bins, middle, high)
+}
+
+// The highest valley for which `has_middle_band` is true, with any valley above it.
+//
+// Trying every pair is too slow, since `is_slow_band` may take a look at every server. Fewer
+// durations never have more requests, so this tries only the widest choice from each valley, and
+// skips one that's within a choice that had too few.
+fn below_middle_band(valleys: [Bin], bins: [Bin], minute: Minute) -> Bin? {
+  var highest: Bin? = none, too_few: Band? = none
+  for low in valleys {
+    closing = valleys.filter(high => has_peak_between(low, high, bins))
+    widest = between(low, closing.max_by(high => high.band.above) else continue)
+    if too_few is some(known) and known.contains(widest) { continue }
+    if is_slow_band(widest, minute) { highest = low } else { too_few = widest }
   }
 
-  (low, closing) = try highest
-  closing.filter(high => is_slow_band(between(low, high), minute))
+  highest
 }
 
 fn has_share(band: Band, minute: Minute) -> Bool {

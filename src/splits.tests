@@ -182,6 +182,23 @@ test "adding bounds close to others never loses a band" (offsets: [Offset; 6], l
   expect bands_in(with_added) >= bands_in(without)
 }
 
+test "the search for the highest middle band finds what trying every pair of valleys does" (
+  offsets: [Offset; 6],
+  fleet: [Load; 15],
+  alone: [Few; 15],
+) {
+  bounds = with_close_bounds(offsets)
+  minute = timeline_of([
+    (0, 0, counted(bounds, fleet[..bounds.size + 1].map(load => load.count()))),
+    (0, 1, counted(bounds, alone[..bounds.size + 1].map(few => Count(few)))),
+  ]).minutes[0]
+
+  bins = bins_of(minute.merged)
+  valleys = valleys_of(bins, minute)
+  expect below_middle_band(valleys, bins, minute)
+    == valleys.last_where(low => valleys.any(high => has_middle_band(low, high, bins, minute)))
+}
+
 test "one band is never marked, wherever bounds are added close to others" (
   offsets: [Offset; 6],
   peak: Offset,
