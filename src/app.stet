@@ -1,10 +1,11 @@
 // What the user is looking at, and how each command changes that. This module knows nothing about
 // the terminal.
 import ./figures { all_have_ends, requests_within }
-import ./grid { Boundaries, Columns, Positive, Rows }
+import ./grid { Columns, Positive }
 import ./histogram { Band, Nanos, any_duration, top }
 import ./patch { Patch, Summary, summarize }
 import ./periods { Period, find_periods }
+import ./rows { Boundaries, Rows }
 import ./server_list { Choice, ServerList, are_entries_of, entries_of }
 import ./timeline { Span, Timeline }
 import ./traffic { Batch, batches_shown, hiding_stays_true, is_record_of }
@@ -124,7 +125,7 @@ pub fn App.new(take loaded: Timeline) -> App {
   claim not result.is_shown.has(false)
 
   timeline = Frozen.of(loaded)
-  boundaries = grid.boundaries_of(timeline)
+  boundaries = Boundaries.of(timeline)
   median = timeline.minutes[0].merged.percentile(any_duration, 500)
   whole = Patch { span: timeline.span(), band: any_duration }
   var app = App {
@@ -269,7 +270,7 @@ pub fn App.show_only(edit self, take is_shown: List<Bool>) -> Bool {
   if is_shown == @is_shown { return true }
   @timeline = shown_part(@loaded, is_shown) else return false
   @is_shown = is_shown
-  @boundaries = Frozen.of(grid.boundaries_of(@timeline))
+  @boundaries = Frozen.of(Boundaries.of(@timeline))
   @periods = Frozen.of(find_periods(@timeline))
   @summary = summarize(@timeline, @patch).map(summary => Frozen.of(summary))
   if edit @list is some(list) {

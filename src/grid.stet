@@ -1,6 +1,6 @@
-// Divides the timeline into the map's columns and rows, at any zoom.
-import ./bound_sets { BoundSets }
-import ./histogram { Band, Bucket, Count, Edge, Histogram, Nanos, bottom, count_in_band, top }
+// Divides the timeline into the map's columns, and counts each one's requests in the given rows.
+import ./histogram { Bucket, bottom, count_in_band, top }
+import ./rows { Rows }
 import ./timeline { Report, Span, Timeline, merge_all }
 import ./traffic {
   Batch, batches_in, durations_of, is_record_of, span_is_true, sum_at_edge_is_true,
@@ -52,103 +52,6 @@ pub fn step_to_fit(span: Span, room: Int) -> Positive {
   var step: Positive = 1
   while Columns.covering(span, step).count > room { step = longer_step(step) }
   step
-}
-
-// A boundary, and the minutes with requests in which all of the servers had it.
-pub data Boundary { edge: Nanos, minutes: List<Int> }
-
-// The boundaries that a row could begin or end at, from the fastest to the slowest, and the sets
-// that they come in.
-pub data Boundaries { all: List<Boundary>, sets: BoundSets }
-
-pub fn boundaries_of(timeline: Timeline) -> Boundaries {
-  var minutes_with = Map<Edge, List<Int>>()
-  for minute in timeline.minutes {
-    if minute.merged.total() == 0 { continue }
-    marks = minute.merged.marks
-    for mark in marks[1..marks.size - 1] {
-      minutes_with.get_or_insert(mark.edge, []).push(minute.number)
-    }
-  }
-
-  all = minutes_with.map((edge, minutes) => Boundary { edge, minutes }).sorted_by(it => it.edge)
-  Boundaries { all, sets: BoundSets.of(timeline) }
-}
-
-// The rows are the buckets of an empty histogram. Fitting a column to it keeps only the
-// boundaries that the column and the rows share, so a bucket is never cut to fit a row.
-pub type Rows { ruler: Histogram }
-  claim @ruler.total() == 0
-
-// Rows that are parted by at most `limit` of these boundaries.
-pub fn Rows.new(boundaries: Boundaries, limit: Positive) -> Rows {
-  edges = kept_edges(boundaries, limit)
-  ruler = Histogram.of(edges, List<Count>.filled(edges.size + 1, 0)) catch _ {
-    panic("the boundaries are in order")
-  }
-
-  Rows { ruler }
-}
-
-// The rows are spread over all of the boundaries, unless that would smear a part of the day.
-fn kept_edges(boundaries: Boundaries, limit: Positive) -> List<Nanos> {
-  if boundaries.all.size <= limit { return boundaries.all.map(it => it.edge) }
-  spread = thin_out(boundaries.all, limit)
-  if boundaries.sets.are_served_by(Set.of(spread), limit) { return spread }
-
-  var kept = boundaries.sets.deal(limit)
-  if kept.size < limit {
-    kept.extend(thin_out(boundaries.all.filter(it => not kept.has(it.edge)), limit - kept.size))
-  }
-
-  kept.keys().sorted()
-}
-
-// Keeps one boundary from each group: the one whose minutes have gone without for longest. That
-// favors boundaries that many minutes share, and makes sets that are used at different times of
-// day take turns.
-fn thin_out(boundaries: [Boundary], limit: Positive) -> List<Nanos> {
-  var edges = List<Nanos>(), passed_by_minute = Map<Int, Int>(), start = 0
-  for end in group_ends(boundaries, limit) {
-    group = boundaries[start..end]
-    for boundary in group {
-      for minute in boundary.minutes { passed_by_minute.increment(minute) }
-    }
-
-    kept = group.max_by(boundary => boundary.minutes.sum(minute => passed_by_minute[minute]))
-      else panic("no group is empty")
-    for minute in kept.minutes { passed_by_minute[minute] = 0 }
-    edges.push(kept.edge)
-    start = end
-  }
-
-  edges
-}
-
-// Cuts the boundaries into at most `limit` groups of about equal use, so that one odd minute with
-// many boundaries of its own can't crowd out those of the rest of the day.
-fn group_ends(boundaries: [Boundary], limit: Positive) -> List<Int> {
-  all_use = boundaries.sum(boundary => boundary.minutes.size)
-  var ends = List<Int>(), use_so_far = 0, last_group = 0
-  for at, boundary in boundaries {
-    group = (2 * use_so_far + boundary.minutes.size) * limit / (2 * all_use)
-    if at > 0 and group != last_group { ends.push(at) }
-    use_so_far += boundary.minutes.size
-    last_group = group
-  }
-
-  ends + [boundaries.size]
-}
-
-pub fn Rows.count(self) -> Positive { @ruler.marks.size - 1 }
-
-// Row 0 is the fastest.
-pub fn Rows.band_of(self, row: Int) -> Band {
-  Band { above: @ruler.marks[row].edge, up_to: @ruler.marks[row + 1].edge }
-}
-
-pub fn Rows.row_of(self, duration: Nanos) -> Int {
-  @ruler.marks.partition_point(mark => mark.edge < duration) - 1
 }
 
 // One column of the map. A block is taller than a row where the column's histograms don't all

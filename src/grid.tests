@@ -1,4 +1,5 @@
 import ./helpers { Samples, band_ms, counted, ms, requests_in, sampled, timeline_of }
+import ./rows { Boundaries }
 
 test "a day fits in 72 columns of 20 minutes" {
   day = Span { start: 1440, end: 2880 }
@@ -16,31 +17,10 @@ test "the steps go back down the way that they came up" {
 test "a column without one of the rows' boundaries has a taller block" {
   timeline =
     timeline_of([(0, 0, counted([5, 10, 20], [1, 2, 4, 8])), (2, 0, counted([5, 20], [1, 6, 8]))])
-  rows = Rows.new(boundaries_of(timeline), 10)
+  rows = Rows.new(Boundaries.of(timeline), 10)
   drawn = cells(timeline, Columns.covering(timeline.span(), 1), rows)
   expect rows.count() == 4 and drawn.map(column => column.blocks.size) == [4, 0, 3]
   expect drawn[2].blocks[1] == Bucket { band: band_ms(5, 20), count: 6 }
-}
-
-test "one odd minute doesn't take the rows from the rest" {
-  var entries =
-    List.filled_by(500, minute => (minute, Size(0), counted([200, 400, 800], [1, 1, 1, 1])))
-  entries.push((500, 0, counted(List.filled_by(100, i => i), List<Count>.filled(101, 1))))
-  rows = Rows.new(boundaries_of(timeline_of(entries)), 4)
-  expect rows.band_of(rows.row_of(ms(400))) == band_ms(200, 400)
-  expect rows.band_of(rows.row_of(ms(401))) == band_ms(400, 800)
-}
-
-test "boundaries that change during the day share the rows" {
-  changed_at = each(50, 60)
-  before = counted(List.filled_by(12, i => 10 * i + 10), List<Count>.filled(13, 1))
-  after = counted(List.filled_by(12, i => 10 * i + 15), List<Count>.filled(13, 1))
-  timeline = timeline_of(
-    List.filled_by(100, at => (at, Size(0), if at < changed_at { before } else { after }))
-  )
-  drawn =
-    cells(timeline, Columns.covering(timeline.span(), 1), Rows.new(boundaries_of(timeline), 12))
-  expect drawn[0].blocks.size >= 6 and drawn[99].blocks.size >= 6
 }
 
 type Zoom = Int where 1 <= it <= 14
@@ -52,7 +32,7 @@ test "every block holds the requests that belong in it" (
 ) {
   timeline = sampled(samples)
   columns = Columns.covering(timeline.span(), step)
-  rows = Rows.new(boundaries_of(timeline), limit)
+  rows = Rows.new(Boundaries.of(timeline), limit)
   expect rows.count() <= limit + 1
 
   var shown = 0

@@ -1,6 +1,7 @@
 // Turns counts into colors, or into shading on a terminal without enough colors.
 import extra/tui { Style }
-import ./grid { Column, Rows }
+import ./grid { Column }
+import ./rows { Rows }
 
 pub type Palette = colors | shades
 

@@ -1,7 +1,6 @@
-// Which rows the map has when the bounds change during the day.
-import ./grid { Column, Columns, Rows }
-import ./helpers { Line, band_ms, ms, recorded_on, timeline_of, usual_bounds }
-import ./histogram { Bucket, Count, Histogram, Nanos }
+import ./grid { Column, Columns }
+import ./helpers { Line, band_ms, counted, ms, recorded_on, timeline_of, usual_bounds }
+import ./histogram { Bucket }
 import ./screen_helpers { Viewer }
 
 const coarse: List<Nanos> = usual_bounds.map(it => ms(it))
@@ -12,6 +11,30 @@ fn fine() -> List<Nanos> {
     105,
     i => 1000 * (1000.0 * F64(2).pow(F64(i) / 8.0)).round().to_int_clamped(0, 9_000_000),
   )
+}
+
+test "one odd minute doesn't take the rows from the rest" {
+  var entries =
+    List.filled_by(500, minute => (minute, Size(0), counted([200, 400, 800], [1, 1, 1, 1])))
+  entries.push((500, 0, counted(List.filled_by(100, i => i), List<Count>.filled(101, 1))))
+  rows = Rows.new(Boundaries.of(timeline_of(entries)), 4)
+  expect rows.band_of(rows.row_of(ms(400))) == band_ms(200, 400)
+  expect rows.band_of(rows.row_of(ms(401))) == band_ms(400, 800)
+}
+
+test "boundaries that change during the day share the rows" {
+  changed_at = each(50, 60)
+  before = counted(List.filled_by(12, i => 10 * i + 10), List<Count>.filled(13, 1))
+  after = counted(List.filled_by(12, i => 10 * i + 15), List<Count>.filled(13, 1))
+  timeline = timeline_of(
+    List.filled_by(100, at => (at, Size(0), if at < changed_at { before } else { after }))
+  )
+  drawn = grid.cells(
+    timeline,
+    Columns.covering(timeline.span(), 1),
+    Rows.new(Boundaries.of(timeline), 12),
+  )
+  expect drawn[0].blocks.size >= 6 and drawn[99].blocks.size >= 6
 }
 
 test "both parts of a day show both bands, whichever has the finer bounds and however long it is" {
@@ -57,7 +80,7 @@ test "both parts keep the valley between two bands whose tails meet" {
   timeline = timeline_of(
     List.filled_by(100, at => (at, Size(0), parts[if at < coarse_minutes { 0 } else { 1 }]))
   )
-  rows = Rows.new(grid.boundaries_of(timeline), limit)
+  rows = Rows.new(Boundaries.of(timeline), limit)
   for column in grid.cells(timeline, Columns.covering(timeline.span(), 1), rows) {
     expect column.blocks.any(block => ms(98) <= block.band.above and block.band.up_to <= ms(250))
   }
@@ -92,7 +115,7 @@ fn drawn(parts: [Part], limit: Limit, histogram_on: fn([Nanos]) -> Histogram) ->
   }
 
   timeline = timeline_of(entries)
-  rows = Rows.new(grid.boundaries_of(timeline), limit)
+  rows = Rows.new(Boundaries.of(timeline), limit)
   expect rows.count() <= limit + 1
   starts.map(start => grid.cells(timeline, Columns { start, step: 1, count: 1 }, rows)[0])
 }
@@ -163,7 +186,7 @@ test "minutes whose bounds are all different are left their part of the rows" {
   columns = grid.cells(
     timeline,
     Columns.covering(timeline.span(), 1),
-    Rows.new(grid.boundaries_of(timeline), 12),
+    Rows.new(Boundaries.of(timeline), 12),
   )
   expect columns[0].blocks.has(Bucket { band: band_ms(25, 500), count: 0 })
   expect columns[399].blocks.size - 1 >= 6

@@ -1,7 +1,8 @@
-// Shares the map's rows between the parts of a day that have different bounds.
+// Chooses the map's rows, and shares them between the parts of a day that have different bounds.
 //
 // A row's boundary is no use to a minute that lacks it, so rows that are spread over all of the
 // boundaries at once go to whichever part has the most.
+import ./grid { Positive }
 import ./histogram { Band, Count, Edge, Histogram, Mark, Nanos, top }
 import ./timeline { Timeline }
 
@@ -16,13 +17,110 @@ const max_valley_fullness = 0.1
 // It takes in the neighbors that are up to this many times as full, so an empty one stays empty.
 const valley_slope = 4.0
 
+// A boundary, and the minutes with requests in which all of the servers had it.
+pub data Boundary { edge: Nanos, minutes: List<Int> }
+
+// The boundaries that a row could begin or end at, from the fastest to the slowest, and the sets
+// that they come in.
+pub type Boundaries { pub readonly all: List<Boundary>, sets: BoundSets }
+
+pub fn Boundaries.of(timeline: Timeline) -> Boundaries {
+  var minutes_with = Map<Edge, List<Int>>()
+  for minute in timeline.minutes {
+    if minute.merged.total() == 0 { continue }
+    marks = minute.merged.marks
+    for mark in marks[1..marks.size - 1] {
+      minutes_with.get_or_insert(mark.edge, []).push(minute.number)
+    }
+  }
+
+  all = minutes_with.map((edge, minutes) => Boundary { edge, minutes }).sorted_by(it => it.edge)
+  Boundaries { all, sets: BoundSets.of(timeline) }
+}
+
+// The rows are the buckets of an empty histogram. Fitting a column to it keeps only the
+// boundaries that the column and the rows share, so a bucket is never cut to fit a row.
+pub type Rows { pub readonly ruler: Histogram }
+  claim @ruler.total() == 0
+
+// Rows that are parted by at most `limit` of these boundaries.
+pub fn Rows.new(boundaries: Boundaries, limit: Positive) -> Rows {
+  edges = kept_edges(boundaries, limit)
+  ruler = Histogram.of(edges, List<Count>.filled(edges.size + 1, 0)) catch _ {
+    panic("the boundaries are in order")
+  }
+
+  Rows { ruler }
+}
+
+// The rows are spread over all of the boundaries, unless that would smear a part of the day.
+fn kept_edges(boundaries: Boundaries, limit: Positive) -> List<Nanos> {
+  if boundaries.all.size <= limit { return boundaries.all.map(it => it.edge) }
+  spread = thin_out(boundaries.all, limit)
+  if boundaries.sets.are_served_by(Set.of(spread), limit) { return spread }
+
+  var kept = boundaries.sets.deal(limit)
+  if kept.size < limit {
+    kept.extend(thin_out(boundaries.all.filter(it => not kept.has(it.edge)), limit - kept.size))
+  }
+
+  kept.keys().sorted()
+}
+
+// Keeps one boundary from each group: the one whose minutes have gone without for longest. That
+// favors boundaries that many minutes share, and makes sets that are used at different times of
+// day take turns.
+fn thin_out(boundaries: [Boundary], limit: Positive) -> List<Nanos> {
+  var edges = List<Nanos>(), passed_by_minute = Map<Int, Int>(), start = 0
+  for end in group_ends(boundaries, limit) {
+    group = boundaries[start..end]
+    for boundary in group {
+      for minute in boundary.minutes { passed_by_minute.increment(minute) }
+    }
+
+    kept = group.max_by(boundary => boundary.minutes.sum(minute => passed_by_minute[minute]))
+      else panic("no group is empty")
+    for minute in kept.minutes { passed_by_minute[minute] = 0 }
+    edges.push(kept.edge)
+    start = end
+  }
+
+  edges
+}
+
+// Cuts the boundaries into at most `limit` groups of about equal use, so that one odd minute with
+// many boundaries of its own can't crowd out those of the rest of the day.
+fn group_ends(boundaries: [Boundary], limit: Positive) -> List<Int> {
+  all_use = boundaries.sum(boundary => boundary.minutes.size)
+  var ends = List<Int>(), use_so_far = 0, last_group = 0
+  for at, boundary in boundaries {
+    group = (2 * use_so_far + boundary.minutes.size) * limit / (2 * all_use)
+    if at > 0 and group != last_group { ends.push(at) }
+    use_so_far += boundary.minutes.size
+    last_group = group
+  }
+
+  ends + [boundaries.size]
+}
+
+pub fn Rows.count(self) -> Positive { @ruler.marks.size - 1 }
+
+// Row 0 is the fastest.
+pub fn Rows.band_of(self, row: Int) -> Band {
+  Band { above: @ruler.marks[row].edge, up_to: @ruler.marks[row + 1].edge }
+}
+
+pub fn Rows.row_of(self, duration: Nanos) -> Int {
+  @ruler.marks.partition_point(mark => mark.edge < duration) - 1
+}
+
 // The minutes whose servers share exactly the same boundaries, and all of their requests.
 data BoundSet { minutes: Int, merged: Histogram }
 
 // The sets that have a share, from the most used, out of `minutes` with requests and boundaries.
-pub type BoundSets { sets: List<BoundSet>, minutes: Int }
+type BoundSets { sets: List<BoundSet>, minutes: Int }
 
-pub fn BoundSets.of(timeline: Timeline) -> BoundSets {
+fn BoundSets.of(timeline: Timeline) -> BoundSets {
   var by_edges = Map<List<Edge>, BoundSet>(), minutes = 0
   for minute in timeline.minutes {
     if minute.merged.total() == 0 or minute.merged.marks.size == 2 { continue }
@@ -44,7 +142,7 @@ pub fn BoundSets.of(timeline: Timeline) -> BoundSets {
 }
 
 // Whether rows with these boundaries do well enough by every set, so that there's no need to deal.
-pub fn BoundSets.are_served_by(self, kept: Set<Nanos>, limit: Int) -> Bool {
+fn BoundSets.are_served_by(self, kept: Set<Nanos>, limit: Int) -> Bool {
   if @sets.any(set => set.count_in(kept) < min(set.inner_marks().size, limit / 2)) { return false }
 
   // Up to a limit of four, two valleys would take every boundary.
@@ -53,7 +151,7 @@ pub fn BoundSets.are_served_by(self, kept: Set<Nanos>, limit: Int) -> Bool {
 
 // Chooses at most `limit` boundaries. The ends of the sets' valleys come first, and then the set
 // that has the fewest takes each turn. Minutes in no set are left their part of the limit.
-pub fn BoundSets.deal(self, limit: Int) -> Set<Nanos> {
+fn BoundSets.deal(self, limit: Int) -> Set<Nanos> {
   room = (limit * @sets.sum(set => set.minutes)).ceil_div(@minutes)
   var kept = Set<Nanos>()
   for set in @sets {
