@@ -23,7 +23,7 @@ Input
 The map
 - Columns begin at multiples of their length, so an hour's column begins on the hour.
 - The rows are boundaries from the data, and aren't to scale. When they're spread over more boundaries than fit, those that serve the most minutes are kept.
-- In sharing out, a part's valley is found in all of its requests together. It has 1% of them on each side, and a bucket with at most a tenth as many as the fullest on each side. Of valleys that are equally deep, it's the one with the most buckets. With room for four boundaries or fewer, a hidden valley is no reason to share out.
+- In sharing out, a part's dip is found in all of its requests together. It has 1% of them on each side, and a bucket with at most a tenth as many as the fullest on each side. Of dips that are equally deep, it's the one with the most buckets. With room for four boundaries or fewer, a dip that the rows miss is no reason to share out.
 - A histogram with no requests gives the map no rows. It's still a report, so a minute with only those shows 0 requests, and isn't `/`.
 - A tall block is colored for its requests per row. Even one request shows. The scale follows the busiest cell in the columns on screen.
 - The heading counts the requests in the columns on screen, including any rows that are scrolled out of view.

@@ -1,8 +1,8 @@
 // What the user is looking at, and how each command changes that. This module knows nothing about
 // the terminal.
 import ./figures { all_have_ends, requests_within }
-import ./grid { Columns, Positive }
-import ./histogram { Band, Nanos, any_duration, top }
+import ./grid { Columns }
+import ./histogram { Band, Nanos, Positive, any_duration, top }
 import ./patch { Patch, Summary, summarize }
 import ./periods { Period, find_periods }
 import ./rows { Boundaries, Rows }

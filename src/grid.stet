@@ -1,12 +1,10 @@
 // Divides the timeline into the map's columns, and counts each one's requests in the given rows.
-import ./histogram { Bucket, bottom, count_in_band, top }
+import ./histogram { Bucket, Positive, bottom, count_in_band, top }
 import ./rows { Rows }
 import ./timeline { Report, Span, Timeline, merge_all }
 import ./traffic {
   Batch, batches_in, durations_of, is_record_of, span_is_true, sum_at_edge_is_true,
 }
-
-pub type Positive = Int where it >= 1
 
 // `count` columns of `step` minutes each, side by side from the minute `start`.
 pub data Columns { start: Int, step: Positive, count: Positive }

@@ -6,6 +6,7 @@
 // How long a request took, in nanoseconds.
 pub type Nanos = Int where it >= 0
 pub type Count = Int where it >= 0
+pub type Positive = Int where it >= 1
 
 // A boundary between buckets, in nanoseconds. Every histogram begins at `bottom`, which is below
 // every duration, and ends at `top`, which stands for no limit.
@@ -102,6 +103,9 @@ pub proof fn true_buckets_give_true_totals(histogram: Histogram, durations: [Nan
 }
 
 pub fn Histogram.total(self) -> Count { @marks[@marks.size - 1].count }
+
+// The marks between buckets, which leaves out `bottom` and `top`.
+pub fn Histogram.inner_marks(self) -> [Mark] { @marks[1..@marks.size - 1] }
 
 // Adds two histograms at the boundaries that they share, and drops the other boundaries. The caller
 // sees to it that the two totals fit in an Int together.

@@ -1,42 +1,10 @@
-// Chooses the map's rows, and shares them between the parts of a day that have different bounds.
+// Chooses the map's rows, when there may be more boundaries than there's room for.
 //
-// A row's boundary is no use to a minute that lacks it, so rows that are spread over all of the
-// boundaries at once go to whichever part has the most.
-import ./grid { Positive }
-import ./histogram { Band, Count, Edge, Histogram, Mark, Nanos, top }
+// They're spread over all of the boundaries, if that serves the whole day. But a row's boundary is
+// no use to a minute that lacks it, so spreading favors the part of the day that has the most. If
+// another part would be smeared, the rows are shared out between the parts instead.
+import ./histogram { Band, Count, Edge, Histogram, Nanos, Positive, top }
 import ./timeline { Timeline }
-
-// A set of bounds has a share of its own if it's used for this part of the minutes. That's less
-// than a column of a whole day, at 80 columns.
-const min_use = 0.01
-
-// A valley has this share of the requests on each side, and a bucket that's at most this full.
-const min_band_share = 0.01
-const max_valley_fullness = 0.1
-
-// It takes in the neighbors that are up to this many times as full, so an empty one stays empty.
-const valley_slope = 4.0
-
-// A boundary, and the minutes with requests in which all of the servers had it.
-pub data Boundary { edge: Nanos, minutes: List<Int> }
-
-// The boundaries that a row could begin or end at, from the fastest to the slowest, and the sets
-// that they come in.
-pub type Boundaries { pub readonly all: List<Boundary>, sets: BoundSets }
-
-pub fn Boundaries.of(timeline: Timeline) -> Boundaries {
-  var minutes_with = Map<Edge, List<Int>>()
-  for minute in timeline.minutes {
-    if minute.merged.total() == 0 { continue }
-    marks = minute.merged.marks
-    for mark in marks[1..marks.size - 1] {
-      minutes_with.get_or_insert(mark.edge, []).push(minute.number)
-    }
-  }
-
-  all = minutes_with.map((edge, minutes) => Boundary { edge, minutes }).sorted_by(it => it.edge)
-  Boundaries { all, sets: BoundSets.of(timeline) }
-}
 
 // The rows are the buckets of an empty histogram. Fitting a column to it keeps only the
 // boundaries that the column and the rows share, so a bucket is never cut to fit a row.
@@ -45,62 +13,12 @@ pub type Rows { pub readonly ruler: Histogram }
 
 // Rows that are parted by at most `limit` of these boundaries.
 pub fn Rows.new(boundaries: Boundaries, limit: Positive) -> Rows {
-  edges = kept_edges(boundaries, limit)
+  edges = boundaries.kept_edges(limit)
   ruler = Histogram.of(edges, List<Count>.filled(edges.size + 1, 0)) catch _ {
     panic("the boundaries are in order")
   }
 
   Rows { ruler }
-}
-
-// The rows are spread over all of the boundaries, unless that would smear a part of the day.
-fn kept_edges(boundaries: Boundaries, limit: Positive) -> List<Nanos> {
-  if boundaries.all.size <= limit { return boundaries.all.map(it => it.edge) }
-  spread = thin_out(boundaries.all, limit)
-  if boundaries.sets.are_served_by(Set.of(spread), limit) { return spread }
-
-  var kept = boundaries.sets.deal(limit)
-  if kept.size < limit {
-    kept.extend(thin_out(boundaries.all.filter(it => not kept.has(it.edge)), limit - kept.size))
-  }
-
-  kept.keys().sorted()
-}
-
-// Keeps one boundary from each group: the one whose minutes have gone without for longest. That
-// favors boundaries that many minutes share, and makes sets that are used at different times of
-// day take turns.
-fn thin_out(boundaries: [Boundary], limit: Positive) -> List<Nanos> {
-  var edges = List<Nanos>(), passed_by_minute = Map<Int, Int>(), start = 0
-  for end in group_ends(boundaries, limit) {
-    group = boundaries[start..end]
-    for boundary in group {
-      for minute in boundary.minutes { passed_by_minute.increment(minute) }
-    }
-
-    kept = group.max_by(boundary => boundary.minutes.sum(minute => passed_by_minute[minute]))
-      else panic("no group is empty")
-    for minute in kept.minutes { passed_by_minute[minute] = 0 }
-    edges.push(kept.edge)
-    start = end
-  }
-
-  edges
-}
-
-// Cuts the boundaries into at most `limit` groups of about equal use, so that one odd minute with
-// many boundaries of its own can't crowd out those of the rest of the day.
-fn group_ends(boundaries: [Boundary], limit: Positive) -> List<Int> {
-  all_use = boundaries.sum(boundary => boundary.minutes.size)
-  var ends = List<Int>(), use_so_far = 0, last_group = 0
-  for at, boundary in boundaries {
-    group = (2 * use_so_far + boundary.minutes.size) * limit / (2 * all_use)
-    if at > 0 and group != last_group { ends.push(at) }
-    use_so_far += boundary.minutes.size
-    last_group = group
-  }
-
-  ends + [boundaries.size]
 }
 
 pub fn Rows.count(self) -> Positive { @ruler.marks.size - 1 }
@@ -114,54 +32,129 @@ pub fn Rows.row_of(self, duration: Nanos) -> Int {
   @ruler.marks.partition_point(mark => mark.edge < duration) - 1
 }
 
-// The minutes whose servers share exactly the same boundaries, and all of their requests.
-data BoundSet { minutes: Int, merged: Histogram }
+// All the minutes whose servers share exactly the same boundaries: how many, and their requests.
+data Part { minutes: Int, merged: Histogram }
 
-// The sets that have a share, from the most used, out of `minutes` with requests and boundaries.
-type BoundSets { sets: List<BoundSet>, minutes: Int }
+// A boundary that a row could begin or end at, and the positions of the parts that have it.
+pub data Boundary { edge: Nanos, parts: List<Size> }
 
-fn BoundSets.of(timeline: Timeline) -> BoundSets {
-  var by_edges = Map<List<Edge>, BoundSet>(), minutes = 0
-  for minute in timeline.minutes {
-    if minute.merged.total() == 0 or minute.merged.marks.size == 2 { continue }
-    edges = minute.merged.marks.map(mark => mark.edge)
-    edit set =
-      by_edges.get_or_insert_by(edges, () => BoundSet { minutes: 0, merged: Histogram.empty() })
-    set.minutes += 1
-    set.merged = set.merged.merge(minute.merged)
-    minutes += 1
+// `parts` is in order from the longest, and `all` from the fastest. A minute with no requests or no
+// shared boundary is in no part.
+pub type Boundaries { parts: List<Part>, pub readonly all: List<Boundary> }
+
+pub fn Boundaries.of(timeline: Timeline) -> Boundaries {
+  parts = parts_of(timeline)
+  var parts_with = Map<Edge, List<Size>>()
+  for at, part in parts {
+    for mark in part.merged.inner_marks() { parts_with.get_or_insert(mark.edge, []).push(at) }
   }
 
-  sets = by_edges.filter_map((_, set) => if F64(set.minutes) >= min_use * F64(minutes) {
-    set
-  } else {
-    none
-  })
-
-  BoundSets { sets: sets.sorted_by(set => -set.minutes), minutes }
+  all = parts_with.map((edge, places) => Boundary { edge, parts: places })
+  Boundaries { parts, all: all.sorted_by(it => it.edge) }
 }
 
-// Whether rows with these boundaries do well enough by every set, so that there's no need to deal.
-fn BoundSets.are_served_by(self, kept: Set<Nanos>, limit: Int) -> Bool {
-  if @sets.any(set => set.count_in(kept) < min(set.inner_marks().size, limit / 2)) { return false }
+fn parts_of(timeline: Timeline) -> List<Part> {
+  var positions = Map<List<Edge>, Size>(), parts = List<Part>()
+  for minute in timeline.minutes {
+    edges = minute.merged.inner_marks().map(mark => mark.edge)
+    if minute.merged.total() == 0 or edges.is_empty() { continue }
+    at = positions.get_or_insert(edges, parts.size)
+    if at == parts.size { parts.push(Part { minutes: 0, merged: Histogram.empty() }) }
+    parts[at].minutes += 1
+    parts[at].merged = parts[at].merged.merge(minute.merged)
+  }
 
-  // Up to a limit of four, two valleys would take every boundary.
-  @sets.size == 1 or limit <= 4 or @sets.all(set => set.hidden_valley(kept) is none)
+  parts.sort_by(part => -part.minutes)
+  parts
 }
 
-// Chooses at most `limit` boundaries. The ends of the sets' valleys come first, and then the set
-// that has the fewest takes each turn. Minutes in no set are left their part of the limit.
-fn BoundSets.deal(self, limit: Int) -> Set<Nanos> {
-  room = (limit * @sets.sum(set => set.minutes)).ceil_div(@minutes)
+fn Boundaries.kept_edges(self, limit: Positive) -> List<Nanos> {
+  if @all.size <= limit { return @all.map(it => it.edge) }
+  spread = @thin_out(@all, limit)
+  sharers = @parts_with_a_share()
+  if are_all_served(sharers, Set.of(spread), limit) { return spread }
+
+  // The parts that are too short for a share are left room in proportion to their minutes.
+  var kept = share_out(sharers, (limit * minutes_in(sharers)).ceil_div(minutes_in(@parts)))
+  if kept.size < limit {
+    kept.extend(@thin_out(@all.filter(it => not kept.has(it.edge)), limit - kept.size))
+  }
+
+  kept.keys().sorted()
+}
+
+fn minutes_in(parts: [Part]) -> Int { parts.sum(part => part.minutes) }
+
+// Keeps one boundary from each group: the one whose minutes have gone without for longest. That
+// favors boundaries that many minutes share, and makes the parts of the day take turns.
+fn Boundaries.thin_out(self, choices: [Boundary], limit: Positive) -> List<Nanos> {
+  var edges = List<Nanos>(), passed_by_part = List.filled(@parts.size, 0), start = 0
+  uses = choices.map(boundary => boundary.parts.sum(at => @parts[at].minutes))
+  for end in group_ends(uses, limit) {
+    group = choices[start..end]
+    for boundary in group {
+      for at in boundary.parts { passed_by_part[at] += 1 }
+    }
+
+    kept = group.max_by(it => it.parts.sum(at => @parts[at].minutes * passed_by_part[at]))
+      else panic("no group is empty")
+    for at in kept.parts { passed_by_part[at] = 0 }
+    edges.push(kept.edge)
+    start = end
+  }
+
+  edges
+}
+
+// Cuts the boundaries into at most `limit` groups of about equal use, so that one odd minute with
+// many boundaries of its own can't crowd out those of the rest of the day. `uses` says how many
+// minutes have each boundary.
+fn group_ends(uses: [Int], limit: Positive) -> List<Int> {
+  all_use = uses.sum()
+  var ends = List<Int>(), use_so_far = 0, last_group = 0
+  for at, minutes in uses {
+    group = (2 * use_so_far + minutes) * limit / (2 * all_use)
+    if at > 0 and group != last_group { ends.push(at) }
+    use_so_far += minutes
+    last_group = group
+  }
+
+  ends + [uses.size]
+}
+
+// A part has a share of the rows if it has this fraction of the minutes. That's less than a column
+// of a whole day, at 80 columns.
+const min_part_length = 0.01
+
+fn Boundaries.parts_with_a_share(self) -> [Part] {
+  shortest = min_part_length * F64(minutes_in(@parts))
+  @parts[..@parts.partition_point(part => F64(part.minutes) >= shortest)]
+}
+
+// Whether rows with these boundaries do well enough by every part, so there's no need to share out.
+fn are_all_served(parts: [Part], kept: Set<Nanos>, limit: Int) -> Bool {
+  if parts.any(part => part.count_in(kept) < min(part.merged.inner_marks().size, limit / 2)) {
+    return false
+  }
+
+  // Up to a limit of four, two dips would take every boundary.
+  parts.size == 1
+    or limit <= 4
+    or not parts.any(part => part.deepest_dip() is some(dip) and not part.shows(dip, kept))
+}
+
+// Chooses at most `room` boundaries. The ends of the parts' dips come first, and then the part that
+// has the fewest takes each turn.
+fn share_out(parts: [Part], room: Int) -> Set<Nanos> {
   var kept = Set<Nanos>()
-  for set in @sets {
-    if kept.size + 2 <= room and set.hidden_valley(kept) is some(valley) {
-      kept.extend([valley.above, valley.up_to])
+  for part in parts {
+    if kept.size + 2 <= room and part.deepest_dip() is some(dip) and not part.shows(dip, kept) {
+      kept.extend([dip.above, dip.up_to])
     }
   }
 
-  var wanting = @sets
-  while kept.size < room and wanting.find_min_by(set => set.count_in(kept)) is some(turn) {
+  var wanting = copy parts
+  while kept.size < room and wanting.find_min_by(part => part.count_in(kept)) is some(turn) {
     if wanting[turn].best_cut(kept) is some(edge) {
       kept.add(edge)
     } else {
@@ -172,40 +165,52 @@ fn BoundSets.deal(self, limit: Int) -> Set<Nanos> {
   kept
 }
 
-fn BoundSet.inner_marks(self) -> [Mark] { @merged.marks[1..@merged.marks.size - 1] }
-
-fn BoundSet.count_in(self, kept: Set<Nanos>) -> Int {
-  @inner_marks().count(mark => kept.has(mark.edge))
+fn Part.count_in(self, kept: Set<Nanos>) -> Int {
+  @merged.inner_marks().count(mark => kept.has(mark.edge))
 }
 
-// The deepest valley between two bands, unless the rows already show it.
-fn BoundSet.hidden_valley(self, kept: Set<Nanos>) -> Band? {
+// Whether any of this part's blocks would lie wholly in the dip.
+fn Part.shows(self, dip: Band, kept: Set<Nanos>) -> Bool {
+  @merged.inner_marks().count(mark => dip.above <= mark.edge <= dip.up_to and kept.has(mark.edge))
+    >= 2
+}
+
+// A dip is a run of buckets that would look dark between two bright bands. It isn't the valley of
+// splits.stet, which has to be sure of one minute, and so weighs each bucket's width, chance and
+// the servers. A dip only places two rows, so it goes by the plain counts that the map is shaded
+// by, in all of a part's minutes together. Either rule can change without the other.
+//
+// It has this share of the requests on each side, and a bucket that's at most this full.
+const min_side_share = 0.01
+const max_dip_fullness = 0.1
+
+// It takes in the neighbors that are up to this many times as full, so an empty one stays empty.
+const dip_slope = 4.0
+
+fn Part.deepest_dip(self) -> Band? {
   buckets = @merged.buckets()
   counts = buckets.map(bucket => bucket.count)
   levels = List.filled_by(buckets.size, at => (buckets[at].band, fullness(counts, at)))
   lowest = try levels.filter_map(((_, level)) => level).min()
-  if lowest > max_valley_fullness { return none }
+  if lowest > max_dip_fullness { return none }
 
   runs = levels.split_where(
-    ((_, level)) => level is none or level is some(it) and it > valley_slope * lowest
+    ((_, level)) => level is none or level is some(it) and it > dip_slope * lowest
   )
   run = try runs.max_by(it => it.size)
-  valley = Band { above: run[0].0.above, up_to: run[run.size - 1].0.up_to }
-  shown =
-    @inner_marks().count(mark => valley.above <= mark.edge <= valley.up_to and kept.has(mark.edge))
-  if shown >= 2 { none } else { valley }
+  Band { above: run[0].0.above, up_to: run[run.size - 1].0.up_to }
 }
 
 // A bucket's requests as a fraction of the lower of the peaks on its two sides. Returns none if
 // either side has too few requests for a band.
 fn fullness(counts: [Count], at: Int) -> F64? {
   (below, above) = (counts[..at], counts[at + 1..])
-  if F64(min(below.sum(), above.sum())) < min_band_share * F64(counts.sum()) { return none }
+  if F64(min(below.sum(), above.sum())) < min_side_share * F64(counts.sum()) { return none }
   F64(counts[at]) / F64(min(try below.max(), try above.max()))
 }
 
-// The boundary that takes the most blur out of one of this set's blocks, or none if none has any.
-fn BoundSet.best_cut(self, kept: Set<Nanos>) -> Nanos? {
+// The boundary that takes the most blur out of one of this part's blocks, or none if none has any.
+fn Part.best_cut(self, kept: Set<Nanos>) -> Nanos? {
   var best: Nanos? = none, best_gain = 0, low = 0
   for high, mark in @merged.marks {
     if mark.edge != top and not kept.has(mark.edge) { continue }
@@ -222,6 +227,6 @@ fn BoundSet.best_cut(self, kept: Set<Nanos>) -> Nanos? {
 
 // How much is hidden by one block between the marks at these positions. An empty one hides nothing,
 // and the square makes it best to cut a busy one in half.
-fn BoundSet.blur(self, low: Int, high: Int) -> Int {
+fn Part.blur(self, low: Int, high: Int) -> Int {
   if @merged.marks[low].count == @merged.marks[high].count { 0 } else { (high - low).pow(2) }
 }

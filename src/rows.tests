@@ -88,14 +88,21 @@ test "both parts keep the valley between two bands whose tails meet" {
 
 // Some minutes with the same bounds, which grow by a percentage or are evenly spaced. Even the
 // shortest part is over 1% of a day of three.
-data Part { minutes: Length, first_ms: FirstMillis, step: Step, size: BoundCount, is_even: Bool }
+data DrawnPart {
+  minutes: Length,
+  first_ms: FirstMillis,
+  step: Step,
+  size: BoundCount,
+  is_even: Bool,
+}
+
 type Length = Int where 1 <= it <= 45
 type FirstMillis = Int where 1 <= it <= 12
 type Step = Int where 5 <= it <= 150
 type BoundCount = Int where 1 <= it <= 150
 type Limit = Int where 6 <= it <= 30
 
-fn Part.bounds(self) -> List<Nanos> {
+fn DrawnPart.bounds(self) -> List<Nanos> {
   var bounds = List<Nanos>(), next = ms(@first_ms)
   while bounds.size < @size and next < 100_000_000_000 {
     bounds.push(next)
@@ -106,7 +113,7 @@ fn Part.bounds(self) -> List<Nanos> {
 }
 
 // Draws the parts one after another, and returns a column from each.
-fn drawn(parts: [Part], limit: Limit, histogram_on: fn([Nanos]) -> Histogram) -> List<Column> {
+fn drawn(parts: [DrawnPart], limit: Limit, histogram_on: fn([Nanos]) -> Histogram) -> List<Column> {
   var entries = List<(Int, Size, Histogram)>(), starts = List<Int>()
   for part in parts {
     starts.push(entries.size)
@@ -121,7 +128,7 @@ fn drawn(parts: [Part], limit: Limit, histogram_on: fn([Nanos]) -> Histogram) ->
 }
 
 test "each set of bounds has an equal share of the rows, or all of its own" (
-  three: [Part; 3],
+  three: [DrawnPart; 3],
   has_third: Bool,
   limit: Limit,
 ) {
@@ -145,7 +152,7 @@ fn filling(from: Nanos, to: Nanos, bounds: [Nanos]) -> List<(Nanos, Count)> {
 }
 
 test "two bands that a part's own bounds show are still apart when it shares the rows" (
-  three: [Part; 3],
+  three: [DrawnPart; 3],
   has_third: Bool,
   bands: Bands,
   limit: Limit,

@@ -23,10 +23,9 @@ const min_deviations = 3.0
 // Narrower buckets are joined until their ends have this ratio, as they'd have too few requests.
 const min_bin_ratio = 1.3
 
-// A valley needs a bucket on each side, so it takes two shared boundaries to see one. Two of the
-// marks are only the histogram's ends.
+// A valley needs a bucket on each side, so it takes two shared boundaries to see one.
 pub fn is_too_coarse(minute: Minute) -> Bool {
-  minute.merged.total() > 0 and minute.merged.marks.size - 2 < 2
+  minute.merged.total() > 0 and minute.merged.inner_marks().size < 2
 }
 
 // A minute with two bands or more. The highest is above `divide`.
