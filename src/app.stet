@@ -7,7 +7,7 @@ import ./patch { Patch, Summary, summarize }
 import ./periods { Period, find_periods }
 import ./rows { Boundaries, Rows }
 import ./server_list { Choice, ServerList, are_entries_of, entries_of }
-import ./timeline { Span, Timeline }
+import ./timeline { Span, Timeline, reports_of }
 import ./traffic { Batch, batches_shown, hiding_stays_true, is_record_of }
 
 // How many columns and rows the screen has room for, beside a duration axis that's `gutter` wide.
@@ -120,6 +120,27 @@ fn widened(patch: Patch, summary: Frozen<Summary>?) -> Patch {
   Patch { span: patch.span, band: summary?.framed.band else patch.band }
 }
 
+pub fn App.widened_patch(self) -> Patch { widened(@patch, @summary) }
+
+// Works out a patch's summary, and brings the list up to date if it's open. It takes fields and not
+// the App, whose claims don't hold again until these two are stored.
+fn details_of(
+  timeline: Timeline,
+  is_shown: [Bool],
+  patch: Patch,
+  take list: ServerList?,
+) -> (Frozen<Summary>?, ServerList?) {
+  proved require is_shown.size == timeline.servers.size
+  proved require every report in reports_of(timeline.minutes) { is_shown[report.server] }
+
+  summary = summarize(timeline, patch).map(it => Frozen.of(it))
+  if edit list is some(open) {
+    open.entries = entries_of(timeline, is_shown, widened(patch, summary))
+  }
+
+  (summary, list)
+}
+
 pub fn App.new(take loaded: Timeline) -> App {
   claim identical(result.loaded, old loaded) and identical(result.timeline, old loaded)
   claim not result.is_shown.has(false)
@@ -128,15 +149,18 @@ pub fn App.new(take loaded: Timeline) -> App {
   boundaries = Boundaries.of(timeline)
   median = timeline.minutes[0].merged.percentile(any_duration, 500)
   whole = Patch { span: timeline.span(), band: any_duration }
+  is_shown = List.filled(timeline.servers.size, true)
+  (summary, list) = details_of(timeline, is_shown, whole, none)
   var app = App {
     patch: whole,
-    summary: summarize(timeline, whole).map(summary => Frozen.of(summary)),
+    summary,
+    list,
     cursor: Point { minute: timeline.span().start, duration: median?.up_to else 0 },
     columns: Columns.covering(timeline.span(), 1),
     rows: Rows.new(boundaries, 1),
     boundaries: Frozen.of(boundaries),
     periods: Frozen.of(find_periods(timeline)),
-    is_shown: List.filled(timeline.servers.size, true),
+    is_shown,
     loaded: timeline,
     timeline,
   }
@@ -227,10 +251,11 @@ pub fn App.apply(edit self, command: Command) {
   @follow_cursor()
 }
 
+// The summary is already up to date, and a large frame's is slow to work out again.
 fn App.open_list(edit self) {
   claim identical(self, App { ..old self, list: @list }) and @list is not none
 
-  @list = ServerList.new(entries_of(@timeline, @is_shown, widened(@patch, @summary)))
+  @list = ServerList.new(entries_of(@timeline, @is_shown, @widened_patch()))
 }
 
 // This does nothing if the list is closed.
@@ -272,11 +297,7 @@ pub fn App.show_only(edit self, take is_shown: List<Bool>) -> Bool {
   @is_shown = is_shown
   @boundaries = Frozen.of(Boundaries.of(@timeline))
   @periods = Frozen.of(find_periods(@timeline))
-  @summary = summarize(@timeline, @patch).map(summary => Frozen.of(summary))
-  if edit @list is some(list) {
-    list.entries = entries_of(@timeline, @is_shown, widened(@patch, @summary))
-  }
-
+  (@summary, @list) = details_of(@timeline, @is_shown, @patch, @list)
   @set_row_limit(@room.rows - 1)
   @follow_cursor()
   true
@@ -390,17 +411,18 @@ fn slow_band_of(period: Period) -> Patch {
   Patch { span: period.span, band: Band { above: period.divide, up_to: top } }
 }
 
-// The cursor goes to the band's lower left corner, so the arrows adjust the frame from there.
+// A slow band has no upper limit, so its top is this sliver. It's within the top row at any zoom,
+// so a frame that's anchored there reaches down to the cursor's row and no further.
+const slowest_sliver = Band { above: top - 1, up_to: top }
+
+// The cursor goes to the band's lower left corner and the anchor to its upper right, so the arrows
+// adjust the frame from the lower left.
 fn App.frame_slow_band(edit self, period: Period) {
   claim @is_framing() and @patch == slow_band_of(period) and @periods == old @periods
 
   span = period.span
   @cursor = Point { minute: span.start, duration: period.divide + 1 }
-  @anchor = Patch {
-    span: Span { start: span.end - 1, end: span.end },
-    band: Band { above: top - 1, up_to: top },
-  }
-
+  @anchor = Patch { span: Span { start: span.end - 1, end: span.end }, band: slowest_sliver }
   @select(slow_band_of(period))
   @center_on(span)
 }
@@ -408,10 +430,7 @@ fn App.frame_slow_band(edit self, period: Period) {
 fn App.select(edit self, patch: Patch) {
   if patch == @patch { return }
   @patch = patch
-  @summary = summarize(@timeline, patch).map(summary => Frozen.of(summary))
-  if edit @list is some(list) {
-    list.entries = entries_of(@timeline, @is_shown, widened(patch, @summary))
-  }
+  (@summary, @list) = details_of(@timeline, @is_shown, @patch, @list)
 }
 
 // Zooms in time, around the cursor.

@@ -126,7 +126,7 @@ fn draw_cells(edit frame: Frame, layout: Layout, heat: HeatMap, palette: Palette
 // Outlines what the details count, which may be taller than what the user framed. A side that's
 // scrolled out of view is left open.
 fn draw_frame(edit frame: Frame, app: App, layout: Layout, heat: HeatMap, palette: Palette) {
-  band = app.summary?.framed.band else app.patch.band
+  band = app.widened_patch().band
   outline = Outline {
     left: layout.left_of(layout.columns.column_of(app.patch.span.start)),
     right: layout.left_of(layout.columns.column_of(app.patch.span.end - 1) + 1) - 1,
