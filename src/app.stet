@@ -6,7 +6,7 @@ import ./histogram { Band, Nanos, Positive, any_duration, top }
 import ./patch { Patch, Summary, summarize }
 import ./periods { Period, find_periods }
 import ./rows { Boundaries, Rows }
-import ./server_list { Choice, ServerList, are_entries_of, entries_of }
+import ./server_list { Choice, Footer, ServerList, are_entries_of, entries_of }
 import ./timeline { Span, Timeline, reports_of }
 import ./traffic { Batch, batches_shown, hiding_stays_true, is_record_of }
 
@@ -43,7 +43,7 @@ pub type Command =
   | list_servers
   | show_every_server
 
-pub type ListCommand = select_row(Int) | next_order | search(Text) | close
+pub type ListCommand = select_row(Int) | next_order | search(Text) | set_footer(Footer) | close
 
 // The state is copied for each key, so its large parts are shared between the copies.
 pub type App {
@@ -68,10 +68,6 @@ pub type App {
   // This is none unless the list of servers is open.
   pub readonly list: ServerList? = none,
   pub is_help_open: Bool = false,
-  // A search that's being typed, and isn't used until Enter.
-  pub typed: Text? = none,
-  // Whether the last key would have left no server shown.
-  pub was_refused: Bool = false,
   // The corner of the frame that stays where it is as the cursor moves.
   anchor: Patch? = none,
   // The most boundaries that the rows may use.
@@ -268,6 +264,7 @@ pub fn App.apply_to_list(edit self, command: ListCommand) {
     :select_row(row) => list.select_row(row)
     :next_order => list.order = list.order.next()
     :search(text) => list.search_for(text)
+    :set_footer(footer) => list.footer = footer
     :close => @list = none
   }
 }

@@ -36,42 +36,41 @@ pub fn show(edit app: App, list: ServerList) {
     if moved_to != selected { app.apply_to_list(:select_row(moved_to)) }
   })
 
-  if app.typed is not none { return show_search_field(edit app) }
-  if app.was_refused {
-    ui.label(refusal, style: warning)
-  } else {
-    ui.label(if list.search.is_empty() { hint } else { search_hint }, style: muted)
+  match list.footer {
+    :typing(text) => return show_search_field(edit app, text)
+    :refusal => ui.label(refusal, style: warning)
+    :hint => ui.label(if list.search.is_empty() { hint } else { search_hint }, style: muted)
   }
 
   take_keys(edit app, selected)
 }
 
 // The field takes every letter, so q doesn't quit.
-fn show_search_field(edit app: App) {
-  var text = app.typed else return
+fn show_search_field(edit app: App, typed: Str) {
+  var text = Text(typed)
   ui.row(() => {
     ui.label("/")
     is_entered = ui.text_input("search", edit text, placeholder: "part of a name, then Enter")
     if is_entered { app.apply_to_list(:search(text)) }
-    app.typed = if is_entered { none } else { text }
+    app.apply_to_list(:set_footer(if is_entered { :hint } else { :typing(text) }))
   })
 
   ui.focus("search")  // This is in every pass, so that Tab can't leave the field.
-  if ui.is_pressed(:escape) { app.typed = none }
+  if ui.is_pressed(:escape) { app.apply_to_list(:set_footer(:hint)) }
 }
 
 fn take_keys(edit app: App, selected_row: Int) {
   // A refusal lasts until the next key, even one that the table takes.
   ui.intercept_keys(_ => {
-    app.was_refused = false
+    app.apply_to_list(:set_footer(:hint))
     false
   })
 
-  if ui.is_pressed(:char('/')) { app.typed = "" }
+  if ui.is_pressed(:char('/')) { app.apply_to_list(:set_footer(:typing(""))) }
   ui.on_event(event => {
     :key(key, :plain) = event else return false
     if choice_for(key) is some(choice) {
-      app.was_refused = not app.choose(choice)
+      if not app.choose(choice) { app.apply_to_list(:set_footer(:refusal)) }
     } else {
       app.apply_to_list(command_for(key, selected_row) else return false)
     }

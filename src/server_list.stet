@@ -82,6 +82,12 @@ fn Order.is_before(self, a: Entry, b: Entry) -> Bool {
   left > right or (left == right and a.name < b.name)
 }
 
+// What the line below the list shows.
+pub type Footer =
+  | hint
+  | typing(Text)  // a search that isn't used until Enter
+  | refusal       // The last key would have left no server shown.
+
 pub data ServerList {
   entries: Frozen<List<Entry>>,
   order: Order = :requests,
@@ -89,6 +95,7 @@ pub data ServerList {
   // This is a server and not a row, so that it stays with that server when the order changes. It's
   // one of those that are listed, unless none is.
   selected: Size = 0,
+  footer: Footer = :hint,
 }
 
 pub fn ServerList.new(take entries: Frozen<List<Entry>>) -> ServerList {
