@@ -1,13 +1,12 @@
 // What the user is looking at, and how each command changes that. This module knows nothing about
 // the terminal.
-import ./figures { all_have_ends, requests_within }
 import ./grid { Columns }
 import ./histogram { Band, Nanos, Positive, any_duration, top }
 import ./patch { Patch, Summary, summarize }
 import ./periods { Period, find_periods }
 import ./rows { Boundaries, Rows }
 import ./server_list { Choice, Footer, ServerList, are_entries_of, entries_of }
-import ./timeline { Span, Timeline, reports_of }
+import ./timeline { Span, Timeline, all_have_ends, reports_of, requests_within }
 import ./traffic { Batch, batches_shown, hiding_stays_true, is_record_of }
 
 // How many columns and rows the screen has room for, beside a duration axis that's `gutter` wide.

@@ -4,7 +4,10 @@ import ./histogram {
   percentile_is_honest,
 }
 import ./patch { Patch, own_reports_add_up, requests_from }
-import ./timeline { Minute, Report, Span, Timeline, is_merge_of, reports_of }
+import ./timeline {
+  Minute, Report, Span, Timeline, all_have_ends, is_merge_of, own_reports, reports_of,
+  requests_within,
+}
 import ./traffic {
   Batch, batches_from, batches_in, durations_of, is_record_of, merge_is_true, server_is_true,
   span_is_true,
@@ -56,17 +59,6 @@ pub fn by_server(timeline: Timeline, span: Span, band: Band) -> List<Figures> {
   all
 }
 
-pub spec fn all_have_ends(reports: [Report], band: Band) -> Bool {
-  every report in reports {
-    report.histogram.has_edge(band.above) and report.histogram.has_edge(band.up_to)
-  }
-}
-
-pub spec fn requests_within(reports: [Report], band: Band) -> Int {
-  reports.sum(report => report.histogram.count_at(band.up_to))
-    - reports.sum(report => report.histogram.count_at(band.above))
-}
-
 // Whichever requests lie behind the reports, a server's counts are exactly those that it handled,
 // and their true p99 is inside its range.
 pub proof fn figures_are_true(
@@ -112,10 +104,6 @@ proof fn sum_by_server(counts: [Int], reports: [Report], band: Band) {
       band,
     )
   }
-}
-
-spec fn own_reports(reports: [Report], server: Int) -> [Report] {
-  reports.filter(report => report.server == server)
 }
 
 // Merges each server's histograms apart from the others', so it keeps all of its own boundaries.

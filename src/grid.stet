@@ -1,7 +1,7 @@
 // Divides the timeline into the map's columns, and counts each one's requests in the given rows.
 import ./histogram { Bucket, Positive, bottom, count_in_band, top }
 import ./rows { Rows }
-import ./timeline { Report, Span, Timeline, merge_all }
+import ./timeline { Report, Span, Timeline, merge_all, requests_within }
 import ./traffic {
   Batch, batches_in, durations_of, is_record_of, span_is_true, sum_at_edge_is_true,
 }
@@ -68,9 +68,7 @@ pub spec fn Column.shows(self, reports: [Report], rows: Rows) -> Bool {
       and every edge: Int {
         if block.band.above < edge < block.band.up_to { not is_shared(edge, reports, rows) }
       }
-      and block.count
-        == reports.sum(report => report.histogram.count_at(block.band.up_to))
-          - reports.sum(report => report.histogram.count_at(block.band.above))
+      and block.count == requests_within(reports, block.band)
   }
 }
 

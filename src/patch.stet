@@ -3,7 +3,10 @@ import ./histogram {
   Band, Bucket, Count, CountRange, Histogram, Nanos, Permille, any_duration, count_in_band,
   count_over_is_honest, covering_is_exact, is_percentile, percentile_is_honest,
 }
-import ./timeline { Minute, Report, Span, Timeline, is_merge_of, merge_all, reports_of }
+import ./timeline {
+  Minute, Report, Span, Timeline, all_have_ends, is_merge_of, merge_all, own_reports, reports_of,
+  requests_within,
+}
 import ./traffic {
   Batch, batches_from, batches_in, durations_of, is_record_of, merge_is_true, server_is_true,
   span_is_true, sum_at_edge_is_true,
@@ -185,13 +188,10 @@ pub proof fn credit_is_true(timeline: Timeline, traffic: [Batch], patch: Patch, 
   if summarize(timeline, patch) is some(summary) {
     spec band = summary.framed.band
     spec reports = timeline.reports_in(patch.span)
-    spec own = reports.filter(report => report.server == server)
+    spec own = own_reports(reports, server)
     span_is_true(timeline, traffic, patch.span)
     server_is_true(reports, batches_in(traffic, patch.span), server)
-    prove every report in reports {
-      report.histogram.has_edge(band.above) and report.histogram.has_edge(band.up_to)
-    }
-
+    prove all_have_ends(reports, band)
     sum_at_edge_is_true(own, handled, band.above)
     sum_at_edge_is_true(own, handled, band.up_to)
     count_in_band(durations_of(handled), band.above, band.up_to)
@@ -200,25 +200,18 @@ pub proof fn credit_is_true(timeline: Timeline, traffic: [Batch], patch: Patch, 
 }
 
 pub proof fn own_reports_add_up(reports: [Report], server: Int, band: Band) {
-  spec own = reports.filter(report => report.server == server)
-  claim requests_from(reports, server, band)
-    == own.sum(report => report.histogram.count_at(band.up_to))
-      - own.sum(report => report.histogram.count_at(band.above))
+  claim requests_from(reports, server, band) == requests_within(own_reports(reports, server), band)
 }
 
 fn count_by_server(minutes: [Minute], band: Band, server_count: Size) -> List<Count> {
-  proved require every minute in minutes {
-    minute.merged.has_edge(band.above) and minute.merged.has_edge(band.up_to)
-  }
-
+  proved require all_have_ends(reports_of(minutes), band)
   claim result.size == server_count
   claim every server, count in result { count == requests_from(reports_of(minutes), server, band) }
-  claim result.sum() == total_at(minutes, band.up_to) - total_at(minutes, band.above)
+  claim result.sum() == requests_within(reports_of(minutes), band)
 
   var counts = List<Count>.filled(server_count, 0)
   for at, minute in minutes {
-    invariant counts.sum()
-      == total_at(minutes[..at], band.up_to) - total_at(minutes[..at], band.above)
+    invariant counts.sum() == requests_within(reports_of(minutes[..at]), band)
 
     add_by_server(edit counts, minute, band)
   }
@@ -226,28 +219,21 @@ fn count_by_server(minutes: [Minute], band: Band, server_count: Size) -> List<Co
   counts
 }
 
-spec fn total_at(minutes: [Minute], edge: Int) -> Int {
-  minutes.sum(minute => minute.merged.count_at(edge))
-}
-
 fn add_by_server(edit counts: List<Count>, minute: Minute, band: Band) {
-  proved require minute.merged.has_edge(band.above) and minute.merged.has_edge(band.up_to)
+  proved require all_have_ends(minute.reports, band)
   claim counts.size == (old counts).size
   claim every server, count in counts {
     count == (old counts)[server] + requests_from(minute.reports, server, band)
   }
 
-  claim counts.sum() - (old counts).sum()
-    == minute.merged.count_at(band.up_to) - minute.merged.count_at(band.above)
+  claim counts.sum() - (old counts).sum() == requests_within(minute.reports, band)
 
   for at in 0..minute.report_count() {
     invariant every server, count in counts {
       count == (old counts)[server] + requests_from(minute.reports[..at], server, band)
     }
 
-    invariant counts.sum() - (old counts).sum()
-      == minute.reports[..at].sum(done => done.histogram.count_at(band.up_to))
-        - minute.reports[..at].sum(done => done.histogram.count_at(band.above))
+    invariant counts.sum() - (old counts).sum() == requests_within(minute.reports[..at], band)
 
     report = minute.report(at)
     counts[report.server] += report.histogram.covering(band).count

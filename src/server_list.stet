@@ -1,8 +1,8 @@
 // The list of servers: its order, its search, and which one is selected. This module knows nothing
 // about the terminal.
-import ./figures { Figures, all_have_ends, requests_within }
+import ./figures { Figures }
 import ./patch { Patch }
-import ./timeline { Timeline }
+import ./timeline { Timeline, all_have_ends, requests_within }
 
 // `server` is a position in the timeline's `servers`. A hidden one has no figures.
 pub data Entry { server: Size, name: Text, figures: Figures? }

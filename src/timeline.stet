@@ -1,5 +1,5 @@
 // All of the loaded histograms, in order of time.
-import ./histogram { Count, Histogram }
+import ./histogram { Band, Count, Histogram }
 
 // The minutes from `start` up to but not including `end`. Minutes are numbered from 1970, in UTC.
 pub data Span { start: Int, end: Int } where start < end
@@ -10,6 +10,34 @@ pub fn Span.holds(self, minute: Int) -> Bool { @start <= minute < @end }
 
 // What one server counted in one minute. `server` is a position in the timeline's `servers`.
 pub data Report { minute: Int, server: Size, histogram: Histogram }
+
+pub spec fn own_reports(reports: [Report], server: Int) -> [Report] {
+  reports.filter(report => report.server == server)
+}
+
+pub spec fn all_have_ends(reports: [Report], band: Band) -> Bool {
+  every report in reports {
+    report.histogram.has_edge(band.above) and report.histogram.has_edge(band.up_to)
+  }
+}
+
+// It means nothing unless the reports all have both of the band's ends.
+pub spec fn requests_within(reports: [Report], band: Band) -> Int {
+  reports.sum(report => report.histogram.count_at(band.up_to))
+    - reports.sum(report => report.histogram.count_at(band.above))
+}
+
+// Whether `merged` has just the boundaries that all of the reports share, and their sum at each.
+pub spec fn is_merge_of(merged: Histogram, reports: [Report]) -> Bool {
+  every edge: Int {
+    merged.has_edge(edge) == every report in reports { report.histogram.has_edge(edge) }
+  }
+    and every edge: Int {
+      if merged.has_edge(edge) {
+        merged.count_at(edge) == reports.sum(report => report.histogram.count_at(edge))
+      }
+    }
+}
 
 pub type Minute {
   pub readonly number: Int,
@@ -24,16 +52,7 @@ pub type Minute {
     and every at, place in @places { place < @stored.size and @stored[place] == @reports[at] }
   claim @reports.size > 0 and every report in @reports { report.minute == @number }
   claim @merged.total() == @reports.sum(report => report.histogram.total())
-
-  // `merged` has just the boundaries that all of the servers share, and their sum at each.
-  claim every edge: Int {
-    @merged.has_edge(edge) == every report in @reports { report.histogram.has_edge(edge) }
-  }
-  claim every edge: Int {
-    if @merged.has_edge(edge) {
-      @merged.count_at(edge) == @reports.sum(report => report.histogram.count_at(edge))
-    }
-  }
+  claim is_merge_of(@merged, @reports)
 
 fn Minute.new(take first: Report) -> Minute {
   claim result.number == (old first).minute and result.reports == [old first]
@@ -235,57 +254,17 @@ proof fn reports_follow_minutes(minutes: [Minute], span: Span) {
 // Merges these minutes at the boundaries that all of them share. Returns none if there are none.
 pub fn merge_all(minutes: [Minute]) -> Histogram? {
   claim (result is none) == minutes.is_empty()
-  claim if result is some(sum) { is_sum_of(sum, minutes) }
-  claim if result is some(sum) { is_merge_of(sum, reports_of(minutes)) }
+  claim if result is some(sum) {
+    is_merge_of(sum, reports_of(minutes))
+      and sum.total() == minutes.sum(minute => minute.merged.total())
+  }
 
   var sum = (try minutes.first()).merged
-  for at in 1..minutes.size { sum = sum.merge(minutes[at].merged) }
+  for at in 1..minutes.size {
+    invariant is_merge_of(sum, reports_of(minutes[..at]))
 
-  proof sum_of_minutes_is_merge(sum, minutes)
+    sum = sum.merge(minutes[at].merged)
+  }
+
   sum
-}
-
-pub spec fn is_sum_of(sum: Histogram, minutes: [Minute]) -> Bool {
-  sum.total() == minutes.sum(minute => minute.merged.total())
-    and every edge: Int {
-      sum.has_edge(edge) == every minute in minutes { minute.merged.has_edge(edge) }
-    }
-    and every edge: Int {
-      if sum.has_edge(edge) {
-        sum.count_at(edge) == minutes.sum(minute => minute.merged.count_at(edge))
-      }
-    }
-}
-
-// Whether `merged` has just the boundaries that all of the reports share, and their sum at each.
-pub spec fn is_merge_of(merged: Histogram, reports: [Report]) -> Bool {
-  every edge: Int {
-    merged.has_edge(edge) == every report in reports { report.histogram.has_edge(edge) }
-  }
-    and every edge: Int {
-      if merged.has_edge(edge) {
-        merged.count_at(edge) == reports.sum(report => report.histogram.count_at(edge))
-      }
-    }
-}
-
-proof fn sum_of_minutes_is_merge(sum: Histogram, minutes: [Minute]) {
-  require is_sum_of(sum, minutes)
-  claim is_merge_of(sum, reports_of(minutes))
-
-  prove every edge: Int {
-    if sum.has_edge(edge) {
-      sum.count_at(edge) == reports_of(minutes).sum(report => report.histogram.count_at(edge))
-    }
-  } by {
-    sum_by_minute(minutes, edge)
-  }
-}
-
-proof fn sum_by_minute(minutes: [Minute], edge: Int) {
-  require every minute in minutes { minute.merged.has_edge(edge) }
-  claim minutes.sum(minute => minute.merged.count_at(edge))
-    == reports_of(minutes).sum(report => report.histogram.count_at(edge))
-
-  if minutes.size > 0 { sum_by_minute(minutes[..minutes.size - 1], edge) }
 }

@@ -1,7 +1,7 @@
 // The requests that the servers really handled. The program never sees them, so this is all for
 // claims: it's what the counts and ranges on the screen are proved to be true of.
 import ./histogram { Histogram, Nanos }
-import ./timeline { Report, Span, Timeline, is_merge_of, reports_of }
+import ./timeline { Report, Span, Timeline, is_merge_of, own_reports, reports_of }
 
 // A report, and how long each of the requests behind it took.
 pub spec data Batch { report: Report, durations: List<Nanos> }
@@ -61,10 +61,7 @@ pub proof fn span_is_true(timeline: Timeline, traffic: [Batch], span: Span) {
 // A server's reports are those of the requests that it handled.
 pub proof fn server_is_true(reports: [Report], batches: [Batch], server: Int) {
   require are_true_reports(reports, batches)
-  claim are_true_reports(
-    reports.filter(report => report.server == server),
-    batches_from(batches, server),
-  )
+  claim are_true_reports(own_reports(reports, server), batches_from(batches, server))
 }
 
 // Merging any number of true reports gives a true record of all their requests.
