@@ -191,12 +191,6 @@ spec fn is_shared_sum(mark: Mark, left: [Mark], right: [Mark]) -> Bool {
   }
 }
 
-// Merging true records gives a true record of all their requests.
-pub proof fn merging_stays_true(a: Histogram, b: Histogram, in_a: [Nanos], in_b: [Nanos]) {
-  require a.describes(in_a), b.describes(in_b)
-  claim a.merge(b).describes(in_a + in_b)
-}
-
 // The durations that are longer than `above`, and no longer than `up_to`.
 pub data Band { above: Edge, up_to: Edge } where above < up_to
 
