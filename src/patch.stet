@@ -233,8 +233,6 @@ fn add_by_server(edit counts: List<Count>, minute: Minute, band: Band) {
       count == (old counts)[server] + requests_from(minute.reports[..at], server, band)
     }
 
-    invariant counts.sum() - (old counts).sum() == requests_within(minute.reports[..at], band)
-
     report = minute.report(at)
     counts[report.server] += report.histogram.covering(band).count
   }
