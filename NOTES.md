@@ -15,10 +15,8 @@
 These are the ones that neither SPEC.md nor README.md gives.
 
 Input
-- A line's counts are for its minute alone, and aren't running totals as in a raw Prometheus scrape.
 - A histogram belongs to the UTC minute that its time falls in, and a leap second (23:59:60) is read as the midnight after it.
 - Two times are the same if they agree to the millisecond. Two lines from one server in one minute both count unless one is a repeat, since a server that shuts down sends a short last report.
-- The first bad line stops the program with its file and line number, and exit code 1. Blank lines and unknown fields are ignored.
 
 The map
 - Columns begin at multiples of their length, so an hour's column begins on the hour.
@@ -65,4 +63,4 @@ Two bands
 - With that stretch, ten in such a bucket, counting any narrow one that's joined to it, are a peak, even with a few stragglers on their side of it. The other side needs a peak as usual, or else at least half of the minute's requests. It needs neither if the stretch ends in a narrow bucket at the last bound, and half of the requests are past that, so a few stragglers then pass for the fast band.
 - A minute has three bands or more if a band lies between two valleys, has a peak that stands out from each, and has as many requests as a slow band needs.
 - A period has at least three minutes with two bands or more, and runs on through a lapse of up to two. The same goes for a period of three bands or more. What's left of the period around that is a period on each side, however short, lapses and all.
-- A period's slow band begins at the boundary, of those that all of its minutes share, that puts the fewest requests in the wrong band while keeping at least half of the slow ones. If none lies between the bands, `n` frames some fast requests or misses some slow ones.
+- A period's slow band begins at the boundary, of those that all of its minutes share, that puts the fewest requests in the wrong band while keeping at least half of the slow ones. If none lies between the bands, `n` may also miss some slow requests.
